@@ -1,0 +1,51 @@
+// These tests run the real server on a simulated network, disk and clock.
+import json
+import server/scenarios { Reply, TestClient, anonymous, as_user, power_loss, start }
+
+with scenarios
+
+const editor_token = "editor-token-for-tests"
+
+fn with_server(scene: fn()) {
+  scenarios.run(main, settings: ["EDITOR_TOKENS=aiko:{editor_token}"], scene)
+}
+
+fn bearer(name: Str, token: Str) -> TestClient {
+  as_user(name).with_header("authorization", "Bearer {token}")
+}
+
+fn editor() -> TestClient { bearer("aiko", editor_token) }
+
+fn term_path(name: Str) -> Text { "/terms/{name.percent_encode()}" }
+
+fn put_dish(name: Str, spellings: List<Text> = []) -> Reply {
+  editor()
+    .put(term_path(name), json.object().put("kind", "dish").put("spellings", spellings).finish())
+}
+
+test "a term outlasts a power failure, and can be replaced" {
+  with_server(() => {
+    expect put_dish("唐揚げ").status() == 201
+    power_loss()
+    start([])
+    replaced = put_dish("唐揚げ", ["からあげ"])
+    expect replaced.status() == 200
+    expect replaced.body == `{"name":"唐揚げ","kind":"dish","spellings":["からあげ"]}`
+  })
+}
+
+test "a malformed term is refused" {
+  with_server(() => {
+    expect put_dish("あ".repeat(65)).status() == 400
+    expect put_dish("鍋", [""]).status() == 400
+    expect editor().put(term_path("鍋"), `{"kind":"pot"}`).status() == 400
+  })
+}
+
+test "only editors use the dictionary" {
+  with_server(() => {
+    for stranger in [anonymous(), bearer("eve", "a-token-that-nobody-issued")] {
+      expect stranger.put(term_path("鍋"), `{"kind":"dish"}`).status() == 401
+    }
+  })
+}

@@ -1,0 +1,11 @@
+// An entry in the editors' dictionary.
+import json { Json }
+
+pub type Spelling = Text where 1 <= it.char_count() <= 64, "must have 1 to 64 characters"
+pub type Spellings = List<Spelling> where it.size <= 100, "must have at most 100 spellings"
+
+pub type Kind = dish | ingredient
+pub Kind is Json
+
+// A term is stored under its name, which is also one of its spellings. These are the others.
+pub data Term is Json { kind: Kind, spellings: Spellings = [] }
