@@ -4,7 +4,7 @@ import json { Json }
 import server/http { Request, Response, SignedIn, WithSlashes }
 import server/verbs { Verbs }
 import ./state { database }
-import ./term { Kind, Spelling, Term }
+import ./term { Kind, Spelling, Spellings, Term }
 
 pub fn add_routes(edit router: http.Router<Text>) { router.write("PUT /terms/:name*", save) }
 
@@ -14,11 +14,34 @@ fn view(name: Str, entry: Term) -> TermView {
   TermView { name, kind: entry.kind, spellings: entry.spellings }
 }
 
-fn save(caller: SignedIn<Text>, request: Request, name: WithSlashes, entry: Term) -> Response {
+data SentTerm is Json { kind: Kind, spellings: Spellings = [] }
+
+fn save(caller: SignedIn<Text>, request: Request, name: WithSlashes, sent: SentTerm) -> Response {
   _ = error.check_field("name", Spelling.of(name.text), "must have 1 to 64 characters")
+  entry = Term { kind: sent.kind, spellings: sent.spellings }
+  spellings = entry.folded_spellings(name.text)
+  if spellings.has("") {
+    fail error.bad_request("A spelling is blank.", code: "blank_spelling")
+  }
+
   database.write(request, caller, (state, _) => {
+    for spelling in spellings {
+      (owner, _) = state.terms.find(it => it.spelling, spelling) else continue
+      if owner != name.text { return spelling_taken(spelling, owner) }
+    }
+
     status: u16 = if state.terms.has(name.text) { 200 } else { 201 }
     state.terms.put(name.text, entry)
     http.json_of(status, view(name.text, entry))
   })
+}
+
+fn spelling_taken(spelling: Str, owner: Str) -> Response {
+  refusal = json.object()
+    .put("error", "spelling_taken")
+    .put("message", "Another term has this spelling.")
+    .put("spelling", spelling)
+    .put("term", owner)
+
+  http.json(409, refusal.finish())
 }

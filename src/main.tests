@@ -1,5 +1,6 @@
 // These tests run the real server on a simulated network, disk and clock.
 import json
+import tasks
 import server/scenarios { Reply, TestClient, anonymous, as_user, power_loss, start }
 
 with scenarios
@@ -38,6 +39,7 @@ test "a malformed term is refused" {
   with_server(() => {
     expect put_dish("あ".repeat(65)).status() == 400
     expect put_dish("鍋", [""]).status() == 400
+    expect put_dish("鍋", ["\u{3000}"]).status() == 400
     expect editor().put(term_path("鍋"), `{"kind":"pot"}`).status() == 400
   })
 }
@@ -47,5 +49,33 @@ test "only editors use the dictionary" {
     for stranger in [anonymous(), bearer("eve", "a-token-that-nobody-issued")] {
       expect stranger.put(term_path("鍋"), `{"kind":"dish"}`).status() == 401
     }
+  })
+}
+
+test "a spelling belongs to one term, in either script, until that term lets it go" {
+  with_server(() => {
+    expect put_dish("唐揚げ", ["からあげ", "カラアゲ"]).status() == 201
+    for refused in [put_dish("カラアゲ"), put_dish("竜田揚げ", ["ｶﾗｱｹﾞ"])] {
+      expect refused.status() == 409 and refused.text_at("term") == "唐揚げ"
+    }
+
+    expect put_dish("唐揚げ").status() == 200
+    expect put_dish("カラアゲ").status() == 201
+  })
+}
+
+test "when two editors want a spelling at once, one gets it" {
+  with_server(() => {
+    statuses =
+      simulate(only: [], () => tasks.map_index(2, i => put_dish("鍋{i}", ["なべ"]).status()))
+    expect statuses.has(201) and statuses.has(409)
+  })
+}
+
+test "the longest spellings fit in the index" {
+  with_server(() => {
+    // Folding makes this character 18 times as long.
+    expect put_dish("ﷺ".repeat(64), List.filled_by(100, i => "{i}" + "ﷺ".repeat(62))).status()
+      == 201
   })
 }

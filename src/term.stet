@@ -1,5 +1,6 @@
 // An entry in the editors' dictionary.
 import json { Json }
+import ./folding { fold }
 
 pub type Spelling = Text where 1 <= it.char_count() <= 64, "must have 1 to 64 characters"
 pub type Spellings = List<Spelling> where it.size <= 100, "must have at most 100 spellings"
@@ -8,4 +9,11 @@ pub type Kind = dish | ingredient
 pub Kind is Json
 
 // A term is stored under its name, which is also one of its spellings. These are the others.
-pub data Term is Json { kind: Kind, spellings: Spellings = [] }
+pub data Term { kind: Kind, spellings: Spellings = [] }
+
+// Returns each different way to write this term, once they're folded.
+pub fn Term.folded_spellings(self, name: Str) -> List<Text> {
+  var folded: List<Text> = [fold(name)]
+  for spelling in @spellings { folded.push_unique(fold(spelling)) }
+  folded
+}
