@@ -6,12 +6,35 @@ import server/verbs { Verbs }
 import ./state { database }
 import ./term { Kind, Spelling, Spellings, Term }
 
-pub fn add_routes(edit router: http.Router<Text>) { router.write("PUT /terms/:name*", save) }
+pub fn add_routes(edit router: http.Router<Text>) {
+  router.read("GET /terms", list)
+  router.read("GET /terms/:name*", show)
+  router.write("PUT /terms/:name*", save)
+  router.write("DELETE /terms/:name*", remove)
+}
 
 data TermView is Json { name: Text, kind: Kind, spellings: List<Spelling> }
 
 fn view(name: Str, entry: Term) -> TermView {
   TermView { name, kind: entry.kind, spellings: entry.spellings }
+}
+
+type PageSize = Int where 1 <= it <= 1000
+data WantedPage is http.Query { from: Text = "", limit: PageSize = 100 }
+
+data TermPage { terms: List<TermView>, next: Text? }
+TermPage is Json { writes_null = true }
+
+fn list(_: SignedIn<Text>, request: Request, wanted: WantedPage) -> TermPage {
+  database.read(request, state => {
+    page =
+      state.terms.all().page(wanted.from, wanted.limit, (name, entry) => some(view(name, entry)))
+    TermPage { terms: page.items, next: page.next }
+  })
+}
+
+fn show(_: SignedIn<Text>, request: Request, name: WithSlashes) -> TermView {
+  view(name.text, error.found(database.read(request, state => state.terms.get(name.text))))
 }
 
 data SentTerm is Json { kind: Kind, spellings: Spellings = [] }
@@ -44,4 +67,12 @@ fn spelling_taken(spelling: Str, owner: Str) -> Response {
     .put("term", owner)
 
   http.json(409, refusal.finish())
+}
+
+fn remove(caller: SignedIn<Text>, request: Request, name: WithSlashes) -> Response {
+  database.write(request, caller, (state, _) => {
+    if not state.terms.has(name.text) { fail error.not_found() }
+    state.terms.remove(name.text)
+    http.empty(204)
+  })
 }

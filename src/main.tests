@@ -48,6 +48,8 @@ test "only editors use the dictionary" {
   with_server(() => {
     for stranger in [anonymous(), bearer("eve", "a-token-that-nobody-issued")] {
       expect stranger.put(term_path("鍋"), `{"kind":"dish"}`).status() == 401
+      expect stranger.delete(term_path("鍋")).status() == 401
+      for path in ["/terms", "/terms/x"] { expect stranger.get(path).status() == 401 }
     }
   })
 }
@@ -77,5 +79,22 @@ test "the longest spellings fit in the index" {
     // Folding makes this character 18 times as long.
     expect put_dish("ﷺ".repeat(64), List.filled_by(100, i => "{i}" + "ﷺ".repeat(62))).status()
       == 201
+  })
+}
+
+test "editors read, page through and remove terms" {
+  with_server(() => {
+    for name in ["1/2カレー", "おでん", "鍋"] { expect put_dish(name).status() == 201 }
+    expect editor().get(term_path("1/2カレー")).text_at("name") == "1/2カレー"
+
+    first = editor().get("/terms?limit=2")
+    expect first.int_at("terms.size") == 2 and first.text_at("terms.1.name") == "おでん"
+    rest = editor().get("/terms?from={first.text_at("next").percent_encode()}")
+    expect rest.body == `{"terms":[{"name":"鍋","kind":"dish","spellings":[]}],"next":null}`
+
+    expect editor().delete(term_path("おでん")).status() == 204
+    expect editor().delete(term_path("おでん")).status() == 404
+    expect editor().get(term_path("おでん")).status() == 404
+    expect put_dish("オデン").status() == 201
   })
 }
