@@ -1,0 +1,24 @@
+const words: List<Text> = [
+  "とまと", "とまと鍋", "鍋", "鍋焼きうどん", "うどん", "すいか", "いか", "pot au feu",
+]
+
+fn found_in(phrase: Str) -> List<Text> {
+  var splitter = Splitter {}
+  for id, word in words { splitter.add(word, id) }
+  splitter.split(phrase).map(found => copy words[found.id])
+}
+
+expect found_in("とまと鍋") == ["とまと鍋"]
+expect found_in("とまと 鍋") == ["とまと", "鍋"]
+expect found_in("簡単とまとのうどん") == ["とまと", "うどん"]
+expect found_in("すいかといか") == ["すいか", "いか"]
+expect found_in("easy pot au feu") == ["pot au feu"]
+
+// A longer spelling that breaks off doesn't hide a shorter one.
+expect found_in("鍋焼き") == ["鍋"]
+
+// The match on the left wins, even over a longer one that overlaps it.
+expect found_in("とまと鍋焼きうどん") == ["とまと鍋", "うどん"]
+
+expect found_in(each("", "とま", "かれー")).is_empty()
+expect Splitter {}.split("とまと").is_empty()
