@@ -3,14 +3,17 @@ import error
 import json { Json }
 import server/http { Request, Response, SignedIn, WithSlashes }
 import server/verbs { Verbs }
+import ./search
 import ./state { database }
 import ./term { Kind, Spelling, Spellings, Term }
+import ./vocabulary { Entry, Vocabulary }
 
 pub fn add_routes(edit router: http.Router<Text>) {
   router.read("GET /terms", list)
   router.read("GET /terms/:name*", show)
   router.write("PUT /terms/:name*", save)
   router.write("DELETE /terms/:name*", remove)
+  router.read("GET /split", split)
 }
 
 data TermView is Json { name: Text, kind: Kind, spellings: List<Spelling> }
@@ -74,5 +77,17 @@ fn remove(caller: SignedIn<Text>, request: Request, name: WithSlashes) -> Respon
     if not state.terms.has(name.text) { fail error.not_found() }
     state.terms.remove(name.text)
     http.empty(204)
+  })
+}
+
+data Sample is http.Query { phrase: Text }
+data Split is Json { folded: Text, terms: List<Entry> }
+
+// Shows an editor how a phrase would be counted, without counting it.
+fn split(_: SignedIn<Text>, request: Request, sample: Sample) -> Split {
+  folded = error.check_field("phrase", search.folded_phrase(sample.phrase), "is too long")
+  database.read(request, state => {
+    words = Vocabulary.of(state)
+    Split { folded, terms: words.terms_in(folded).map(id => copy words.entries[id]) }
   })
 }

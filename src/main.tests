@@ -49,7 +49,9 @@ test "only editors use the dictionary" {
     for stranger in [anonymous(), bearer("eve", "a-token-that-nobody-issued")] {
       expect stranger.put(term_path("鍋"), `{"kind":"dish"}`).status() == 401
       expect stranger.delete(term_path("鍋")).status() == 401
-      for path in ["/terms", "/terms/x"] { expect stranger.get(path).status() == 401 }
+      for path in ["/terms", "/terms/x", "/split?phrase=x"] {
+        expect stranger.get(path).status() == 401
+      }
     }
   })
 }
@@ -96,5 +98,18 @@ test "editors read, page through and remove terms" {
     expect editor().delete(term_path("おでん")).status() == 404
     expect editor().get(term_path("おでん")).status() == 404
     expect put_dish("オデン").status() == 201
+  })
+}
+
+test "an editor sees how a phrase is split" {
+  with_server(() => {
+    _ = put_dish("パン")
+    _ = put_dish("唐揚げ", ["からあげ"])
+    _ = editor().put(term_path("フライパン"), `{"kind":"ignored"}`)
+    expect editor().get("/split?phrase={"ﾌﾗｲﾊﾟﾝでカラアゲ".percent_encode()}").body
+      == `{"folded":"ふらいぱんでからあげ","terms":[{"name":"フライパン","kind":"ignored"},{"name":"唐揚げ","kind":"dish"}]}`
+
+    expect editor().get("/split?phrase={"a".repeat(200)}").status() == 200
+    expect editor().get("/split?phrase={"a".repeat(201)}").status() == 400
   })
 }

@@ -13,6 +13,8 @@ pub type Splitter { ids: Map<List<u8>, TermId> = Map(), beginnings: Set<List<u8>
     every size in 1..spelling.size + 1 { @beginnings.has(spelling[..size]) }
   }
 
+pub fn Splitter.new() -> Splitter { Splitter {} }
+
 // The spelling has to be folded, as phrases are.
 pub fn Splitter.add(edit self, spelling: [u8], id: TermId) {
   claim @ids.get(spelling) == some(id)

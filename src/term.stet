@@ -5,7 +5,9 @@ import ./folding { fold }
 pub type Spelling = Text where 1 <= it.char_count() <= 64, "must have 1 to 64 characters"
 pub type Spellings = List<Spelling> where it.size <= 100, "must have at most 100 spellings"
 
-pub type Kind = dish | ingredient
+// An ignored term is matched but never listed. It keeps a word such as フライパン (frying pan) from
+// counting for a term inside it, such as パン (bread).
+pub type Kind = dish | ingredient | ignored
 pub Kind is Json
 
 // A term is stored under its name, which is also one of its spellings. These are the others.
