@@ -1,14 +1,20 @@
 // These tests run the real server on a simulated network, disk and clock.
-import json
+import json { Json }
 import tasks
 import server/scenarios { Reply, TestClient, anonymous, as_user, power_loss, start }
+import ./search { Search }
 
 with scenarios
 
 const editor_token = "editor-token-for-tests"
+const site_token = "site-token-for-tests"
 
 fn with_server(scene: fn()) {
-  scenarios.run(main, settings: ["EDITOR_TOKENS=aiko:{editor_token}"], scene)
+  scenarios.run(
+    main,
+    settings: ["EDITOR_TOKENS=aiko:{editor_token}", "SITE_TOKENS=web:{site_token}"],
+    scene,
+  )
 }
 
 fn bearer(name: Str, token: Str) -> TestClient {
@@ -16,6 +22,7 @@ fn bearer(name: Str, token: Str) -> TestClient {
 }
 
 fn editor() -> TestClient { bearer("aiko", editor_token) }
+fn site() -> TestClient { bearer("web", site_token) }
 
 fn term_path(name: Str) -> Text { "/terms/{name.percent_encode()}" }
 
@@ -46,7 +53,7 @@ test "a malformed term is refused" {
 
 test "only editors use the dictionary" {
   with_server(() => {
-    for stranger in [anonymous(), bearer("eve", "a-token-that-nobody-issued")] {
+    for stranger in [anonymous(), site(), bearer("eve", "a-token-that-nobody-issued")] {
       expect stranger.put(term_path("鍋"), `{"kind":"dish"}`).status() == 401
       expect stranger.delete(term_path("鍋")).status() == 401
       for path in ["/terms", "/terms/x", "/split?phrase=x"] {
@@ -111,5 +118,38 @@ test "an editor sees how a phrase is split" {
 
     expect editor().get("/split?phrase={"a".repeat(200)}").status() == 200
     expect editor().get("/split?phrase={"a".repeat(201)}").status() == 400
+  })
+}
+
+fn post(searches: List<Search>) -> Reply {
+  site().post("/searches", json.object().put("searches", searches).finish())
+}
+
+test "only the site posts searches" {
+  with_server(() => {
+    for stranger in [anonymous(), editor(), bearer("eve", "a-token-that-nobody-issued")] {
+      expect stranger.post("/searches", `{"searches":[]}`).status() == 401
+    }
+  })
+}
+
+test "a search that can't be counted is reported, and the rest are accepted" {
+  with_server(() => {
+    reply = post([
+      Search { session: "s1", phrase: " ", at: none },
+      Search { session: "s1", phrase: "鍋", at: none },
+      Search { session: "s2", phrase: "鍋", at: Clock.now() + 1h },
+    ])
+
+    expect reply.body
+      == `{"accepted":1,"rejected":[{"index":0,"reason":"blank_phrase"},{"index":2,"reason":"in_the_future"}]}`
+  })
+}
+
+test "a malformed batch is refused" {
+  with_server(() => {
+    expect site().post("/searches", `{"searches":[{"session":"","phrase":"鍋"}]}`).status() == 400
+    expect site().post("/searches", `{"searches":[{"phrase":"鍋"}]}`).status() == 400
+    expect post(List.filled(1001, Search { session: "s", phrase: "鍋", at: none })).status() == 400
   })
 }

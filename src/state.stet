@@ -1,10 +1,16 @@
 // The stored data, and the rules that every change to it follows.
 import server/saved_state { Tx }
 import server/store
+import ./search { SearchKey }
 import ./term { Term }
+
+pub data Searched {}
 
 pub type State {
   pub terms: store.Table<Text, Term, store.InMemory, TermIndexes> = store.Table(),  // by name
+
+  // The key says it all, so a search that's posted twice is stored once.
+  pub searches: store.Table<SearchKey, Searched, store.OnDisk> = store.Table(),
 }
 
 pub State is store.Tables
