@@ -1,0 +1,42 @@
+// The lists as they were last worked out, and the only way to read them.
+import time { Date }
+import server/store
+import ./term { Kind }
+import ./trend { Trend }
+
+pub data Listing {
+  term: Text,
+  kind: Kind,
+  trend: Trend,
+  sessions: Int,  // in the week, with each counted once a day
+  expected: Int,
+
+  // At least this many different sessions searched for the term in the week.
+  different_sessions: Int,
+}
+
+// `listings` is private, so that no route can go around `public_list`.
+pub type Edition {
+  pub readonly last_day: Date,
+  pub readonly has_last_year: Bool,
+  listings: List<Listing>,
+}
+
+pub Edition is store.Row
+
+pub fn Edition.new(last_day: Date, has_last_year: Bool, take listings: List<Listing>) -> Edition {
+  Edition { last_day, has_last_year, listings }
+}
+
+// The minimum is applied as a list is read, since it may have been raised after this was saved.
+pub fn Edition.public_list(self, trend: Trend, min_sessions: Int) -> List<Listing> {
+  claim every listing in result {
+    listing.different_sessions >= min_sessions and listing.trend == trend and @listings.has(listing)
+  }
+
+  claim every listing in @listings {
+    if listing.different_sessions >= min_sessions and listing.trend == trend { result.has(listing) }
+  }
+
+  @listings.filter(listing => listing.trend == trend and listing.different_sessions >= min_sessions)
+}

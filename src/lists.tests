@@ -1,0 +1,106 @@
+import ./tally { Tally }
+import ./trend { Trend }
+
+const today = Date { year: 2027, month: 2, day: 3 }
+const min_sessions = 5
+
+fn sessions_on(day: Date, count: Size) -> List<Text> {
+  List.filled_by(count, i => "{day}/{i.zero_pad(4)}")
+}
+
+// `searchers` gives the sessions that search for a term on a day. Others make the day's traffic up
+// to about 1,000.
+fn edition_of(entries: [Entry], searchers: fn(TermId, Date) -> List<Text>) -> Edition {
+  var counted = List<Frozen<DayCounts>>()
+  for day in recent_days(today) + season_days(today) {
+    var searches = List<(Text, TermId)>(), tally = Tally(entries.size, min_sessions)
+    for id in 0..entries.size {
+      for session in searchers(id, day) { searches.push((session, id)) }
+    }
+
+    for (session, id) in searches.sorted() { tally.add(session, [id]) }
+    counted.push(Frozen.of(DayCounts { ..tally.finish(), all: 1000 }))
+  }
+
+  compile(today, entries, History { recent: copy counted[..35], season: copy counted[35..] })
+}
+
+fn dishes(names: [Str]) -> List<Entry> { names.map(name => Entry { name, kind: :dish }) }
+
+fn Edition.names(self, list: Trend) -> List<Text> {
+  @public_list(list, min_sessions).map(listing => copy listing.term)
+}
+
+fn ago(day: Date) -> Int { time.days_between(day, today) }
+
+test "the days that are compared" {
+  expect recent_days(today).size == 35 and "{recent_days(today)[0]}" == "2026-12-31"
+  season = season_days(Date { year: 2028, month: 2, day: 29 })
+  expect "{season[0]} {season[62]}" == "2027-01-11 2027-03-14" and season.size == 63
+}
+
+test "no day is thrown away while the lists need it" {
+  for day in today.through(days.plus(today, 1500)) {
+    expect season_days(day)[0] >= days.oldest_kept(day)
+  }
+}
+
+test "each list has the most surprising first, and ties by name" {
+  lists = edition_of(dishes(["small", "tie b", "tie a", "large", "steady", "going"]), (id, day) => {
+    sessions_on(day, if ago(day) < 7 { [25, 40, 40, 90, 10, 2][id] } else { 10 })
+  })
+
+  expect lists.names(:rising) == ["large", "tie a", "tie b", "small"]
+  expect lists.names(:fading) == ["going"] and lists.names(:seasonal).is_empty()
+
+  top = lists.public_list(:rising, min_sessions)[0]
+  expect top.sessions == 630 and top.expected == 70
+}
+
+// Returns whether a peak today is seasonal, if last year's was this many days after the same date.
+fn is_seasonal_with_shift(shift: Int) -> Bool {
+  lists = edition_of(dishes(["恵方巻"]), (_, day) => {
+    sessions_on(day, if ago(day) == 0 or ago(day) == 365 - shift { 200 } else { 3 })
+  })
+
+  expect lists.names(:rising).size + lists.names(:seasonal).size == 1
+  lists.names(:seasonal).size == 1
+}
+
+expect is_seasonal_with_shift(each(-20, -7, 0, 14))
+expect not is_seasonal_with_shift(each(-21, 15, 100))
+
+test "the minimum is of different sessions in the week" {
+  lists = edition_of(
+    dishes(["four regulars", "five once each", "five, one too early"]),
+    (id, day) => {
+      match id {
+        0 => if ago(day) < 7 { sessions_on(today, 4) } else { [] }
+        1 => sessions_on(day, if ago(day) < 5 { 1 } else { 0 })
+        else => if ago(day) < 7 {
+          sessions_on(today, 4)
+        } else {
+          sessions_on(day, if ago(day) == 7 { 1 } else { 0 })
+        }
+      }
+    },
+  )
+
+  expect lists.names(:rising) == ["five once each"]
+}
+
+test "a term that has fallen below the minimum isn't shown as fading" {
+  lists = edition_of(dishes(["four", "five"]), (id, day) => {
+    if ago(day) < 7 { sessions_on(today, 4 + id) } else { sessions_on(day, 50) }
+  })
+
+  expect lists.names(:fading) == ["five"]
+}
+
+test "an ignored term isn't listed" {
+  lists = edition_of([Entry { name: "フライパン", kind: :ignored }], (_, day) => {
+    sessions_on(day, if ago(day) < 7 { 50 } else { 0 })
+  })
+
+  expect lists.names(each(Trend.all)).is_empty()
+}
