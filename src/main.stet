@@ -11,18 +11,23 @@ import server/saved_state_disk
 import ./access
 import ./dictionary
 import ./intake
+import ./public
+import ./publisher
 import ./state { database }
 
-fn add_routes(edit router: http.Router<Text>) {
+fn add_routes(edit router: http.Router<Text>, min_sessions: Size) {
+  public.add_routes(edit router, min_sessions)
   router.with(access.editors_only(), group => dictionary.add_routes(edit group))
   router.with(access.site_only(), group => intake.add_routes(edit group))
   router.health("/healthz", () => true)
+  router.background(() => publisher.run(min_sessions))
 }
 
 fn main() {
   system.private_file_modes()  // so that this machine's other users can't read what it saves
   host = settings.host("HOST") else "127.0.0.1"
   port = settings.port("PORT") else 8080
+  min_sessions = Size(settings.int("MIN_SESSIONS", 1, system.no_limit) else 5)
   tokens = access.Tokens.from_settings()
   http_config = http.Config { max_body: 65_536 }
 
@@ -36,7 +41,7 @@ fn main() {
         http_config,
         request => tokens.sign_in(request),
         http.coded_errors,
-        add_routes,
+        router => add_routes(edit router, min_sessions),
         store: database.upkeep(),
       )
     })

@@ -1,8 +1,8 @@
 // These tests run the real server on a simulated network, disk and clock.
 import json { Json }
 import tasks
-import server/scenarios { Reply, TestClient, anonymous, as_user, power_loss, start }
-import ./search { Search }
+import server/scenarios { Reply, TestClient, anonymous, as_user, power_loss, start, wait }
+import ./search { Search, SessionId }
 
 with scenarios
 
@@ -151,5 +151,71 @@ test "a malformed batch is refused" {
     expect site().post("/searches", `{"searches":[{"session":"","phrase":"鍋"}]}`).status() == 400
     expect site().post("/searches", `{"searches":[{"phrase":"鍋"}]}`).status() == 400
     expect post(List.filled(1001, Search { session: "s", phrase: "鍋", at: none })).status() == 400
+  })
+}
+
+// Returns one search for the phrase by each of `count` sessions, which are named after `group`.
+fn searches(phrase: Str, group: Str, count: Size, days_ago: Int = 0) -> List<Search> {
+  at = Clock.now() - 24h * days_ago
+  List.filled_by(count, i => Search { session: SessionId("{group}-{i}"), phrase, at })
+}
+
+fn send(batch: List<Search>) { expect post(batch).int_at("accepted") == batch.size }
+
+// Gives the week and the weeks before it 200 sessions that search for no term.
+fn send_traffic(days_ago: Int = 0) {
+  send(searches("簡単", "other", 200, days_ago) + searches("簡単", "other", 200, days_ago + 14))
+}
+
+// Gives the publisher time to catch up.
+fn trends() -> Reply {
+  wait(2s)
+  anonymous().get("/trends")
+}
+
+fn listed(reply: Reply, list: Str) -> List<Text> {
+  List.filled_by(Size(reply.int_at("{list}.size")), i => {
+    "{reply.text_at("{list}.{i}.term")} {reply.int_at("{list}.{i}.sessions")}"
+  })
+}
+
+test "a new service has empty lists" {
+  with_server(() => {
+    expect trends().body
+      == `{"from":"2027-02-23","through":"2027-03-01","has_last_year":false,"rising":[],"seasonal":[],"fading":[]}`
+  })
+}
+
+test "terms are listed as rising, seasonal or fading" {
+  with_server(() => {
+    for name in ["麻辣湯", "ちらし寿司", "チョコ", "カレー"] { _ = put_dish(name) }
+    for days_ago in [0, 365] {
+      send_traffic(days_ago)
+      send(searches("ちらし寿司", "a", 30, days_ago) + searches("チョコ", "b", 6, days_ago))
+      send(searches("チョコ", "b", 60, days_ago + 15))
+      send(searches("カレー", "c", 40, days_ago) + searches("カレー", "c", 40, days_ago + 20))
+    }
+
+    send(searches("麻辣湯", "d", 24))
+    lists = trends()
+    expect lists.json_at("rising") == `[{"term":"麻辣湯","kind":"dish","sessions":24,"expected":0}]`
+    expect listed(lists, "seasonal") == ["ちらし寿司 30"]
+    expect lists.json_at("fading") == `[{"term":"チョコ","kind":"dish","sessions":6,"expected":60}]`
+    expect lists.json_at("has_last_year") == "true"
+  })
+}
+
+test "spellings share one count, in which a session counts once a day" {
+  with_server(() => {
+    _ = put_dish("唐揚げ", ["からあげ"])
+    send_traffic()
+    for phrase in ["唐揚げ", "カラアゲ", "鶏のからあげ ｶﾗｱｹﾞ", "唐揚げ"] {
+      send(searches(phrase, "a", 20))
+    }
+
+    expect listed(trends(), "rising") == ["唐揚げ 20"]
+
+    send(searches("ｶﾗｱｹﾞ", "b", 3) + searches("からあげ", "a", 20, days_ago: 1))
+    expect listed(trends(), "rising") == ["唐揚げ 43"]
   })
 }

@@ -1,6 +1,7 @@
 // The stored data, and the rules that every change to it follows.
 import server/saved_state { Tx }
 import server/store
+import ./edition { Edition }
 import ./search { SearchKey }
 import ./term { Term }
 
@@ -8,10 +9,16 @@ pub data Searched {}
 
 pub type State {
   pub terms: store.Table<Text, Term, store.InMemory, TermIndexes> = store.Table(),  // by name
+  pub readonly dictionary_version: Int = 0,  // goes up at each change to `terms`
 
   // The key says it all, so a search that's posted twice is stored once.
   pub searches: store.Table<SearchKey, Searched, store.OnDisk> = store.Table(),
+
+  // One row, under `current`. It's in a table since a change copies every other field.
+  pub editions: store.Table<Text, Edition> = store.Table(),
 }
+
+pub const current = "current"
 
 pub State is store.Tables
 
@@ -27,5 +34,11 @@ TermIndexes is store.Indexes<Text, Term> {
 }
 
 pub State is saved_state.Stored {
+  fn add_to_change(before: State, edit after: State, edit _tx: Tx) {
+    if not after.terms.all_changes(before.terms, (_, _, _) => false) {
+      after.dictionary_version += 1
+    }
+  }
+
   fn rules(_before: State, _after: State, edit _tx: Tx) {}
 }

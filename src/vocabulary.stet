@@ -11,6 +11,8 @@ pub type Vocabulary {
   splitter: Splitter = Splitter(),
 }
 
+pub fn Vocabulary.new() -> Vocabulary { Vocabulary {} }
+
 pub fn Vocabulary.of(state: State) -> Vocabulary {
   var vocabulary = Vocabulary {}
   for row in state.terms.all() {

@@ -1,0 +1,106 @@
+// Keeps the saved lists up to date, in the background.
+//
+// Counts are never stored or adjusted. They're worked out from the searches, all under one version
+// of the dictionary, so an edit to it reaches this week and last year at once. The public sees the
+// previous lists until the new ones are whole.
+import error
+import tasks
+import time { Date }
+import server/rules
+import server/store
+import ./days
+import ./lists { History }
+import ./search { SearchKey }
+import ./state { State, current, database }
+import ./tally { DayCounts, Tally }
+import ./vocabulary { Vocabulary }
+
+pub fn run(min_sessions: Size) {
+  var publisher = Publisher { min_sessions }
+  loop {
+    started = Clock.monotonic()
+    publisher.refresh()
+
+    // On a busy site there's always more to count, so leave most of the core to requests.
+    rest = min(max((Clock.monotonic() - started) * 4, 1s), 1m)
+    if tasks.sleep(rest) is not :woke { return }
+  }
+}
+
+// What a day's counts depend on, besides the dictionary. A day's searches are only ever added to,
+// so their number shows whether they've changed.
+data Source { day: Date, searches: Int, sample_size: Size }
+
+type Publisher {
+  min_sessions: Size,
+  dictionary_version: Int? = none,
+  words: Vocabulary = Vocabulary(),
+
+  // The days that the saved lists were made from.
+  counted: Map<Source, Frozen<DayCounts>> = Map(),
+}
+
+// If this fails, the server starts `run` again, with a new Publisher.
+fn Publisher.refresh(edit self) {
+  snapshot = database.state()
+  if @dictionary_version != snapshot.dictionary_version {
+    @words = store.read_state(copy snapshot, state => Vocabulary.of(state))
+    @dictionary_version = snapshot.dictionary_version
+    @counted.clear()
+  }
+
+  today = days.day_of(Clock.now())
+  recent = sources(snapshot, lists.recent_days(today), today, @min_sessions)
+  season = sources(snapshot, lists.season_days(today), today, @min_sessions)
+  needed = recent + season
+  if needed.all(source => @counted.has(source)) { return }
+
+  @counted.retain((source, _) => needed.has(source))
+  history = History {
+    recent: recent.map(source => @counts(snapshot, source)),
+    season: season.map(source => @counts(snapshot, source)),
+  }
+
+  latest = lists.compile(today, @words.entries, history)
+  database.change(rules.no_caller(), (state, tx) => {
+    tx.allow_when_full()
+    state.editions.put(current, latest)
+  })
+}
+
+fn sources(
+  snapshot: Frozen<State>,
+  dates: [Date],
+  today: Date,
+  min_sessions: Size,
+) -> List<Source> {
+  store.read_state(copy snapshot, state => dates.map(day => Source {
+    day,
+    searches: state.searches.count_under(day),
+    sample_size: if day >= lists.first_of_week(today) { min_sessions } else { 0 },
+  }))
+}
+
+fn Publisher.counts(edit self, snapshot: Frozen<State>, source: Source) -> Frozen<DayCounts> {
+  if @counted.get(source) is some(known) { return known }
+  fresh = Frozen.of(count_day(snapshot, @words, source))
+  @counted[source] = fresh
+  fresh
+}
+
+const page_size = 1000
+
+// The table has a day's searches in the order of their sessions, as a Tally needs them.
+fn count_day(snapshot: Frozen<State>, words: Vocabulary, source: Source) -> DayCounts {
+  var counting = Tally(words.entries.size, source.sample_size), last: SearchKey? = none
+  loop {
+    page = store.read_state(copy snapshot, state => {
+      state.searches.all().under(source.day).after(last).limit(page_size).keys()
+    })
+
+    for (_, session, phrase) in page { counting.add(session, words.terms_in(phrase)) }
+    if page.size < page_size { return counting.finish() }
+    last = page.last()
+    if not tasks.yield_now() { fail error.other("stopped while counting") }
+  }
+}
