@@ -1,7 +1,10 @@
 // These tests run the real server on a simulated network, disk and clock.
 import json { Json }
 import tasks
-import server/scenarios { Reply, TestClient, anonymous, as_user, power_loss, start, wait }
+import server/scenarios {
+  Reply, TestClient, anonymous, as_user, becomes_true, kill, move_clock, power_loss, set_disk_fault,
+  start, wait,
+}
 import ./search { Search, SessionId }
 
 with scenarios
@@ -217,5 +220,166 @@ test "spellings share one count, in which a session counts once a day" {
 
     send(searches("ｶﾗｱｹﾞ", "b", 3) + searches("からあげ", "a", 20, days_ago: 1))
     expect listed(trends(), "rising") == ["唐揚げ 43"]
+  })
+}
+
+// Starts a server that knows the dish 鍋, and has had some traffic.
+fn with_hot_pot(scene: fn()) {
+  with_server(() => {
+    _ = put_dish("鍋")
+    send_traffic()
+    scene()
+  })
+}
+
+fn rising() -> List<Text> { listed(trends(), "rising") }
+
+test "an edit to the dictionary reaches earlier searches" {
+  with_hot_pot(() => {
+    send(searches("トマト鍋", "a", 30) + searches("とまとなべ", "a", 40))
+    expect rising() == ["鍋 30"]
+
+    _ = put_dish("トマト鍋")
+    expect rising() == ["トマト鍋 30"]
+
+    _ = put_dish("トマト鍋", ["トマトなべ"])
+    expect rising() == ["トマト鍋 40"]
+
+    _ = editor().delete(term_path("トマト鍋"))
+    expect rising() == ["鍋 30"]
+  })
+}
+
+test "a term that's new to the dictionary, but not to visitors, isn't a surprise" {
+  with_hot_pot(() => {
+    send(searches("カレー", "a", 40) + searches("カレー", "a", 40, days_ago: 10))
+    send_traffic(days_ago: 365)
+    send(searches("桜餅", "b", 30) + searches("桜餅", "b", 30, days_ago: 365))
+    expect rising().is_empty()
+
+    for name in ["カレー", "桜餅"] { _ = put_dish(name) }
+    expect rising().is_empty() and listed(trends(), "seasonal") == ["桜餅 30"]
+  })
+}
+
+test "a withdrawn term leaves the lists at once" {
+  with_hot_pot(() => {
+    send(searches("鍋", "a", 30))
+    expect rising() == ["鍋 30"]
+    if each(true, false) {
+      _ = editor().delete(term_path("鍋"))
+    } else {
+      _ = editor().put(term_path("鍋"), `{"kind":"ignored"}`)
+    }
+
+    expect not anonymous().get("/trends").contains("鍋")
+  })
+}
+
+test "a term is hidden until five different sessions have searched for it" {
+  with_hot_pot(() => {
+    for days_ago in 0..7 { send(searches("鍋", "regular", 4, days_ago)) }
+    expect not trends().contains("鍋")
+
+    send(searches("鍋", "newcomer", 1, days_ago: 3))
+    expect rising() == ["鍋 29"]
+  })
+}
+
+test "a new minimum applies from the first request after a restart" {
+  with_hot_pot(() => {
+    send(searches("鍋", "a", 30))
+    expect rising() == ["鍋 30"]
+
+    kill()
+    start(["MIN_SESSIONS=31"])
+    expect not anonymous().get("/trends").contains("鍋") and rising().is_empty()
+
+    kill()
+    start(["MIN_SESSIONS=30"])
+    expect rising() == ["鍋 30"]
+  })
+}
+
+test "the lists move on at midnight in Japan, with no new searches" {
+  with_hot_pot(() => {
+    send(searches("鍋", "a", 30, days_ago: 6))
+    move_clock(5h + 58m)
+    expect rising() == ["鍋 30"]
+
+    move_clock(2m)
+    expect rising().is_empty() and trends().text_at("through") == "2027-03-02"
+  })
+}
+
+test "a session whose searches span two pages counts once" {
+  with_hot_pot(() => {
+    send(searches("鍋", "a", 900))
+    send(List.filled_by(500, i => Search { session: "b", phrase: "鍋 {i}", at: none }))
+    expect rising() == ["鍋 901"]
+  })
+}
+
+// Counting relies on the store to order sessions as texts compare.
+test "any text will do as a session's ID" {
+  ids: List<SessionId> = [
+    "a",
+    "a\u{0}",
+    "a\u{0}b",
+    "a\u{1}",
+    "a b",
+    "A",
+    "\u{0}",
+    "é",
+    "ｱ",
+    "😀",
+    "z".repeat(128),
+  ]
+  with_hot_pot(() => {
+    for phrase in ["鍋", "a 鍋"] {
+      send(ids.map(session => Search { session, phrase, at: none }))
+    }
+
+    expect rising() == ["鍋 11"]
+  })
+}
+
+test "posts and edits at the same time are all counted, once" {
+  with_hot_pot(() => {
+    simulate(only: [], () => {
+      _ = tasks.all(
+        () => send(searches("鍋", "a", 20)),
+        () => send(searches("ナベ", "a", 25)),
+        () => put_dish("鍋", ["なべ"]),
+      )
+    })
+
+    expect rising() == ["鍋 25"]
+  })
+}
+
+test "whatever fails, accepted searches are kept, and a retry counts once" {
+  with_hot_pot(() => {
+    batch = searches("鍋", "a", 20)
+    first = simulate(() => post(batch))
+    power_loss()
+    start([])
+    if first.end is :status(200) { expect rising() == ["鍋 20"] }
+
+    send(batch)
+    expect rising() == ["鍋 20"]
+  })
+}
+
+test "the lists catch up after a disk fault" {
+  with_hot_pot(() => {
+    expect rising().is_empty()
+    send(searches("鍋", "a", 20))
+    set_disk_fault(:full)
+    wait(5s)
+    expect anonymous().get("/trends").status() == 200
+
+    set_disk_fault(:ok)
+    expect becomes_true(2m, () => rising() == ["鍋 20"])
   })
 }
