@@ -2,7 +2,7 @@
 import json { Json }
 import server/http { Request, Response, SignedIn }
 import server/verbs { Verbs }
-import ./search { Refusal, Search }
+import ./search { Refusal, Search, SearchKey }
 import ./state { Searched, database }
 
 pub fn add_routes(edit router: http.Router<Text>) {
@@ -18,8 +18,13 @@ data Receipt is Json { accepted: Int, rejected: List<Rejected> }
 // A visitor can type anything, so one search that's refused doesn't hold back the rest.
 fn record(caller: SignedIn<Text>, request: Request, batch: Batch) -> Response {
   database.write(request, caller, (state, tx) => {
+    spec before = state.searches
     var rejected = List<Rejected>()
     for index, sent in batch.searches {
+      invariant every known: SearchKey {
+        before.row(known) is none or state.searches.row(known) is not none
+      }
+
       key = sent.key(tx.now) catch reason {
         rejected.push(Rejected { index, reason })
         continue

@@ -13,6 +13,7 @@ import ./dictionary
 import ./intake
 import ./public
 import ./publisher
+import ./retention
 import ./state { database }
 
 fn add_routes(edit router: http.Router<Text>, min_sessions: Size) {
@@ -21,6 +22,7 @@ fn add_routes(edit router: http.Router<Text>, min_sessions: Size) {
   router.with(access.site_only(), group => intake.add_routes(edit group))
   router.health("/healthz", () => true)
   router.background(() => publisher.run(min_sessions))
+  router.background(() => retention.run())
 }
 
 fn main() {

@@ -383,3 +383,17 @@ test "the lists catch up after a disk fault" {
     expect becomes_true(2m, () => rising() == ["鍋 20"])
   })
 }
+
+// No route shows old searches, so this sets the clock back to see which are left.
+test "searches are forgotten after 420 days" {
+  with_hot_pot(() => {
+    send(searches("鍋", "a", 20) + searches("鍋", "b", 10, days_ago: 1))
+    expect rising() == ["鍋 30"]
+
+    move_clock(24h * 420)
+    wait(2m)
+    move_clock(-24h * 420)
+    send_traffic()
+    expect rising() == ["鍋 20"]
+  })
+}

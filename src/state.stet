@@ -1,6 +1,7 @@
 // The stored data, and the rules that every change to it follows.
 import server/saved_state { Tx }
 import server/store
+import ./days
 import ./edition { Edition }
 import ./search { SearchKey }
 import ./term { Term }
@@ -34,11 +35,21 @@ TermIndexes is store.Indexes<Text, Term> {
 }
 
 pub State is saved_state.Stored {
+  keeps_jobs = true
+
   fn add_to_change(before: State, edit after: State, edit _tx: Tx) {
     if not after.terms.all_changes(before.terms, (_, _, _) => false) {
       after.dictionary_version += 1
     }
   }
 
-  fn rules(_before: State, _after: State, edit _tx: Tx) {}
+  fn rules(before: State, after: State, edit tx: Tx) {
+    oldest = days.oldest_kept(days.day_of(tx.now))
+    only_old = after.searches.all_changes(
+      before.searches,
+      (key, _, row) => row is not none or key.0 < oldest,
+    )
+    kept_searches = tx.keeps_rule("a search is kept until it's too old to matter", only_old)
+    proved require kept_searches
+  }
 }
