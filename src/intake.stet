@@ -6,7 +6,7 @@ import ./search { Refusal, Search, SearchKey }
 import ./state { Searched, database }
 
 pub fn add_routes(edit router: http.Router<Text>) {
-  router.with(http.Options { max_body: 2_000_000 }, group => group.write("POST /searches", record))
+  router.with(http.Options { max_body: 4_000_000 }, group => group.write("POST /searches", record))
 }
 
 type Searches = List<Search> where it.size <= 1000, "must have at most 1000 searches"

@@ -31,7 +31,7 @@ fn main() {
   port = settings.port("PORT") else 8080
   min_sessions = Size(settings.int("MIN_SESSIONS", 1, system.no_limit) else 5)
   tokens = access.Tokens.from_settings()
-  http_config = http.Config { max_body: 65_536 }
+  http_config = http.Config { max_body: 131_072 }
 
   // Check the settings first, since opening the data may upgrade it, and that can't be undone.
   http_config.validate(host)

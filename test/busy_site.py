@@ -1,0 +1,157 @@
+#!/usr/bin/env python3
+"""Runs the built server on a made-up site's searches, and on the largest requests that it allows.
+
+The counts are checked against a plain version here. Set TERMS and DAILY to try a larger site.
+"""
+import contextlib, datetime, http.client, json, os, random, subprocess, time, unicodedata
+import urllib.parse
+from concurrent.futures import ThreadPoolExecutor
+
+TERMS = int(os.environ.get("TERMS", 300))
+DAILY = int(os.environ.get("DAILY", 1000))  # searches a day
+EDITOR, SITE = "editor-token-for-tests", "site-token-for-tests"
+JAPAN = datetime.timezone(datetime.timedelta(hours=9))
+NOW = datetime.datetime.now(JAPAN)
+rng = random.Random(1)
+
+
+def call(method, path, token=None, body=None):
+    connection = http.client.HTTPConnection("127.0.0.1", int(os.environ["PORT"]), timeout=60)
+    with contextlib.closing(connection):
+        headers = {"content-type": "application/json"}
+        if token:
+            headers["authorization"] = f"Bearer {token}"
+        connection.request(method, path, None if body is None else json.dumps(body), headers)
+        response = connection.getresponse()
+        text = response.read()
+        assert response.status < 300, (method, response.status, text)
+        return json.loads(text)
+
+
+def put_term(name, spellings=()):
+    body = {"kind": "dish", "spellings": list(spellings)}
+    call("PUT", "/terms/" + urllib.parse.quote(name, safe=""), EDITOR, body)
+
+
+def post(searches):
+    for start in range(0, len(searches), 1000):
+        assert call("POST", "/searches", SITE, {"searches": searches[start:start + 1000]})["rejected"] == []
+
+
+@contextlib.contextmanager
+def step(name):
+    started = time.monotonic()
+    yield
+    print(f"{name}: {time.monotonic() - started:.1f} s", flush=True)
+
+
+@contextlib.contextmanager
+def server():
+    settings = {"EDITOR_TOKENS": f"aiko:{EDITOR}", "SITE_TOKENS": f"web:{SITE}"}
+    process = subprocess.Popen([os.environ["PROGRAM"]], env=os.environ | settings, stdout=subprocess.PIPE)
+    try:
+        assert b"ready" in process.stdout.readline()
+        yield
+    finally:
+        process.kill()
+        process.wait()
+
+
+def lists_with(term):
+    deadline = time.monotonic() + 300
+    while time.monotonic() < deadline:
+        lists = call("GET", "/trends")
+        if term in names(lists["rising"]):
+            return lists
+        time.sleep(0.1)
+    raise AssertionError(f"{term} wasn't listed")
+
+
+def names(items):
+    return [item["term"] for item in items]
+
+
+def fold(text):
+    wide = unicodedata.normalize("NFKC", text)
+    return "".join(chr(ord(c) - 0x60) if "ァ" <= c <= "ヶ" else c for c in wide)
+
+
+def terms_in(phrase, owners):
+    rest = fold(phrase)
+    while rest:
+        size = max((n for n in range(1, len(rest) + 1) if rest[:n] in owners), default=0)
+        if size:
+            yield owners[rest[:size]]
+        rest = rest[max(size, 1):]
+
+
+def make_day(days_ago, staples):
+    """Hot pot peaks in this week of both years, malatang is new, and chocolate has just ended."""
+    in_season = days_ago < 5 or 365 <= days_ago < 370
+    planted = {
+        "簡単トマト鍋": 60 if in_season else 5,
+        "ﾄﾏﾄなべ": 20 if in_season else 2,
+        "麻辣湯": 40 if days_ago < 5 else 0,
+        "チョコ": 5 if days_ago < 7 else 60,
+    }
+    phrases = [p for p, per_thousand in planted.items() for _ in range(DAILY * per_thousand // 1000)]
+    while len(phrases) < DAILY:
+        phrases.append(rng.choice(["の", "\u3000", ""]).join(rng.choices(staples, k=2)))
+    at = (NOW - datetime.timedelta(days=days_ago)).isoformat()
+    return [{"session": f"{rng.randrange(DAILY // 2):032x}", "phrase": p, "at": at} for p in phrases]
+
+
+def check(lists, history, dictionary):
+    assert "トマト鍋" in names(lists["seasonal"]) and "チョコ" in names(lists["fading"]), lists
+    owners = {fold(s): name for name, others in dictionary.items() for s in [name, *others]}
+    seen = {}
+    for search in history:
+        if lists["from"] <= search["at"][:10] <= lists["through"]:
+            for term in terms_in(search["phrase"], owners):
+                seen.setdefault(term, set()).add((search["at"], search["session"]))
+    for item in lists["rising"] + lists["seasonal"] + lists["fading"]:
+        assert item["sessions"] == len(seen[item["term"]]), item
+        assert len({session for _, session in seen[item["term"]]}) >= 5, item
+
+
+def largest_requests():
+    def kanji(count):  # each takes 12 bytes as JSON
+        return "".join(chr(rng.randrange(0x20000, 0x2A000)) for _ in range(count))
+
+    spellings = [kanji(64) for _ in range(100)]
+    put_term(kanji(64), spellings)
+    phrase = spellings[0] * 3 + kanji(8)
+    assert len(call("GET", "/split?phrase=" + urllib.parse.quote(phrase), EDITOR)["terms"]) == 3
+    post([{"session": f"{i:04}" + "\x01" * 124, "phrase": phrase, "at": NOW.isoformat()} for i in range(1000)])
+    assert len(call("GET", "/terms?limit=1000", EDITOR)["terms"]) >= min(TERMS, 1000)
+
+
+def main():
+    letters = "アイウエオカキクケコサシスセソハヒフヘホラリルレロ"
+    staples = sorted({"".join(rng.choices(letters, k=rng.randint(3, 8))) for _ in range(TERMS * 2)})
+    staples = rng.sample(staples, TERMS)
+    dictionary = dict.fromkeys([*staples, "トマト", "鍋", "チョコ"], []) | {"トマト鍋": ["とまとなべ"]}
+    history = []
+
+    with server(), ThreadPoolExecutor(8) as pool:
+        with step(f"saving {len(dictionary)} terms"):
+            list(pool.map(put_term, dictionary, dictionary.values()))
+        days = [*range(35), *range(350, 416)]
+        with step(f"posting {len(days) * DAILY} searches"):
+            for days_ago in days:
+                searches = make_day(days_ago, staples)
+                list(pool.map(post, [searches[at:at + 1000] for at in range(0, DAILY, 1000)]))
+                history += searches if days_ago < 7 else []
+
+    with server():  # The first one was killed.
+        with step("recounting for a new term"):
+            dictionary["麻辣湯"] = []
+            put_term("麻辣湯")
+            lists = lists_with("麻辣湯")
+        check(lists, history, dictionary)
+        print({name: len(lists[name]) for name in ["rising", "seasonal", "fading"]})
+        with step("the largest requests"):
+            largest_requests()
+
+
+main()
