@@ -397,3 +397,27 @@ test "searches are forgotten after 420 days" {
     expect rising() == ["鍋 20"]
   })
 }
+
+type Small = Int where 0 <= it < 4
+type Step = search(phrase: Small, day: Small) | define(Small) | undefine(Small) | pass_days(Small)
+
+test "reusing a day's counts gives the same lists as counting afresh" (steps: [Step; 8]) {
+  phrases: List<Text> = ["トマト", "トマト鍋", "鍋", "なべ"]
+  with_hot_pot(() => {
+    for index, step in steps {
+      match step {
+        :search(phrase, day) => send(searches(phrases[phrase], "s{index}", 15, [0, 6, 7, 365][day]))
+        :define(phrase) => _ = put_dish(phrases[phrase])
+        :undefine(phrase) => _ = editor().delete(term_path(phrases[phrase]))
+        :pass_days(count) => move_clock(24h * count)
+      }
+
+      wait(2s)
+    }
+
+    kept = trends()
+    kill()
+    start([])
+    expect trends().body == kept.body
+  })
+}

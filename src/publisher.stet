@@ -22,7 +22,7 @@ pub fn run(min_sessions: Size) {
     publisher.refresh()
 
     // On a busy site there's always more to count, so leave most of the core to requests.
-    rest = min(max((Clock.monotonic() - started) * 4, 1s), 1m)
+    rest = min(max((Clock.monotonic() - started) * 4, 1s), 10s)
     if tasks.sleep(rest) is not :woke { return }
   }
 }
