@@ -7,9 +7,10 @@
 - **May a term be shown as fading once it's below the minimum?** No, since the spec says "never". So
   a term that drops to almost nothing leaves the lists, however popular it was.
 - **Does an edit to the dictionary apply to earlier searches?** Yes. Otherwise every new term would
-  look like a surprise. The price is that phrases are stored with their session IDs.
+  look like a surprise. The price is that phrases are stored with their session IDs, for 420 days.
 - **When does a rise match last year's?** When the term also rose within two weeks of the same date,
-  by at least half as much.
+  by at least half as much. README.md has the exact thresholds, which nobody has yet tried on a real
+  site's searches.
 
 ## Rules that must always hold
 1. A term that fewer than the minimum number of sessions searched for is never shown to the public.
@@ -20,3 +21,16 @@
 5. A rise that matches last year's is called seasonal, and never a surprise.
 6. A search that the service accepted isn't lost while the lists need it, even in a crash.
 7. Only editors change the dictionary, and only the site posts searches.
+
+## Other rules
+- Voicing marks, small kana and the long vowel mark aren't folded away: カキ isn't カギ. Kanji and
+  their readings are equal only if the dictionary says so.
+- A space breaks a match, unless the spelling has a space there too.
+- Of two spellings that overlap in a phrase, the one that begins first wins, even if it's shorter.
+- A term is addressed by its exact name. To rename it, or merge it into another, remove it first.
+- A term that's removed or ignored leaves the lists at once. Other edits wait for the recount.
+- A search that matches no term still counts toward all sessions.
+- A fall is fading whether or not it also happened last year.
+- On February 29, the same date last year is February 28.
+- Old searches are removed by the machine's clock, so one that's set far ahead erases history.
+- A token that's in both settings is the site's.
