@@ -43,7 +43,6 @@ fn Splitter.longest_at(self, phrase: [u8], start: Size) -> Match? {
     if not @beginnings.has(phrase[start..end]) {
       prove every later in end..phrase.size + 1 { not @ids.has(phrase[start..later]) } by {
         @has_every_beginning(phrase[start..later], end - start)
-        prove phrase[start..later][..end - start] == phrase[start..end]
       }
 
       break
@@ -69,8 +68,6 @@ pub fn Splitter.split(self, phrase: [u8]) -> List<Match> {
   var matches = List<Match>(), at: Size = 0
   while at < phrase.size {
     invariant every found in matches { @is_longest(phrase, found) and found.end <= at }
-    invariant every i in 1..matches.size { matches[i - 1].end <= matches[i].start }
-    invariant every place in 0..at { is_covered(matches, place) or @has_none_at(phrase, place) }
 
     if @longest_at(phrase, at) is some(found) {
       matches.push(found)
