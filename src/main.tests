@@ -1,38 +1,16 @@
 // These tests run the real server on a simulated network, disk and clock.
-import json { Json }
 import tasks
 import server/scenarios {
   Reply, TestClient, anonymous, as_user, becomes_true, kill, move_clock, power_loss, set_disk_fault,
   start, wait,
 }
+import ./scenes {
+  bearer, editor, listed, post, put_dish, rising, searches, send, send_traffic, site, term_path,
+  trends, with_hot_pot, with_server,
+}
 import ./search { Search, SessionId }
 
 with scenarios
-
-const editor_token = "editor-token-for-tests"
-const site_token = "site-token-for-tests"
-
-fn with_server(scene: fn()) {
-  scenarios.run(
-    main,
-    settings: ["EDITOR_TOKENS=aiko:{editor_token}", "SITE_TOKENS=web:{site_token}"],
-    scene,
-  )
-}
-
-fn bearer(name: Str, token: Str) -> TestClient {
-  as_user(name).with_header("authorization", "Bearer {token}")
-}
-
-fn editor() -> TestClient { bearer("aiko", editor_token) }
-fn site() -> TestClient { bearer("web", site_token) }
-
-fn term_path(name: Str) -> Text { "/terms/{name.percent_encode()}" }
-
-fn put_dish(name: Str, spellings: List<Text> = []) -> Reply {
-  editor()
-    .put(term_path(name), json.object().put("kind", "dish").put("spellings", spellings).finish())
-}
 
 test "a term outlasts a power failure, and can be replaced" {
   with_server(() => {
@@ -124,10 +102,6 @@ test "an editor sees how a phrase is split" {
   })
 }
 
-fn post(searches: List<Search>) -> Reply {
-  site().post("/searches", json.object().put("searches", searches).finish())
-}
-
 test "only the site posts searches" {
   with_server(() => {
     for stranger in [anonymous(), editor(), bearer("eve", "a-token-that-nobody-issued")] {
@@ -154,31 +128,6 @@ test "a malformed batch is refused" {
     expect site().post("/searches", `{"searches":[{"session":"","phrase":"鍋"}]}`).status() == 400
     expect site().post("/searches", `{"searches":[{"phrase":"鍋"}]}`).status() == 400
     expect post(List.filled(1001, Search { session: "s", phrase: "鍋", at: none })).status() == 400
-  })
-}
-
-// Returns one search for the phrase by each of `count` sessions, which are named after `group`.
-fn searches(phrase: Str, group: Str, count: Size, days_ago: Int = 0) -> List<Search> {
-  at = Clock.now() - 24h * days_ago
-  List.filled_by(count, i => Search { session: SessionId("{group}-{i}"), phrase, at })
-}
-
-fn send(batch: List<Search>) { expect post(batch).int_at("accepted") == batch.size }
-
-// Gives the week and the weeks before it 200 sessions that search for no term.
-fn send_traffic(days_ago: Int = 0) {
-  send(searches("簡単", "other", 200, days_ago) + searches("簡単", "other", 200, days_ago + 14))
-}
-
-// Gives the publisher time to catch up.
-fn trends() -> Reply {
-  wait(2s)
-  anonymous().get("/trends")
-}
-
-fn listed(reply: Reply, list: Str) -> List<Text> {
-  List.filled_by(Size(reply.int_at("{list}.size")), i => {
-    "{reply.text_at("{list}.{i}.term")} {reply.int_at("{list}.{i}.sessions")}"
   })
 }
 
@@ -222,17 +171,6 @@ test "spellings share one count, in which a session counts once a day" {
     expect listed(trends(), "rising") == ["唐揚げ 43"]
   })
 }
-
-// Starts a server that knows the dish 鍋, and has had some traffic.
-fn with_hot_pot(scene: fn()) {
-  with_server(() => {
-    _ = put_dish("鍋")
-    send_traffic()
-    scene()
-  })
-}
-
-fn rising() -> List<Text> { listed(trends(), "rising") }
 
 test "an edit to the dictionary reaches earlier searches" {
   with_hot_pot(() => {

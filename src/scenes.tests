@@ -1,0 +1,70 @@
+// Steps for the tests that run the real server on a simulated network, disk and clock.
+import json { Json }
+import server/scenarios { Reply, TestClient, anonymous, as_user, wait }
+import ./main
+import ./search { Search, SessionId }
+
+const editor_token = "editor-token-for-tests"
+const site_token = "site-token-for-tests"
+
+pub fn with_server(scene: fn()) {
+  scenarios.run(
+    main.main,
+    settings: ["EDITOR_TOKENS=aiko:{editor_token}", "SITE_TOKENS=web:{site_token}"],
+    scene,
+  )
+}
+
+pub fn bearer(name: Str, token: Str) -> TestClient {
+  as_user(name).with_header("authorization", "Bearer {token}")
+}
+
+pub fn editor() -> TestClient { bearer("aiko", editor_token) }
+pub fn site() -> TestClient { bearer("web", site_token) }
+
+pub fn term_path(name: Str) -> Text { "/terms/{name.percent_encode()}" }
+
+pub fn put_dish(name: Str, spellings: List<Text> = []) -> Reply {
+  editor()
+    .put(term_path(name), json.object().put("kind", "dish").put("spellings", spellings).finish())
+}
+
+pub fn post(searches: List<Search>) -> Reply {
+  site().post("/searches", json.object().put("searches", searches).finish())
+}
+
+// Returns one search for the phrase by each of `count` sessions, which are named after `group`.
+pub fn searches(phrase: Str, group: Str, count: Size, days_ago: Int = 0) -> List<Search> {
+  at = Clock.now() - 24h * days_ago
+  List.filled_by(count, i => Search { session: SessionId("{group}-{i}"), phrase, at })
+}
+
+pub fn send(batch: List<Search>) { expect post(batch).int_at("accepted") == batch.size }
+
+// Gives the week and the weeks before it 200 sessions that search for no term.
+pub fn send_traffic(days_ago: Int = 0) {
+  send(searches("簡単", "other", 200, days_ago) + searches("簡単", "other", 200, days_ago + 14))
+}
+
+// Gives the publisher time to catch up.
+pub fn trends() -> Reply {
+  wait(2s)
+  anonymous().get("/trends")
+}
+
+pub fn listed(reply: Reply, list: Str) -> List<Text> {
+  List.filled_by(Size(reply.int_at("{list}.size")), i => {
+    "{reply.text_at("{list}.{i}.term")} {reply.int_at("{list}.{i}.sessions")}"
+  })
+}
+
+// Starts a server that knows the dish 鍋, and has had some traffic.
+pub fn with_hot_pot(scene: fn()) {
+  with_server(() => {
+    _ = put_dish("鍋")
+    send_traffic()
+    scene()
+  })
+}
+
+pub fn rising() -> List<Text> { listed(trends(), "rising") }
