@@ -1,0 +1,159 @@
+// Draws a site's history, and checks the server's whole reply against model.tests.
+import json
+import random { Rng }
+import sim
+import time { Date }
+import server/scenarios { kill, move_clock, start }
+import ./model { Model, Visit, Word }
+import ./scenes { editor, send, term_path, trends, with_server }
+import ./search { Search, SessionId }
+
+with scenarios
+
+// Some of these are inside others, and the last two clash with earlier ones.
+const words: List<Word> = [
+  Word { name: "トマト", kind: "ingredient" },
+  Word { name: "鍋", kind: "dish", spellings: ["なべ"] },
+  Word { name: "トマト鍋", kind: "dish", spellings: ["とまとなべ"] },
+  Word { name: "唐揚げ", kind: "dish", spellings: ["からあげ", "から揚げ"] },
+  Word { name: "パン", kind: "ingredient" },
+  Word { name: "フライパン", kind: "ignored" },
+  Word { name: "鍋", kind: "ingredient" },
+  Word { name: "ナベ", kind: "dish", spellings: ["土鍋"] },
+]
+
+const phrases: List<Text> = [
+  "トマト", "とまと鍋", "ﾄﾏﾄ ナベ", "土鍋", "なべのパン", "唐揚げ", "カラアゲとから揚げ", "ﾊﾟﾝ",
+  "フライパンのからあげ",
+]
+
+// The days on each side of the ends of the week, and of the weeks before it.
+const edge_days = [0, 0, 0, 1, 3, 6, 6, 6, 7, 34, 35]
+
+fn pick<T: Copy>(edit rng: Rng, items: [T]) -> T { rng.choice(items) else panic("there are items") }
+
+// There are few sessions, so the same ones come back on other days and for other phrases.
+fn burst(edit rng: Rng, day: Int, phrase: Str, most: Size) -> List<Visit> {
+  first = rng.below(12)
+  List.filled_by(Size(rng.between(1, most)), i => Visit { day, session: "s{first + i}", phrase })
+}
+
+// Last year repeats some of this year's bursts, near the same date or just outside the season.
+fn draw_visits(edit rng: Rng, today: Int) -> List<Visit> {
+  year_ago = today - 365 - pick(edit rng, [-16, -15, -14, -13, 0, 13, 14, 15, 19, 20, 21])
+  var visits = List<Visit>()
+  for last_day in [today, year_ago] {
+    for ago in [rng.below(7), rng.between(7, 34), rng.between(7, 34)] {
+      visits += burst(edit rng, last_day - ago, "簡単", 40)
+    }
+  }
+
+  for _ in 0..8 {
+    (ago, phrase) = (pick(edit rng, edge_days), pick(edit rng, phrases))
+    visits += burst(edit rng, today - ago, phrase, 24)
+    if rng.chance(0.5) {
+      visits += burst(edit rng, max(year_ago - ago, today - 420), phrase, 24)
+    }
+  }
+
+  // A favorite that has faded.
+  phrase = pick(edit rng, phrases)
+  for ago in [7, 21, 34] { visits += burst(edit rng, today - ago, phrase, 36) }
+  visits + burst(edit rng, today - rng.below(7), phrase, 8)
+}
+
+// Half of the histories end around a leap day or a new year.
+fn draw_day(edit rng: Rng) -> Int {
+  first = Date { year: 2028, month: 2, day: 29 }.day_number()
+  first + if rng.chance(0.5) { pick(edit rng, [-59, -1, 0, 1, 365, 366]) } else { rng.below(1461) }
+}
+
+fn draw_site(edit rng: Rng) -> Model {
+  today = draw_day(edit rng)
+  Model { today, dictionary: words[..6], visits: draw_visits(edit rng, today) }
+}
+
+fn noon(day: Int) -> Moment { model.date_of(day).start_of_day() + 3h }  // in Japan
+
+fn post_visits(visits: [Visit]) {
+  for batch in visits.chunks(1000) {
+    send(batch.map(it => Search {
+      session: SessionId(it.session),
+      phrase: it.phrase,
+      at: noon(it.day),
+    }))
+  }
+}
+
+fn put_word(word: Word) -> Bool {
+  body = json.object().put("kind", word.kind).put("spellings", word.spellings).finish()
+  editor().put(term_path(word.name), body).status() != 409
+}
+
+// Starts a server that has the site's date, dictionary and searches.
+fn with_site(site: Model, scene: fn()) {
+  with_server(() => {
+    move_clock(noon(site.today) - Clock.now())
+    for word in site.dictionary { expect put_word(word) }
+    post_visits(site.visits)
+    scene()
+  })
+}
+
+// Makes one change, both to the server and to the model.
+fn change(edit rng: Rng, edit site: Model) {
+  match rng.below(5) {
+    0 => {
+      day = site.today - pick(edit rng, edge_days) - pick(edit rng, [0, 365])
+      visits = burst(edit rng, day, pick(edit rng, phrases), 24)
+      post_visits(visits)
+      site.visits += visits
+    }
+    1 => {
+      word = pick(edit rng, words)
+      expect put_word(word) == site.define(word)
+    }
+    2 => {
+      name = pick(edit rng, words).name
+      _ = editor().delete(term_path(name))
+      site.dictionary.retain(word => word.name != name)
+    }
+    3 => {
+      site.today += pick(edit rng, [1, 1, 6, 7])
+      move_clock(noon(site.today) - Clock.now())
+    }
+    else => {
+      site.min_sessions = rng.between(1, 24)
+      kill()
+      start(["MIN_SESSIONS={site.min_sessions}"])
+    }
+  }
+}
+
+test "the whole reply is the model's, as searches, edits, days and restarts go by" (
+  seed: sim.Seed,
+) {
+  var rng = random.new(seed)
+  var site = draw_site(edit rng)
+  with_site(copy site, () => {
+    expect trends().body == json.encode(site.lists())
+    for _ in 0..4 {
+      change(edit rng, edit site)
+      expect trends().body == json.encode(site.lists())
+    }
+  })
+}
+
+// Empty lists would agree with any model.
+test "the drawn histories fill every list, and have terms that only the minimum hides" {
+  var shown = List<model.Lists>(), hidden = 0
+  for seed in 0..32 {
+    var rng = random.new(u64(seed))
+    site = draw_site(edit rng)
+    shown.push(site.lists())
+    if Model { ..site, min_sessions: 1 }.lists() != site.lists() { hidden += 1 }
+  }
+
+  expect shown.count(it => it.rising.size > 1) >= 4 and hidden >= 4
+  expect shown.count(it => it.seasonal.size > 0) >= 4 and shown.count(it => it.fading.size > 0) >= 4
+}

@@ -1,0 +1,179 @@
+// A slow, plain version of the service, written from README.md. It imports none of the service's
+// code and has to stay that way, or a mistake there would be in both.
+import json { Json }
+import time { Date }
+
+pub data Word { name: Text, kind: Text, spellings: List<Text> = [] }
+
+// `day` is a date's number, so that the day before is one less.
+pub data Visit { day: Int, session: Text, phrase: Text }
+
+pub data Model {
+  today: Int,
+  min_sessions: Int = 5,
+  dictionary: List<Word> = [],
+  visits: List<Visit> = [],
+}
+
+pub fn date_of(day: Int) -> Date { Date.from_day_number(time.DayNumber(day)) }
+
+// The letters that the tests' phrases use, in hiragana, katakana and half-width katakana.
+pub const alphabet: List<[Text; 3]> = [
+  ["ぱ", "パ", "ﾊﾟ"],
+  ["べ", "ベ", "ﾍﾞ"],
+  ["げ", "ゲ", "ｹﾞ"],
+  ["あ", "ア", "ｱ"],
+  ["い", "イ", "ｲ"],
+  ["か", "カ", "ｶ"],
+  ["と", "ト", "ﾄ"],
+  ["な", "ナ", "ﾅ"],
+  ["の", "ノ", "ﾉ"],
+  ["ふ", "フ", "ﾌ"],
+  ["ま", "マ", "ﾏ"],
+  ["ら", "ラ", "ﾗ"],
+  ["ん", "ン", "ﾝ"],
+]
+
+pub fn in_hiragana(text: Str) -> Text {
+  var result: Text = text
+  for letter in alphabet {
+    result = result.replace(letter[1], letter[0]).replace(letter[2], letter[0])
+  }
+
+  result
+}
+
+// Each spelling in hiragana, with the name of its term.
+fn spellings_of(words: [Word]) -> List<(Text, Text)> {
+  words.flat_map(word => (word.spellings + [word.name]).map(it => (in_hiragana(it), word.name)))
+}
+
+// Returns false, and changes nothing, if another term has one of the spellings.
+pub fn Model.define(edit self, word: Word) -> Bool {
+  others = @dictionary.filter(it => it.name != word.name)
+  taken = spellings_of(others).map(it => it.0)
+  if spellings_of([word]).any(it => taken.has(it.0)) { return false }
+  @dictionary = others + [word]
+  true
+}
+
+fn names_in(phrase: Str, spellings: [(Text, Text)]) -> List<Text> {
+  var rest = in_hiragana(phrase), names = List<Text>()
+  while rest.chars.first() is some(letter) {
+    if spellings.filter(it => rest.starts_with(it.0)).max_by(it => it.0.size) is some(longest) {
+      names.push(longest.1)
+      rest = rest[longest.0.size..]
+    } else {
+      rest = rest[letter.utf8_size()..]
+    }
+  }
+
+  names
+}
+
+// The days on which something was searched for, each with a session that did so.
+type Sightings = Set<(Int, Text)>
+
+// A term's sessions and everyone's, in a week and in the 28 days before it.
+data Week { now: Int, all_now: Int, before: Int, all_before: Int }
+
+fn week_ending(last: Int, term: Sightings, all: Sightings) -> Week {
+  Week {
+    now: term.count(it => last - 7 < it.0 <= last),
+    all_now: all.count(it => last - 7 < it.0 <= last),
+    before: term.count(it => last - 35 < it.0 <= last - 7),
+    all_before: all.count(it => last - 35 < it.0 <= last - 7),
+  }
+}
+
+// The square of the standard deviations by which `now` is off, rounded down, if each of the term's
+// sessions is as likely to fall in the week as anyone's.
+fn Week.surprise(self) -> Int {
+  tries = @now + @before
+  if tries == 0 or @all_now == 0 or @all_before == 0 { return 0 }
+  excess = @now * (@all_now + @all_before) - tries * @all_now
+  excess * excess / (tries * @all_now * @all_before)
+}
+
+// A numerator and a positive denominator.
+type Fraction = (Int, Int)
+
+fn is_at_least(a: Fraction, b: Fraction) -> Bool { a.0 * b.1 >= b.0 * a.1 }
+fn times(a: Fraction, b: Fraction) -> Fraction { (a.0 * b.0, a.1 * b.1) }
+
+fn Week.share(self) -> Fraction { (@now, @all_now) }
+fn Week.earlier_share(self) -> Fraction { (@before, @all_before) }
+
+fn Week.gain(self) -> Fraction {
+  (@now * @all_before - @before * @all_now, @all_now * @all_before)
+}
+
+fn Week.repeats(self, then: Week) -> Bool {
+  then.surprise() >= 4
+    and is_at_least(then.share(), times(then.earlier_share(), (5, 4)))
+    and is_at_least(then.gain(), times(@gain(), (1, 2)))
+}
+
+// The last day of each week that counts as the same season last year.
+fn Model.season(self) -> List<Int> {
+  Date { year, month, day } = date_of(@today)
+  same = Date.of(year - 1, month, day) else Date.of(year - 1, 2, 28) else panic("that's a date")
+  List.filled_by(29, i => same.day_number() - 14 + i)
+}
+
+pub data Item { term: Text, kind: Text, sessions: Int, expected: Int }
+
+pub data Lists is Json {
+  from: Date,
+  through: Date,
+  has_last_year: Bool,
+  rising: List<Item>,
+  seasonal: List<Item>,
+  fading: List<Item>,
+}
+
+// What GET /trends should reply.
+pub fn Model.lists(self) -> Lists {
+  spellings = spellings_of(@dictionary)
+  var everyone = Set<(Int, Text)>()
+  var sightings = Map<Text, Sightings>()
+  var splits = Map<Text, List<Text>>()
+  for visit in @visits {
+    everyone.add((visit.day, visit.session))
+    for name in splits.get_or_insert_by(visit.phrase, () => names_in(visit.phrase, spellings)) {
+      sightings.get_or_insert(name, Set()).add((visit.day, visit.session))
+    }
+  }
+
+  var found = List<(Text, Int, Item)>()  // each with its list and its surprise
+  for word in @dictionary {
+    seen = sightings.get(word.name) else continue
+    sessions = Set.of(seen.filter(it => @today - 7 < it.0 <= @today).map(it => it.1))
+    week = week_ending(@today, seen, everyone)
+    if word.kind == "ignored" or sessions.size < @min_sessions or week.surprise() < 9 { continue }
+
+    list = if is_at_least(week.share(), times(week.earlier_share(), (3, 2))) {
+      is_seasonal = @season().any(last => week.repeats(week_ending(last, seen, everyone)))
+      if is_seasonal { "seasonal" } else { "rising" }
+    } else if is_at_least(times(week.earlier_share(), (2, 3)), week.share()) {
+      "fading"
+    } else {
+      continue
+    }
+
+    expected = (2 * week.before * week.all_now + week.all_before) / (2 * week.all_before)
+    item = Item { term: word.name, kind: word.kind, sessions: week.now, expected }
+    found.push((list, week.surprise(), item))
+  }
+
+  found.sort_by(it => (-it.1, it.2.term[..]))
+  last_year = @season().map(last => week_ending(last, Set(), everyone))
+  Lists {
+    from: date_of(@today - 6),
+    through: date_of(@today),
+    has_last_year: last_year.any(week => week.all_now > 0 and week.all_before > 0),
+    rising: found.filter(it => it.0 == "rising").map(it => it.2),
+    seasonal: found.filter(it => it.0 == "seasonal").map(it => it.2),
+    fading: found.filter(it => it.0 == "fading").map(it => it.2),
+  }
+}
