@@ -157,3 +157,49 @@ test "the drawn histories fill every list, and have terms that only the minimum 
   expect shown.count(it => it.rising.size > 1) >= 4 and hidden >= 4
   expect shown.count(it => it.seasonal.size > 0) >= 4 and shown.count(it => it.fading.size > 0) >= 4
 }
+
+fn reply_for(site: Model) -> Text {
+  var body = ""
+  with_site(site, () => body = trends().body)
+  body
+}
+
+// Types each letter in any of its three forms.
+fn in_any_script(edit rng: Rng, text: Str) -> Text {
+  var typed = ""
+  for letter in text.chars {
+    forms = model.alphabet.first_where(it => it.has("{letter}"))
+    typed.add(if forms is some(known) { pick(edit rng, known) } else { "{letter}" })
+  }
+
+  typed
+}
+
+test "typing the searches and the dictionary in another script changes nothing" (seed: sim.Seed) {
+  var rng = random.new(seed)
+  site = draw_site(edit rng)
+  var retyped = copy site
+  for edit visit in retyped.visits { visit.phrase = in_any_script(edit rng, visit.phrase) }
+  for edit word in retyped.dictionary {
+    word.spellings = word.spellings.map(spelling => in_any_script(edit rng, spelling))
+  }
+
+  expect reply_for(retyped) == reply_for(site)
+}
+
+test "searching by other spellings of the same terms changes nothing" (seed: sim.Seed) {
+  var rng = random.new(seed)
+  var by_name = draw_site(edit rng)
+  var respelled = copy by_name
+
+  // Each phrase is replaced by one or two terms, which are kept apart so as not to make a third.
+  meanings = phrases.map(_ => rng.sample(by_name.dictionary, Size(rng.between(1, 2))))
+  for at in 0..by_name.visits.size {
+    meaning = meanings[phrases.find(by_name.visits[at].phrase) else continue]
+    spellings = meaning.map(word => pick(edit rng, word.spellings + [word.name]))
+    by_name.visits[at].phrase = meaning.map(word => word.name).join("の")
+    respelled.visits[at].phrase = in_any_script(edit rng, spellings.join("の"))
+  }
+
+  expect reply_for(respelled) == reply_for(by_name)
+}
