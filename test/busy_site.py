@@ -1,11 +1,13 @@
 #!/usr/bin/env python3
 """Runs the built server on a made-up site's searches, and on the largest requests that it allows.
 
-The counts are checked against a plain version here. Set TERMS and DAILY to try a larger site.
+The whole reply is checked against a plain version here. Set TERMS and DAILY to try a larger site.
 """
-import contextlib, datetime, http.client, json, os, random, subprocess, time, unicodedata
+import contextlib, datetime, http.client, json, math, os, random, subprocess, time, unicodedata
 import urllib.parse
+from collections import Counter, defaultdict
 from concurrent.futures import ThreadPoolExecutor
+from fractions import Fraction
 
 TERMS = int(os.environ.get("TERMS", 300))
 DAILY = int(os.environ.get("DAILY", 1000))  # searches a day
@@ -86,13 +88,17 @@ def terms_in(phrase, owners):
 
 
 def make_day(days_ago, staples):
-    """Hot pot peaks in this week of both years, malatang is new, and chocolate has just ended."""
+    """Hot pot peaks in this week of both years, malatang is new, and chocolate has just ended.
+
+    Four staples rise too, by different amounts, so that a list has an order.
+    """
     in_season = days_ago < 5 or 365 <= days_ago < 370
     planted = {
         "簡単トマト鍋": 60 if in_season else 5,
         "ﾄﾏﾄなべ": 20 if in_season else 2,
         "麻辣湯": 40 if days_ago < 5 else 0,
         "チョコ": 5 if days_ago < 7 else 60,
+        **{staple: 6 * rank if days_ago < 3 else 1 for rank, staple in enumerate(staples[:4], 1)},
     }
     phrases = [p for p, per_thousand in planted.items() for _ in range(DAILY * per_thousand // 1000)]
     while len(phrases) < DAILY:
@@ -101,17 +107,75 @@ def make_day(days_ago, staples):
     return [{"session": f"{rng.randrange(DAILY // 2):032x}", "phrase": p, "at": at} for p in phrases]
 
 
-def check(lists, history, dictionary):
+class Plain:
+    """The lists as README.md describes them. Days are ordinals, and the term None is any search."""
+
+    def __init__(self, dictionary):
+        self.terms = list(dictionary)
+        self.owners = {fold(s): name for name, others in dictionary.items() for s in [name, *others]}
+        self.counts = defaultdict(Counter)  # by term and day
+        self.recent = defaultdict(dict)  # the sessions themselves, for the last week
+
+    def add_day(self, days_ago, searches):
+        sessions = defaultdict(set)
+        for search in searches:
+            for term in [None, *terms_in(search["phrase"], self.owners)]:
+                sessions[term].add(search["session"])
+        for term, seen in sessions.items():
+            self.counts[term][NOW.toordinal() - days_ago] = len(seen)
+            if days_ago < 7:
+                self.recent[term][NOW.toordinal() - days_ago] = seen
+
+    def totals(self, term, last):
+        counts = [self.counts[term][last - ago] for ago in range(35)]
+        return sum(counts[:7]), sum(counts[7:])
+
+    def compare(self, term, last):
+        """Returns the week's share, the earlier share and the square of the standard deviations."""
+        (now, before), (all_now, all_before) = self.totals(term, last), self.totals(None, last)
+        if 0 in (now + before, all_now, all_before):
+            return 0, 0, 0
+        tries, chance = now + before, Fraction(all_now, all_now + all_before)
+        surprise = (now - tries * chance) ** 2 / (tries * chance * (1 - chance))
+        return Fraction(now, all_now), Fraction(before, all_before), surprise
+
+    def lists(self, date):
+        today = date.toordinal()
+        day = 28 if (date.month, date.day) == (2, 29) else date.day
+        year_ago = datetime.date(date.year - 1, date.month, day).toordinal()
+        season = range(year_ago - 14, year_ago + 15)
+        reply = {
+            "from": str(date - datetime.timedelta(days=6)), "through": str(date),
+            "has_last_year": any(all(self.totals(None, last)) for last in season),
+            "rising": [], "seasonal": [], "fading": [],
+        }
+        compared = {term: self.compare(term, today) for term in self.terms}
+        for term in sorted(self.terms, key=lambda term: (-math.floor(compared[term][2]), term)):
+            share, earlier, surprise = compared[term]
+            sessions = set().union(*(seen for day, seen in self.recent[term].items() if day > today - 7))
+            if surprise < 9 or len(sessions) < 5:
+                continue
+            if 2 * share >= 3 * earlier:
+                matched = any(
+                    then_surprise >= 4 and 4 * then >= 5 * before and 2 * (then - before) >= share - earlier
+                    for then, before, then_surprise in (self.compare(term, last) for last in season))
+                name = "seasonal" if matched else "rising"
+            elif 3 * share <= 2 * earlier:
+                name = "fading"
+            else:
+                continue
+            expected = math.floor(earlier * self.totals(None, today)[0] + Fraction(1, 2))
+            reply[name].append(
+                {"term": term, "kind": "dish", "sessions": self.totals(term, today)[0], "expected": expected})
+        return reply
+
+
+def check(lists, plain):
     assert "トマト鍋" in names(lists["seasonal"]) and "チョコ" in names(lists["fading"]), lists
-    owners = {fold(s): name for name, others in dictionary.items() for s in [name, *others]}
-    seen = {}
-    for search in history:
-        if lists["from"] <= search["at"][:10] <= lists["through"]:
-            for term in terms_in(search["phrase"], owners):
-                seen.setdefault(term, set()).add((search["at"], search["session"]))
-    for item in lists["rising"] + lists["seasonal"] + lists["fading"]:
-        assert item["sessions"] == len(seen[item["term"]]), item
-        assert len({session for _, session in seen[item["term"]]}) >= 5, item
+    through = datetime.date.fromisoformat(lists["through"])
+    assert NOW.date() <= through <= datetime.datetime.now(JAPAN).date(), lists  # Midnight may pass.
+    wanted = plain.lists(through)
+    assert lists == wanted, (lists, wanted)
 
 
 def largest_requests():
@@ -131,7 +195,7 @@ def main():
     staples = sorted({"".join(rng.choices(letters, k=rng.randint(3, 8))) for _ in range(TERMS * 2)})
     staples = rng.sample(staples, TERMS)
     dictionary = dict.fromkeys([*staples, "トマト", "鍋", "チョコ"], []) | {"トマト鍋": ["とまとなべ"]}
-    history = []
+    plain = Plain(dictionary | {"麻辣湯": []})
 
     with server(), ThreadPoolExecutor(8) as pool:
         with step(f"saving {len(dictionary)} terms"):
@@ -141,14 +205,13 @@ def main():
             for days_ago in days:
                 searches = make_day(days_ago, staples)
                 list(pool.map(post, [searches[at:at + 1000] for at in range(0, DAILY, 1000)]))
-                history += searches if days_ago < 7 else []
+                plain.add_day(days_ago, searches)
 
     with server():  # The first one was killed.
         with step("recounting for a new term"):
-            dictionary["麻辣湯"] = []
             put_term("麻辣湯")
             lists = lists_with("麻辣湯")
-        check(lists, history, dictionary)
+        check(lists, plain)
         print({name: len(lists[name]) for name in ["rising", "seasonal", "fading"]})
         with step("the largest requests"):
             largest_requests()
