@@ -158,10 +158,15 @@ test "the drawn histories fill every list, and have terms that only the minimum 
   expect shown.count(it => it.seasonal.size > 0) >= 4 and shown.count(it => it.fading.size > 0) >= 4
 }
 
+// Returns all that a new server sends the public about this site.
 fn reply_for(site: Model) -> Text {
-  var body = ""
-  with_site(site, () => body = trends().body)
-  body
+  var sent = ""
+  with_site(site, () => {
+    reply = trends()
+    sent = "{reply.status()}\n{reply.header_text}\n{reply.body}"
+  })
+
+  sent
 }
 
 // Types each letter in any of its three forms.
@@ -202,4 +207,26 @@ test "searching by other spellings of the same terms changes nothing" (seed: sim
   }
 
   expect reply_for(respelled) == reply_for(by_name)
+}
+
+test "the reply gives away no session ID, phrase or term below the minimum" (seed: sim.Seed) {
+  var rng = random.new(seed)
+  var site = draw_site(edit rng)
+  site.dictionary.push(Word { name: "河豚", kind: "ingredient" })
+
+  // Here the sessions have other IDs, in another order, and type more. Up to four of them search
+  // for 河豚 this week, and before that either everyone does or nobody.
+  var other = copy site, ids = List.filled_by(60, i => "secret-{i}")
+  rng.shuffle(edit ids)
+  (fans, was_popular) = (rng.between(1, 4), rng.chance(0.5))
+  for edit visit in other.visits {
+    number = visit.session[1..].to_int() else panic("a session is named by its number")
+    visit.session = ids[number]
+    visit.phrase += " 秘密{rng.below(3)}"
+    if (if visit.day > site.today - 7 { 10 <= number < 10 + fans } else { was_popular }) {
+      visit.phrase += "河豚"
+    }
+  }
+
+  expect reply_for(other) == reply_for(site)
 }

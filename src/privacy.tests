@@ -1,0 +1,19 @@
+// Searches are private, and the log isn't a place for them. histories.tests checks the public
+// reply.
+import server/scenarios { checkpoint, wait }
+import ./scenes { post, searches, send, site, with_hot_pot }
+
+with scenarios
+
+test "session IDs and phrases stay out of the log, even from a batch that's refused" {
+  with_hot_pot(() => {
+    since = checkpoint()
+    send(searches("鍋 secret-phrase", "secret-session", 20))
+    too_old = searches("secret-phrase", "secret-session", 1, days_ago: 421)
+    expect post(too_old).int_at("accepted") == 0
+    malformed = `{"searches":[{"session":"secret-session","phrase":"secret-phrase","at":"soon"}]}`
+    expect site().post("/searches", malformed).status() == 400
+    wait(1m)
+    expect since.places_reached(each("secret-session", "secret-phrase")).is_empty()
+  })
+}
