@@ -17,6 +17,12 @@ import ./retention
 import ./state { database }
 
 fn add_routes(edit router: http.Router<Text>, min_sessions: Size) {
+  // Every route but the lists needs a token.
+  claim before http.Router.adds(_, route, _) {
+    route.entry is :credential
+      or (route.text is "GET /trends" | "GET /healthz" and not route.writes)
+  }
+
   public.add_routes(edit router, min_sessions)
   router.with(access.editors_only(), group => dictionary.add_routes(edit group))
   router.with(access.site_only(), group => intake.add_routes(edit group))

@@ -1,6 +1,7 @@
 // The stored data, and the rules that every change to it follows.
 import server/saved_state { Tx }
 import server/store
+import ./access
 import ./days
 import ./edition { Edition }
 import ./search { SearchKey }
@@ -44,6 +45,12 @@ pub State is saved_state.Stored {
   }
 
   fn rules(before: State, after: State, edit tx: Tx) {
+    same_terms = after.terms.all_changes(before.terms, (_, _, _) => false)
+    tx.guard_rule("only editors change the dictionary", same_terms or tx.role == access.editor_role)
+
+    none_added = after.searches.all_changes(before.searches, (_, _, row) => row is none)
+    tx.guard_rule("only the site adds searches", none_added or tx.role == access.site_role)
+
     oldest = days.oldest_kept(days.day_of(tx.now))
     only_old = after.searches.all_changes(
       before.searches,

@@ -17,3 +17,30 @@ test "a search is kept for 420 days" {
   expect may_remove(Date { year: 2026, month: 1, day: 4 })
   expect not may_remove(Date { year: 2026, month: 1, day: 5 })
 }
+
+// Returns the roles that the rules let make this change, to a state with one term.
+fn roles_that_may(change: fn(edit State)) -> List<Int> {
+  var before = State {}
+  before.terms.put("鍋", Term { kind: :dish })
+  var after = copy before, allowed = List<Int>()
+  change(edit after)
+  for role in [0, access.site_role, access.editor_role] {
+    var tx = saved_state.fake_tx("someone", Clock.now(), role)
+    saved_state.run_rules(before, after, edit tx)
+    if tx.broken_rule is none { allowed.push(role) }
+  }
+
+  allowed
+}
+
+test "only an editor adds, replaces or removes a term" {
+  name = each("鍋", "パン")
+  expect roles_that_may(state => state.terms.put(name, Term { kind: :ignored }))
+    == [access.editor_role]
+  expect roles_that_may(state => state.terms.remove("鍋")) == [access.editor_role]
+}
+
+test "only the site adds a search" {
+  key: SearchKey = (days.day_of(Clock.now()), "s1", "鍋")
+  expect roles_that_may(state => state.searches.put(key, Searched {})) == [access.site_role]
+}

@@ -1,0 +1,24 @@
+// Who may call what. This finds the routes by itself, so it covers any that are added later.
+import server/access_test { Customer }
+import server/scenarios { anonymous }
+import ./scenes { editor, put_dish, searches, send, site, trends, with_server }
+
+with scenarios
+
+fn set_up(name: Str) -> Customer {
+  _ = put_dish(name)
+  send(searches(name, name, 1))
+  _ = trends()
+  Customer {
+    people: [editor(), site()],
+    refused: [
+      (site(), "/* except /searches /trends /healthz"),
+      (editor(), "/* except /terms/* /split /trends /healthz"),
+    ],
+  }
+}
+
+test "each token is refused by every route but its own" {
+  set_time_limit(5m)
+  access_test.run(with_server, set_up, [:shared("/*")])
+}
