@@ -282,20 +282,6 @@ test "any text will do as a session's ID" {
   })
 }
 
-test "posts and edits at the same time are all counted, once" {
-  with_hot_pot(() => {
-    simulate(only: [], () => {
-      _ = tasks.all(
-        () => send(searches("鍋", "a", 20)),
-        () => send(searches("ナベ", "a", 25)),
-        () => put_dish("鍋", ["なべ"]),
-      )
-    })
-
-    expect rising() == ["鍋 25"]
-  })
-}
-
 test "whatever fails, accepted searches are kept, and a retry counts once" {
   with_hot_pot(() => {
     batch = searches("鍋", "a", 20)

@@ -1,0 +1,83 @@
+// Requests at the same time. Each scene is as small as it can be, so that many orders are tried.
+import tasks
+import server/scenarios { anonymous, becomes_true, set_disk_fault, wait }
+import ./scenes { editor, listed, put_dish, rising, searches, send, term_path, with_server }
+
+with scenarios
+
+// The earlier weeks have just enough sessions for five in this one to be a rise.
+fn with_quiet_site(scene: fn()) {
+  with_server(() => {
+    _ = put_dish("鍋")
+    send(searches("簡単", "other", 9, days_ago: 14))
+    scene()
+  })
+}
+
+test "two posts at once count a session that's in both just once" {
+  with_quiet_site(() => {
+    simulate(only: [], () => {
+      _ = tasks.all(() => send(searches("鍋", "a", 5)), () => send(searches("鍋 簡単", "a", 6)))
+    })
+
+    expect rising() == ["鍋 6"]
+  })
+}
+
+test "a post is counted under a spelling that's added at the same time" {
+  with_quiet_site(() => {
+    simulate(only: [], () => {
+      _ = tasks.all(() => send(searches("ナベ", "a", 5)), () => put_dish("鍋", ["なべ"]).status())
+    })
+
+    expect rising() == ["鍋 5"]
+  })
+}
+
+// Each choice of who starts first gets its own orders.
+test "posts and edits at the same time are all counted, once" {
+  (first, step) = (each(0..3), each(1, 2))
+  with_quiet_site(() => {
+    simulate(only: [], () => {
+      _ = tasks.map_index(3, i => match (first + i * step) % 3 {
+        0 => send(searches("鍋", "a", 5))
+        1 => send(searches("ナベ", "a", 7))
+        else => _ = put_dish("鍋", ["なべ"])
+      })
+    })
+
+    expect rising() == ["鍋 7"]
+  })
+}
+
+// On a slow disk, the second change and the reads fall before, during and after the first's
+// recount.
+test "a change during a recount isn't missed, and the public only sees whole lists" {
+  (edits_first, delay) = (each(true, false), 100ms * each(0..16))
+  with_quiet_site(() => {
+    send(searches("簡単", "more", 40, days_ago: 14))
+    send(searches("鍋", "a", 5) + searches("ナベ", "b", 2))
+    expect rising() == ["鍋 5"]
+
+    set_disk_fault(:slow(300ms))
+    (_, _, seen) = tasks.all(
+      () => {
+        if edits_first { wait(delay) }
+        send(searches("鍋", "c", 1) + searches("ナベ", "d", 4))
+      },
+      () => {
+        if not edits_first { wait(delay) }
+        put_dish("鍋", ["なべ"])
+      },
+      () => List.filled_by(20, _ => {
+        wait(200ms)
+        listed(anonymous().get("/trends"), "rising")
+      }),
+    )
+
+    // These are the counts with neither change, with one of them and with both.
+    between = if edits_first { "鍋 7" } else { "鍋 6" }
+    expect seen.all(list => list == ["鍋 5"] or list == [between] or list == ["鍋 12"])
+    expect becomes_true(30s, () => rising() == ["鍋 12"])
+  })
+}
