@@ -8,18 +8,21 @@ fn sessions_on(day: Date, count: Size) -> List<Text> {
   List.filled_by(count, i => "{day}/{i.zero_pad(4)}")
 }
 
+const others: List<Text> = List.filled_by(1000, i => "other/{i.zero_pad(4)}")
+
 // `searchers` gives the sessions that search for a term on a day. Others make the day's traffic up
-// to about 1,000.
+// to 1,000.
 fn edition_of(entries: [Entry], searchers: fn(TermId, Date) -> List<Text>) -> Edition {
   var counted = List<Frozen<DayCounts>>()
   for day in recent_days(today) + season_days(today) {
-    var searches = List<(Text, TermId)>(), tally = Tally(entries.size, min_sessions)
+    var searches = List<(Text, TermId)>(), tally = Tally(day, entries.size, min_sessions)
     for id in 0..entries.size {
       for session in searchers(id, day) { searches.push((session, id)) }
     }
 
     for (session, id) in searches.sorted() { tally.add(session, [id]) }
-    counted.push(Frozen.of(DayCounts { ..tally.finish(), all: 1000 }))
+    for other in others[tally.finish().all..] { tally.add(other, []) }
+    counted.push(Frozen.of(tally.finish()))
   }
 
   compile(today, entries, History { recent: copy counted[..35], season: copy counted[35..] })

@@ -92,7 +92,7 @@ const page_size = 1000
 
 // The table has a day's searches in the order of their sessions, as a Tally needs them.
 fn count_day(snapshot: Frozen<State>, words: Vocabulary, source: Source) -> DayCounts {
-  var counting = Tally(words.entries.size, source.sample_size), last: SearchKey? = none
+  var counting = Tally(source.day, words.entries.size, source.sample_size), last: SearchKey? = none
   loop {
     page = store.read_state(copy snapshot, state => {
       state.searches.all().under(source.day).after(last).limit(page_size).keys()

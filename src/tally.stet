@@ -1,4 +1,5 @@
 // Counts the sessions that searched for each term in one day.
+import time { Date }
 import ./splitting { TermId }
 
 // Counts different sessions without keeping them all, by taking them in order. Only proofs have
@@ -17,7 +18,10 @@ pub type Counter {
   claim @sessions == 0 or @seen.has(@latest)
 
 fn Counter.add(edit self, session: Str, sample_size: Size) {
-  claim @seen == if (old @seen).has(session) { old @seen } else { old @seen + [session] }
+  claim @seen == with_session(old @seen, session)
+  claim if old @sample == first_few(old @seen, sample_size) {
+    @sample == first_few(@seen, sample_size)
+  }
 
   if session < @latest { panic("sessions come in order") }
   if @sessions > 0 and session == @latest { return }
@@ -27,31 +31,118 @@ fn Counter.add(edit self, session: Str, sample_size: Size) {
   if @sample.size < sample_size { @sample.push(session) }
 }
 
-// A day that's being counted.
-pub type Tally { sample_size: Size, everyone: Counter, terms: List<Counter> }
+// A search, and the terms that were found in it. Only proofs keep these.
+pub spec data SplitSearch { session: Text, terms: List<TermId> }
 
-pub fn Tally.new(term_count: Size, sample_size: Size) -> Tally {
-  Tally { sample_size, everyone: Counter {}, terms: List.filled(term_count, Counter {}) }
+// The different sessions that searched for a term.
+pub spec fn searchers(searches: [SplitSearch], id: TermId) -> [Text] {
+  claim result.all_distinct(session => session)
+  claim every session: Text {
+    result.has(session)
+      == any search in searches { search.session == session and search.terms.has(id) }
+  }
+
+  last = searches.last() else return []
+  earlier = searchers(searches[..searches.size - 1], id)
+  if last.terms.has(id) { with_session(earlier, last.session) } else { earlier }
+}
+
+// The different sessions that searched for anything.
+pub spec fn visitors(searches: [SplitSearch]) -> [Text] {
+  claim result.all_distinct(session => session)
+  claim every session: Text {
+    result.has(session) == any search in searches { search.session == session }
+  }
+
+  last = searches.last() else return []
+  with_session(visitors(searches[..searches.size - 1]), last.session)
+}
+
+spec fn with_session(sessions: [Text], session: Text) -> [Text] {
+  if sessions.has(session) { sessions } else { sessions + [session] }
+}
+
+pub spec fn first_few(sessions: [Text], count: Size) -> [Text] {
+  sessions[..min(sessions.size, max(count, 0))]
+}
+
+// A day that's being counted.
+pub type Tally {
+  pub readonly day: Date,
+  pub readonly sample_size: Size,
+  pub readonly searches: ProofOnly<List<SplitSearch>> = proof_only([]),
+  everyone: Counter,
+  terms: List<Counter>,
+}
+  claim @everyone.seen == visitors(@searches)
+  claim every id, counter in @terms {
+    counter.seen == searchers(@searches, id)
+      and counter.sample == first_few(counter.seen, @sample_size)
+  }
+
+pub fn Tally.new(day: Date, term_count: Size, sample_size: Size) -> Tally {
+  claim result.day == day and result.sample_size == sample_size and result.searches.is_empty()
+
+  Tally { day, sample_size, everyone: Counter {}, terms: List.filled(term_count, Counter {}) }
 }
 
 // Counts a search that had these terms. Searches have to come in the order of their sessions.
 pub fn Tally.add(edit self, session: Str, terms: [TermId]) {
+  claim @searches == old @searches + [SplitSearch { session, terms }]
+  claim @day == old @day and @sample_size == old @sample_size
+
   @everyone.add(session, 0)
-  for id in terms { @terms[id].add(session, @sample_size) }
+  for done, id in terms {
+    invariant @terms.size == old @terms.size
+    invariant every other, counter in @terms {
+      earlier = searchers(@searches, other)
+      counter.seen
+          == (if terms[..done].has(other) { with_session(earlier, session) } else { earlier })
+        and counter.sample == first_few(counter.seen, @sample_size)
+    }
+
+    @terms[id].add(session, @sample_size)
+  }
+
+  @searches = proof_only(@searches + [SplitSearch { session, terms }])
 }
 
-// A day that has been counted.
-pub data DayCounts {
-  all: Size,                         // the sessions that searched for anything
-  terms: List<Size>,                 // the sessions that searched for each term, by TermId
-  samples: Map<TermId, List<Text>>,  // some of each term's sessions
+// A day that has been counted. Only a Tally can make one.
+pub type DayCounts {
+  pub readonly day: Date,
+  pub readonly all: Size,
+  pub readonly terms: List<Size>,                 // by TermId
+  pub readonly samples: Map<TermId, List<Text>>,  // some of each term's sessions
+  pub readonly sample_size: Size,
+  pub readonly searches: ProofOnly<List<SplitSearch>>,
 }
+  // A session counts once for the day, and once for each term that it searched for.
+  claim @all == visitors(@searches).size
+  claim every id, count in @terms { count == searchers(@searches, id).size }
+
+  // A term's sample is as full as it can be, of sessions that did search for it.
+  claim every id in 0..@terms.size {
+    (@samples.get(id) else []) == first_few(searchers(@searches, id), @sample_size)
+  }
 
 pub fn Tally.finish(self) -> DayCounts {
+  claim result.day == @day and result.sample_size == @sample_size and result.searches == @searches
+
   var samples = Map<TermId, List<Text>>()
   for id, counter in @terms {
+    invariant every other in 0..@terms.size {
+      (samples.get(other) else []) == if other < id { @terms[other].sample } else { [] }
+    }
+
     if not counter.sample.is_empty() { samples[id] = counter.sample }
   }
 
-  DayCounts { all: @everyone.sessions, terms: @terms.map(counter => counter.sessions), samples }
+  DayCounts {
+    day: @day,
+    all: @everyone.sessions,
+    terms: @terms.map(counter => counter.sessions),
+    samples,
+    sample_size: @sample_size,
+    searches: @searches,
+  }
 }

@@ -1,5 +1,7 @@
+const day = Date { year: 2027, month: 3, day: 1 }
+
 test "a session counts once for each of its terms" {
-  var tally = Tally(term_count: 3, sample_size: 1)
+  var tally = Tally(day, term_count: 3, sample_size: 1)
   tally.add("ann", [0, 0, 1])
   tally.add("ann", [0])
   tally.add("bo", [0])
@@ -12,7 +14,7 @@ test "a session counts once for each of its terms" {
 type Few = Int where 0 <= it < 5
 
 test "counts agree with sets of sessions" (searches: List<(Few, Few)>, sample_size: Few) {
-  var tally = Tally(term_count: 5, sample_size)
+  var tally = Tally(day, term_count: 5, sample_size)
   for (session, id) in searches.sorted() { tally.add("s{session}", [id]) }
   counts = tally.finish()
 
