@@ -13,12 +13,22 @@ pub type Splitter { ids: Map<List<u8>, TermId> = Map(), beginnings: Set<List<u8>
     every size in 1..spelling.size + 1 { @beginnings.has(spelling[..size]) }
   }
 
-pub fn Splitter.new() -> Splitter { Splitter {} }
+pub fn Splitter.new() -> Splitter {
+  claim every spelling: List<u8> { result.owner(spelling) is none }
+
+  Splitter {}
+}
+
+// The term that a spelling stands for.
+pub spec fn Splitter.owner(self, spelling: [u8]) -> TermId? { @ids.get(spelling) }
 
 // The spelling has to be folded, as phrases are.
 pub fn Splitter.add(edit self, spelling: [u8], id: TermId) {
   claim @ids.get(spelling) == some(id)
   claim every other, owner in old @ids { other == spelling or @ids.get(other) == some(owner) }
+  claim every other: List<u8> {
+    other == spelling or @owner(other) == (old self).owner(other)
+  }
 
   for size in 1..spelling.size + 1 { @beginnings.add(copy spelling[..size]) }
   @ids[copy spelling] = id

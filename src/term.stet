@@ -15,6 +15,11 @@ pub data Term { kind: Kind, spellings: Spellings = [] }
 
 // Returns each different way to write this term, once they're folded.
 pub fn Term.folded_spellings(self, name: Str) -> List<Text> {
+  claim result.has(fold(name)) and every spelling in @spellings { result.has(fold(spelling)) }
+  claim every known in result {
+    known == fold(name) or any spelling in @spellings { known == fold(spelling) }
+  }
+
   var folded: List<Text> = [fold(name)]
   for spelling in @spellings { folded.push_unique(fold(spelling)) }
   folded

@@ -14,10 +14,28 @@ pub type Vocabulary {
 pub fn Vocabulary.new() -> Vocabulary { Vocabulary {} }
 
 pub fn Vocabulary.of(state: State) -> Vocabulary {
+  spec terms = state.terms.entries()
+
+  // Each of the dictionary's terms has one ID.
+  claim result.entries.size == terms.size
+  claim every id, (name, entry) in terms { result.entries[id] == Entry { name, kind: entry.kind } }
+
+  // Each of their spellings is loaded, and stands for a term that has it. Nothing else is loaded.
+  claim every (name, entry) in terms {
+    every spelling in entry.folded_spellings(name) {
+      result.splitter.owner(spelling.bytes) is not none
+    }
+  }
+
+  claim every spelling: List<u8> {
+    if result.splitter.owner(spelling) is some(id) {
+      id < terms.size
+        and any known in terms[id].1.folded_spellings(terms[id].0) { known.bytes == spelling }
+    }
+  }
+
   var vocabulary = Vocabulary {}
-  for row in state.terms.all() {
-    name = row.key()
-    entry = row.value()
+  for (name, entry) in state.terms.all().to_list() {
     for spelling in entry.folded_spellings(name) {
       vocabulary.splitter.add(spelling, vocabulary.entries.size)
     }
@@ -30,5 +48,8 @@ pub fn Vocabulary.of(state: State) -> Vocabulary {
 
 // Returns the terms in a folded phrase, in order, with any repeats and those that are ignored.
 pub fn Vocabulary.terms_in(self, phrase: Str) -> List<TermId> {
+  // A search for just one of a term's spellings counts for that term, and for no other.
+  claim if not phrase.is_empty() and @splitter.owner(phrase.bytes) is some(id) { result == [id] }
+
   @splitter.split(phrase).map(found => found.id)
 }
