@@ -1,15 +1,35 @@
 // The service's calendar. A day runs from midnight to midnight in Japan.
-import time { Date }
+import time { Date, epoch_day }
 
 const japan_offset = 9h  // Japan has no summer time.
 
 pub fn day_of(moment: Moment) -> Date { time.date(moment + japan_offset) }
 
 pub fn plus(day: Date, count: Int) -> Date {
+  claim epoch_day(result) == epoch_day(day) + count
+
   day.plus_days(count) else panic("the clock is far from the ends of the calendar")
+}
+
+pub fn year_before(day: Date) -> Date {
+  // It's the same date last year, or February 28 for a leap day.
+  claim result.year == day.year - 1 and result.month == day.month
+  claim result.day == if day.month == 2 and day.day == 29 { 28 } else { day.day }
+  claim 365 <= epoch_day(day) - epoch_day(result) <= 366
+
+  day.plus_months(-12) else panic("the clock is far from the year 0")
+}
+
+// Whether these are just the days with the numbers from `first` through `last`, in order.
+pub spec fn run_from(dates: [Date], first: Int, last: Int) -> Bool {
+  dates.size == last - first + 1 and every i, date in dates { epoch_day(date) == first + i }
 }
 
 // This is a little more than the lists look back.
 const days_kept = 420
 
-pub fn oldest_kept(today: Date) -> Date { plus(today, -days_kept) }
+pub fn oldest_kept(today: Date) -> Date {
+  claim epoch_day(result) == epoch_day(today) - 420
+
+  plus(today, -days_kept)
+}

@@ -1,5 +1,5 @@
 // Works out the lists from each day's counts.
-import time { Date }
+import time { Date, epoch_day }
 import ./days
 import ./edition { Edition, Listing }
 import ./splitting { TermId }
@@ -14,12 +14,26 @@ const compared_days = 5 * week_days
 // How far a season may move from year to year, with the weather or a feast such as the eel day.
 const season_slack_days = 14
 
-pub fn first_of_week(last_day: Date) -> Date { days.plus(last_day, 1 - week_days) }
+pub fn first_of_week(last_day: Date) -> Date {
+  claim epoch_day(result) == epoch_day(last_day) - 6
 
-pub fn recent_days(today: Date) -> List<Date> { days.plus(today, 1 - compared_days).through(today) }
+  days.plus(last_day, 1 - week_days)
+}
+
+pub fn recent_days(today: Date) -> List<Date> {
+  claim days.run_from(result, epoch_day(today) - 34, epoch_day(today))
+
+  days.plus(today, 1 - compared_days).through(today)
+}
 
 pub fn season_days(today: Date) -> List<Date> {
-  year_ago = today.plus_months(-12) else panic("the clock is far from the year 0")
+  spec same_date = epoch_day(days.year_before(today))
+  claim days.run_from(result, same_date - 14 - 34, same_date + 14)
+
+  // No day that the lists need is old enough to be forgotten.
+  claim every day in result { epoch_day(day) >= epoch_day(today) - 420 }
+
+  year_ago = days.year_before(today)
   first = days.plus(year_ago, 1 - compared_days - season_slack_days)
   first.through(days.plus(year_ago, season_slack_days))
 }
