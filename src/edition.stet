@@ -28,6 +28,9 @@ pub fn Edition.new(last_day: Date, has_last_year: Bool, take listings: List<List
   Edition { last_day, has_last_year, listings }
 }
 
+// Claims may look at every listing.
+pub spec fn Edition.saved(self) -> [Listing] { @listings }
+
 // The minimum is applied as a list is read, since it may have been raised after this was saved.
 pub fn Edition.public_list(self, trend: Trend, min_sessions: Int) -> List<Listing> {
   claim every listing in result {

@@ -3,7 +3,7 @@ import time { Date, epoch_day }
 import ./days
 import ./edition { Edition, Listing }
 import ./splitting { TermId }
-import ./tally { DayCounts }
+import ./tally { DayCounts, searchers }
 import ./trend { Comparison, Count, Share }
 import ./vocabulary { Entry }
 
@@ -42,8 +42,23 @@ pub fn season_days(today: Date) -> List<Date> {
 // sample of as many sessions as the minimum.
 pub data History { recent: List<Frozen<DayCounts>>, season: List<Frozen<DayCounts>> }
 
+pub spec fn History.is_for(self, today: Date) -> Bool {
+  same_date = epoch_day(days.year_before(today))
+  covers(@recent, epoch_day(today) - 34, epoch_day(today))
+    and covers(@season, same_date - 48, same_date + 14)
+}
+
 // Lists the terms that have a trend, with the most surprising first.
 pub fn compile(today: Date, entries: [Entry], history: History) -> Edition {
+  proved require history.is_for(today)
+
+  // The number that's held against the minimum is never more than the sessions that searched.
+  claim every listing in result.saved() {
+    any id, entry in entries {
+      entry.name == listing.term and history.has_sessions_for(listing, id, today)
+    }
+  }
+
   var ranked = List<(i128, Listing)>()
   for id, entry in entries {
     if entry.kind is :ignored { continue }
@@ -104,7 +119,80 @@ fn has_comparison(counts: [Frozen<DayCounts>]) -> Bool {
 // Adding up the days would let one session pass for seven. The samples are enough to tell whether
 // the minimum is reached: either one of them is full, or together they hold every session.
 fn different_sessions(week: [Frozen<DayCounts>], id: TermId) -> Size {
+  require every day in week { id < day.terms.size }
+  claim is_fair_count(result, week, id)
+
   var sessions = Set<Text>()
-  for day in week { sessions.extend(day.samples.get(id) else continue) }
+  for done, day in week {
+    invariant every session in sessions { all_searchers(week, id).has(session) }
+    invariant every earlier in week[..done] {
+      every session in earlier.sample_of(id) { sessions.has(session) }
+    }
+
+    sessions.extend(day.samples.get(id) else continue)
+  }
+
+  proof samples_give_a_fair_count(week, id, sessions.keys())
   sessions.size
+}
+
+// What the claims mean by their words. A day is given by its number, from `epoch_day`.
+
+spec fn covers(counted: [Frozen<DayCounts>], first: Int, last: Int) -> Bool {
+  counted.size == last - first + 1
+    and every i, counts in counted { epoch_day(counts.day) == first + i }
+}
+
+spec fn days_between(counted: [Frozen<DayCounts>], first: Int, last: Int) -> [Frozen<DayCounts>] {
+  oldest = counted.first() else return []
+  start = epoch_day(oldest.day)
+  if start <= first <= last < start + counted.size {
+    counted[first - start..last - start + 1]
+  } else {
+    []
+  }
+}
+
+// The different sessions that searched for a term on any of these days.
+spec fn all_searchers(counted: [Frozen<DayCounts>], id: TermId) -> [Text] {
+  claim result.all_distinct(session => session)
+  claim every counts in counted {
+    every session in searchers(counts.searches, id) { result.has(session) }
+  }
+
+  claim every session in result {
+    any counts in counted { searchers(counts.searches, id).has(session) }
+  }
+
+  searchers(counted.flat_map(counts => counts.searches), id)
+}
+
+// `count` is no more than the true number. If it's less, it still reaches each day's sample size.
+spec fn is_fair_count(count: Int, week: [Frozen<DayCounts>], id: TermId) -> Bool {
+  all = all_searchers(week, id).size
+  count == all or (count < all and any day in week { count >= day.sample_size })
+}
+
+spec fn History.has_sessions_for(self, listing: Listing, id: TermId, today: Date) -> Bool {
+  week = days_between(@recent, epoch_day(today) - 6, epoch_day(today))
+  is_fair_count(listing.different_sessions, week, id)
+}
+
+proof fn samples_give_a_fair_count(week: [Frozen<DayCounts>], id: TermId, sampled: [Text]) {
+  require sampled.all_distinct(session => session)
+  require every session in sampled { all_searchers(week, id).has(session) }
+  require every day in week {
+    every session in day.sample_of(id) { sampled.has(session) }
+  }
+
+  claim is_fair_count(sampled.size, week, id)
+
+  all = all_searchers(week, id)
+  pigeonhole(sampled, session => session, all)
+  if week.first_where(day => searchers(day.searches, id).size > day.sample_size) is some(busy) {
+    pigeonhole(busy.sample_of(id), session => session, sampled)
+  } else {
+    prove every day in week { day.sample_of(id) == searchers(day.searches, id) }
+    pigeonhole(all, session => session, sampled)
+  }
 }

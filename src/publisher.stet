@@ -39,6 +39,11 @@ type Publisher {
   // The days that the saved lists were made from.
   counted: Map<Source, Frozen<DayCounts>> = Map(),
 }
+  claim every source, counts in @counted { is_for(counts, source) }
+
+spec fn is_for(counts: DayCounts, source: Source) -> Bool {
+  counts.day == source.day and counts.sample_size == source.sample_size
+}
 
 // If this fails, the server starts `run` again, with a new Publisher.
 fn Publisher.refresh(edit self) {
@@ -56,11 +61,7 @@ fn Publisher.refresh(edit self) {
   if needed.all(source => @counted.has(source)) { return }
 
   @counted.retain((source, _) => needed.has(source))
-  history = History {
-    recent: recent.map(source => @counts(snapshot, source)),
-    season: season.map(source => @counts(snapshot, source)),
-  }
-
+  history = History { recent: @counts(snapshot, recent), season: @counts(snapshot, season) }
   latest = lists.compile(today, @words.entries, history)
   database.change(rules.no_caller(), (state, tx) => {
     tx.allow_when_full()
@@ -74,6 +75,10 @@ fn sources(
   today: Date,
   min_sessions: Size,
 ) -> List<Source> {
+  claim if succeeds {
+    result.size == dates.size and every i, source in result { source.day == dates[i] }
+  }
+
   store.read_state(copy snapshot, state => dates.map(day => Source {
     day,
     searches: state.searches.count_under(day),
@@ -81,17 +86,35 @@ fn sources(
   }))
 }
 
-fn Publisher.counts(edit self, snapshot: Frozen<State>, source: Source) -> Frozen<DayCounts> {
-  if @counted.get(source) is some(known) { return known }
-  fresh = Frozen.of(count_day(snapshot, @words, source))
-  @counted[source] = fresh
-  fresh
+fn Publisher.counts(
+  edit self,
+  snapshot: Frozen<State>,
+  needed: [Source],
+) -> List<Frozen<DayCounts>> {
+  claim if succeeds {
+    result.size == needed.size and every i, counts in result { is_for(counts, needed[i]) }
+  }
+
+  var found = List<Frozen<DayCounts>>()
+  for source in needed {
+    if @counted.get(source) is some(known) {
+      found.push(known)
+    } else {
+      fresh = Frozen.of(count_day(snapshot, @words, source))
+      @counted[source] = fresh
+      found.push(fresh)
+    }
+  }
+
+  found
 }
 
 const page_size = 1000
 
 // The table has a day's searches in the order of their sessions, as a Tally needs them.
 fn count_day(snapshot: Frozen<State>, words: Vocabulary, source: Source) -> DayCounts {
+  claim if succeeds { is_for(result, source) }
+
   var counting = Tally(source.day, words.entries.size, source.sample_size), last: SearchKey? = none
   loop {
     page = store.read_state(copy snapshot, state => {

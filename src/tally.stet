@@ -37,9 +37,9 @@ pub spec data SplitSearch { session: Text, terms: List<TermId> }
 // The different sessions that searched for a term.
 pub spec fn searchers(searches: [SplitSearch], id: TermId) -> [Text] {
   claim result.all_distinct(session => session)
-  claim every session: Text {
-    result.has(session)
-      == any search in searches { search.session == session and search.terms.has(id) }
+  claim every search in searches { not search.terms.has(id) or result.has(search.session) }
+  claim every session in result {
+    any search in searches { search.session == session and search.terms.has(id) }
   }
 
   last = searches.last() else return []
@@ -50,8 +50,9 @@ pub spec fn searchers(searches: [SplitSearch], id: TermId) -> [Text] {
 // The different sessions that searched for anything.
 pub spec fn visitors(searches: [SplitSearch]) -> [Text] {
   claim result.all_distinct(session => session)
-  claim every session: Text {
-    result.has(session) == any search in searches { search.session == session }
+  claim every search in searches { result.has(search.session) }
+  claim every session in result {
+    any search in searches { search.session == session }
   }
 
   last = searches.last() else return []
@@ -62,7 +63,7 @@ spec fn with_session(sessions: [Text], session: Text) -> [Text] {
   if sessions.has(session) { sessions } else { sessions + [session] }
 }
 
-pub spec fn first_few(sessions: [Text], count: Size) -> [Text] {
+spec fn first_few(sessions: [Text], count: Size) -> [Text] {
   sessions[..min(sessions.size, max(count, 0))]
 }
 
@@ -124,6 +125,10 @@ pub type DayCounts {
   claim every id in 0..@terms.size {
     (@samples.get(id) else []) == first_few(searchers(@searches, id), @sample_size)
   }
+
+pub spec fn DayCounts.sample_of(self, id: TermId) -> [Text] {
+  first_few(searchers(@searches, id), @sample_size)
+}
 
 pub fn Tally.finish(self) -> DayCounts {
   claim result.day == @day and result.sample_size == @sample_size and result.searches == @searches
