@@ -258,6 +258,14 @@ test "a session whose searches span two pages counts once" {
   })
 }
 
+test "no search is missed at the end of a page" {
+  count = each(999, 1000, 1001, 2000)
+  with_hot_pot(() => {
+    for batch in searches("鍋", "a", count, days_ago: 1).chunks(1000) { send(batch) }
+    expect rising() == ["鍋 {count}"]
+  })
+}
+
 // Counting relies on the store to order sessions as texts compare.
 test "any text will do as a session's ID" {
   ids: List<SessionId> = [

@@ -5,14 +5,14 @@
 // previous lists until the new ones are whole.
 import error
 import tasks
-import time { Date }
+import time { Date, epoch_day }
 import server/rules
 import server/store
 import ./days
 import ./lists { History }
 import ./search { SearchKey }
 import ./state { State, current, database }
-import ./tally { DayCounts, Tally }
+import ./tally { DayCounts, SplitSearch, Tally }
 import ./vocabulary { Vocabulary }
 
 pub fn run(min_sessions: Size) {
@@ -39,14 +39,18 @@ type Publisher {
   // The days that the saved lists were made from.
   counted: Map<Source, Frozen<DayCounts>> = Map(),
 }
-  claim every source, counts in @counted { is_for(counts, source) }
-
-spec fn is_for(counts: DayCounts, source: Source) -> Bool {
-  counts.day == source.day and counts.sample_size == source.sample_size
-}
+  // Counts are only reused for their own day, and never after the dictionary has changed.
+  claim every source, counts in @counted { is_for(counts, source) and was_stored(counts, @words) }
 
 // If this fails, the server starts `run` again, with a new Publisher.
 fn Publisher.refresh(edit self) {
+  // The week's samples are large enough to show that a term has reached the minimum.
+  claim before lists.compile(today, _, history) {
+    every counts in history.recent {
+      epoch_day(counts.day) <= epoch_day(today) - 7 or counts.sample_size == old @min_sessions
+    }
+  }
+
   snapshot = database.state()
   if @dictionary_version != snapshot.dictionary_version {
     @words = store.read_state(copy snapshot, state => Vocabulary.of(state))
@@ -76,7 +80,10 @@ fn sources(
   min_sessions: Size,
 ) -> List<Source> {
   claim if succeeds {
-    result.size == dates.size and every i, source in result { source.day == dates[i] }
+    result.size == dates.size and every i, source in result {
+      source.day == dates[i]
+        and (epoch_day(source.day) <= epoch_day(today) - 7 or source.sample_size == min_sessions)
+    }
   }
 
   store.read_state(copy snapshot, state => dates.map(day => Source {
@@ -92,7 +99,8 @@ fn Publisher.counts(
   needed: [Source],
 ) -> List<Frozen<DayCounts>> {
   claim if succeeds {
-    result.size == needed.size and every i, counts in result { is_for(counts, needed[i]) }
+    result.size == needed.size
+      and every i, counts in result { is_for(counts, needed[i]) and was_stored(counts, @words) }
   }
 
   var found = List<Frozen<DayCounts>>()
@@ -113,17 +121,46 @@ const page_size = 1000
 
 // The table has a day's searches in the order of their sessions, as a Tally needs them.
 fn count_day(snapshot: Frozen<State>, words: Vocabulary, source: Source) -> DayCounts {
-  claim if succeeds { is_for(result, source) }
+  claim if succeeds {
+    is_for(result, source) and is_from(result.searches, source.day, snapshot, words)
+  }
 
   var counting = Tally(source.day, words.entries.size, source.sample_size), last: SearchKey? = none
   loop {
-    page = store.read_state(copy snapshot, state => {
-      state.searches.all().under(source.day).after(last).limit(page_size).keys()
-    })
+    invariant counting.day == source.day and counting.sample_size == source.sample_size
+    invariant is_from(counting.searches, source.day, snapshot, words)
 
+    page = store.read_state(copy snapshot, state => page_of(state, source.day, last))
     for (_, session, phrase) in page { counting.add(session, words.terms_in(phrase)) }
     if page.size < page_size { return counting.finish() }
     last = page.last()
     if not tasks.yield_now() { fail error.other("stopped while counting") }
   }
+}
+
+fn page_of(state: State, day: Date, last: SearchKey?) -> List<SearchKey> {
+  claim every key in result { key.0 == day and state.searches.row(key) is not none }
+
+  state.searches.all().under(day).after(last).limit(page_size).keys()
+}
+
+spec fn is_for(counts: DayCounts, source: Source) -> Bool {
+  counts.day == source.day and counts.sample_size == source.sample_size
+}
+
+// Each search that was counted is one that's stored under that day, split by these words.
+spec fn is_from(searches: [SplitSearch], day: Date, state: State, words: Vocabulary) -> Bool {
+  every counted in searches {
+    any key: SearchKey {
+      state.searches.row(key) is not none
+        and key.0 == day
+        and key.1 == counted.session
+        and words.terms_in(key.2) == counted.terms
+    }
+  }
+}
+
+// The same, of the store as it was when they were counted.
+spec fn was_stored(counts: DayCounts, words: Vocabulary) -> Bool {
+  any state: State { is_from(counts.searches, counts.day, state, words) }
 }
