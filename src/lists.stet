@@ -1,10 +1,12 @@
 // Works out the lists from each day's counts.
+part proofs/lists
+
 import time { Date, epoch_day }
 import ./days
 import ./edition { Edition, Listing }
 import ./splitting { TermId }
-import ./tally { DayCounts, searchers }
-import ./trend { Comparison, Count, Share }
+import ./tally { DayCounts, searchers, visitors }
+import ./trend { Comparison, Count, Share, Trend }
 import ./vocabulary { Entry }
 
 // A week is compared with the four before it.
@@ -52,38 +54,73 @@ pub spec fn History.is_for(self, today: Date) -> Bool {
 pub fn compile(today: Date, entries: [Entry], history: History) -> Edition {
   proved require history.is_for(today)
 
-  // The number that's held against the minimum is never more than the sessions that searched.
+  // Each listing is right about one of the dictionary's terms.
   claim every listing in result.saved() {
-    any id, entry in entries {
-      entry.name == listing.term and history.has_sessions_for(listing, id, today)
+    any id, entry in entries { history.bears_out(listing, entry, id, today) }
+  }
+
+  // No term that has a trend is left out, unless it's ignored.
+  claim every id, entry in entries {
+    if entry.kind is not :ignored and history.trend_of(id, today) is not none {
+      any listing in result.saved() { history.bears_out(listing, entry, id, today) }
     }
   }
 
+  claim result.last_day == today
+
   var ranked = List<(i128, Listing)>()
   for id, entry in entries {
-    if entry.kind is :ignored { continue }
-    recent = compare(shares(history.recent, id))
-    found = trend.classify(recent, compare_each_week(shares(history.season, id))) else continue
-    ranked.push(
-      (
-        recent.surprise(),
-        Listing {
-          term: entry.name,
-          kind: entry.kind,
-          trend: found,
-          sessions: recent.week.term,
-          expected: recent.expected(),
-          different_sessions: different_sessions(history.recent.last_items(week_days), id),
-        },
-      )
-    )
+    invariant every (_, listing) in ranked {
+      any known, other in entries { history.bears_out(listing, other, known, today) }
+    }
+
+    invariant every known in 0..id {
+      if entries[known].kind is not :ignored and history.trend_of(known, today) is not none {
+        any (_, listing) in ranked { history.bears_out(listing, entries[known], known, today) }
+      }
+    }
+
+    if history.listing(entry, id, proof_only(today)) is some(found) { ranked.push(found) }
   }
 
   ranked.sort_by(((surprise, listing)) => (-surprise, listing.term[..]))
   Edition(today, has_comparison(history.season), ranked.map(((_, listing)) => copy listing))
 }
 
+// Returns a term's listing and how surprising it is, or none if it isn't to be listed.
+fn History.listing(self, entry: Entry, id: TermId, today: ProofOnly<Date>) -> (i128, Listing)? {
+  proved require @is_for(today)
+  claim match result {
+    some((_, listing)) => @bears_out(listing, entry, id, today)
+    none => entry.kind is :ignored or @trend_of(id, today) is none
+  }
+
+  if entry.kind is :ignored { return none }
+  (this_year, season) = (shares(@recent, id), shares(@season, id))
+  (recent, last_year) = (compare(this_year), compare_each_week(season))
+  proof is_that_week(recent, this_year, @recent, id, 0)
+  prove recent == week_ending(@recent, id, epoch_day(today))
+  prove every first, week in last_year { week == @same_season(id, today)[first] } by {
+    is_that_week(week, season, @season, id, first)
+  }
+
+  prove last_year == @same_season(id, today)
+  found = try trend.classify(recent, last_year)
+  listing = Listing {
+    term: entry.name,
+    kind: entry.kind,
+    trend: found,
+    sessions: recent.week.term,
+    expected: recent.expected(),
+    different_sessions: different_sessions(@recent.last_items(week_days), id),
+  }
+
+  (recent.surprise(), listing)
+}
+
 fn shares(counts: [Frozen<DayCounts>], id: TermId) -> List<Share> {
+  claim are_shares_of(result, counts, id)
+
   counts.map(day => Share { term: Count(day.terms[id]), all: Count(day.all) })
 }
 
@@ -93,6 +130,7 @@ fn total(daily: [Share]) -> Share {
 
 fn compare(daily: [Share]) -> Comparison {
   require daily.size == compared_days
+  claim is_comparison_at(result, daily, 0)
 
   Comparison {
     week: total(daily.last_items(week_days)),
@@ -103,6 +141,8 @@ fn compare(daily: [Share]) -> Comparison {
 // Every seven days in a row make a week, so that a short peak is whole in one of them.
 fn compare_each_week(daily: [Share]) -> List<Comparison> {
   require daily.size >= compared_days
+  claim result.size == daily.size - 34
+  claim every first, week in result { is_comparison_at(week, daily, first) }
 
   List.filled_by(
     daily.size - compared_days + 1,
@@ -173,26 +213,51 @@ spec fn is_fair_count(count: Int, week: [Frozen<DayCounts>], id: TermId) -> Bool
   count == all or (count < all and any day in week { count >= day.sample_size })
 }
 
-spec fn History.has_sessions_for(self, listing: Listing, id: TermId, today: Date) -> Bool {
-  week = days_between(@recent, epoch_day(today) - 6, epoch_day(today))
-  is_fair_count(listing.different_sessions, week, id)
+// A term's share of these days' sessions, with each counted once a day. Code that returns has no
+// total that's too large for a Count.
+spec fn share_of(counted: [Frozen<DayCounts>], id: TermId) -> Share {
+  Share {
+    term: counted.sum(counts => searchers(counts.searches, id).size).clamp(0, 1_000_000_000),
+    all: counted.sum(counts => visitors(counts.searches).size).clamp(0, 1_000_000_000),
+  }
 }
 
-proof fn samples_give_a_fair_count(week: [Frozen<DayCounts>], id: TermId, sampled: [Text]) {
-  require sampled.all_distinct(session => session)
-  require every session in sampled { all_searchers(week, id).has(session) }
-  require every day in week {
-    every session in day.sample_of(id) { sampled.has(session) }
+// The seven days that end on `last`, and the 28 before them.
+spec fn week_ending(counted: [Frozen<DayCounts>], id: TermId, last: Int) -> Comparison {
+  Comparison {
+    week: share_of(days_between(counted, last - 6, last), id),
+    before: share_of(days_between(counted, last - 34, last - 7), id),
   }
+}
 
-  claim is_fair_count(sampled.size, week, id)
+// Each week that ends within 14 days of the same date last year.
+spec fn History.same_season(self, id: TermId, today: Date) -> [Comparison] {
+  same_date = epoch_day(days.year_before(today))
+  range_list(same_date - 14, same_date + 15).map(last => week_ending(@season, id, last))
+}
 
-  all = all_searchers(week, id)
-  pigeonhole(sampled, session => session, all)
-  if week.first_where(day => searchers(day.searches, id).size > day.sample_size) is some(busy) {
-    pigeonhole(busy.sample_of(id), session => session, sampled)
+spec fn History.trend_of(self, id: TermId, today: Date) -> Trend? {
+  now = week_ending(@recent, id, epoch_day(today))
+  if trend.rose(now) {
+    if any then in @same_season(id, today) { trend.matches(then, now) } {
+      :seasonal
+    } else {
+      :rising
+    }
+  } else if trend.fell(now) {
+    :fading
   } else {
-    prove every day in week { day.sample_of(id) == searchers(day.searches, id) }
-    pigeonhole(all, session => session, sampled)
+    none
   }
+}
+
+spec fn History.bears_out(self, listing: Listing, entry: Entry, id: TermId, today: Date) -> Bool {
+  week = days_between(@recent, epoch_day(today) - 6, epoch_day(today))
+  listing.term == entry.name
+    and listing.kind == entry.kind
+    and entry.kind is not :ignored
+    and some(listing.trend) == @trend_of(id, today)
+    and listing.sessions == share_of(week, id).term
+    and trend.is_expected(listing.expected, week_ending(@recent, id, epoch_day(today)))
+    and is_fair_count(listing.different_sessions, week, id)
 }

@@ -28,6 +28,7 @@ pub fn Comparison.surprise(self) -> i128 {
 // The sessions that the week would have had at the earlier share, to the nearest whole one.
 pub fn Comparison.expected(self) -> Int {
   require @before.all > 0
+  claim is_expected(result, self)
 
   (@before.term * @week.all + @before.all / 2) / @before.all
 }
@@ -83,19 +84,24 @@ spec fn is_beyond_chance(a: Share, b: Share, deviations: Int) -> Bool {
   variance > 0 and lead(a, b) * lead(a, b) >= deviations * deviations * variance
 }
 
-spec fn rose(it: Comparison) -> Bool {
+pub spec fn rose(it: Comparison) -> Bool {
   2 * it.week.term * it.before.all >= 3 * it.before.term * it.week.all
     and is_beyond_chance(it.week, it.before, 3)
 }
 
-spec fn fell(it: Comparison) -> Bool {
+pub spec fn fell(it: Comparison) -> Bool {
   3 * it.week.term * it.before.all <= 2 * it.before.term * it.week.all
     and is_beyond_chance(it.before, it.week, 3)
 }
 
-spec fn matches(then: Comparison, now: Comparison) -> Bool {
+pub spec fn matches(then: Comparison, now: Comparison) -> Bool {
   4 * then.week.term * then.before.all >= 5 * then.before.term * then.week.all
     and is_beyond_chance(then.week, then.before, 2)
     and 2 * lead(then.week, then.before) * (now.week.all * now.before.all)
       >= lead(now.week, now.before) * (then.week.all * then.before.all)
+}
+
+// `sessions` is within a half of the week's traffic times the earlier share.
+pub spec fn is_expected(sessions: Int, it: Comparison) -> Bool {
+  -it.before.all <= 2 * (sessions * it.before.all - it.before.term * it.week.all) <= it.before.all
 }

@@ -1,0 +1,60 @@
+// Steps toward the claims in lists.stet.
+part of lists
+
+proof fn samples_give_a_fair_count(week: [Frozen<DayCounts>], id: TermId, sampled: [Text]) {
+  require sampled.all_distinct(session => session)
+  require every session in sampled { all_searchers(week, id).has(session) }
+  require every day in week {
+    every session in day.sample_of(id) { sampled.has(session) }
+  }
+
+  claim is_fair_count(sampled.size, week, id)
+
+  all = all_searchers(week, id)
+  pigeonhole(sampled, session => session, all)
+  if week.first_where(day => searchers(day.searches, id).size > day.sample_size) is some(busy) {
+    pigeonhole(busy.sample_of(id), session => session, sampled)
+  } else {
+    prove every day in week { day.sample_of(id) == searchers(day.searches, id) }
+    pigeonhole(all, session => session, sampled)
+  }
+}
+
+spec fn are_shares_of(daily: [Share], counted: [Frozen<DayCounts>], id: TermId) -> Bool {
+  daily.size == counted.size and every i, day in daily {
+    day.term == searchers(counted[i].searches, id).size
+      and day.all == visitors(counted[i].searches).size
+  }
+}
+
+spec fn is_total(share: Share, daily: [Share]) -> Bool {
+  share.term == daily.sum(day => day.term) and share.all == daily.sum(day => day.all)
+}
+
+spec fn is_comparison_at(it: Comparison, daily: [Share], first: Int) -> Bool {
+  0 <= first <= daily.size - 35
+    and is_total(it.before, daily[first..first + 28])
+    and is_total(it.week, daily[first + 28..first + 35])
+}
+
+proof fn totals_agree(share: Share, daily: [Share], counted: [Frozen<DayCounts>], id: TermId) {
+  require are_shares_of(daily, counted, id), is_total(share, daily)
+  claim share == share_of(counted, id)
+
+  prove daily.sum(day => day.term) == counted.sum(counts => searchers(counts.searches, id).size)
+  prove daily.sum(day => day.all) == counted.sum(counts => visitors(counts.searches).size)
+}
+
+proof fn is_that_week(
+  it: Comparison,
+  daily: [Share],
+  counted: [Frozen<DayCounts>],
+  id: TermId,
+  first: Int,
+) {
+  require are_shares_of(daily, counted, id), is_comparison_at(it, daily, first)
+  claim it == week_ending(counted, id, epoch_day(counted[0].day) + first + 34)
+
+  totals_agree(it.before, daily[first..first + 28], counted[first..first + 28], id)
+  totals_agree(it.week, daily[first + 28..first + 35], counted[first + 28..first + 35], id)
+}
