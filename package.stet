@@ -8,3 +8,5 @@ limits src/main.stet
   may edit ($DATA or data) including $MORE_DATA
   // One module serves the public, and reads the lists for it.
   only src/public may use http.Anyone.admit, src/edition.Edition.public_list
+  // The saved lists only come from the code that's proved to make them.
+  only src/lists may use src/edition.Edition.new

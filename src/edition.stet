@@ -31,6 +31,10 @@ pub fn Edition.new(last_day: Date, has_last_year: Bool, take listings: List<List
 // Claims may look at every listing.
 pub spec fn Edition.saved(self) -> [Listing] { @listings }
 
+pub spec fn Edition.reaching(self, min_sessions: Int) -> [Listing] {
+  @listings.filter(listing => listing.different_sessions >= min_sessions)
+}
+
 // The minimum is applied as a list is read, since it may have been raised after this was saved.
 pub fn Edition.public_list(self, trend: Trend, min_sessions: Int) -> List<Listing> {
   claim every listing in result {
@@ -40,6 +44,8 @@ pub fn Edition.public_list(self, trend: Trend, min_sessions: Int) -> List<Listin
   claim every listing in @listings {
     if listing.different_sessions >= min_sessions and listing.trend == trend { result.has(listing) }
   }
+
+  claim result == @reaching(min_sessions).filter(listing => listing.trend == trend)
 
   @listings.filter(listing => listing.trend == trend and listing.different_sessions >= min_sessions)
 }

@@ -11,6 +11,7 @@ import server/saved_state_disk
 import ./access
 import ./dictionary
 import ./intake
+import ./privacy
 import ./public
 import ./publisher
 import ./retention

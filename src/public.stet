@@ -4,7 +4,7 @@ import json { Json }
 import time { Date }
 import server/http { Anyone, Request }
 import server/verbs { Verbs }
-import ./edition { Edition }
+import ./edition { Edition, Listing }
 import ./lists
 import ./state { State, current, database }
 import ./term { Kind }
@@ -16,9 +16,9 @@ pub fn add_routes(edit router: http.Router<Text>, min_sessions: Size) {
   })
 }
 
-data Item is Json { term: Text, kind: Kind, sessions: Int, expected: Int }
+pub data Item is Json { term: Text, kind: Kind, sessions: Int, expected: Int }
 
-data Trends is Json {
+pub data Trends is Json {
   from: Date,
   through: Date,
   has_last_year: Bool,
@@ -27,7 +27,15 @@ data Trends is Json {
   fading: List<Item>,
 }
 
-fn trends(state: State, min_sessions: Size) -> Trends {
+// privacy.stet proves what this doesn't depend on, so put any new logic here and not in the route.
+pub fn trends(state: State, min_sessions: Size) -> Trends {
+  claim fails == (state.editions.row(current) is none)
+  claim if succeeds and state.editions.row(current) is some(saved) {
+    shows(result.rising, :rising, saved, state, min_sessions)
+      and shows(result.seasonal, :seasonal, saved, state, min_sessions)
+      and shows(result.fading, :fading, saved, state, min_sessions)
+  }
+
   latest = state.editions.get(current) else fail error.new(503, code: "not_ready")
   Trends {
     from: lists.first_of_week(latest.last_day),
@@ -41,7 +49,39 @@ fn trends(state: State, min_sessions: Size) -> Trends {
 
 // A term that an editor has withdrawn goes at once, without waiting for the recount.
 fn items(state: State, latest: Edition, list: Trend, min_sessions: Size) -> List<Item> {
+  claim shows(result, list, latest, state, min_sessions)
+
   latest.public_list(list, min_sessions)
     .filter(it => state.terms.get(it.term) is some(entry) and entry.kind is not :ignored)
     .map(it => Item { term: it.term, kind: it.kind, sessions: it.sessions, expected: it.expected })
+}
+
+// The list has an item for each saved listing that belongs in it, and nothing else.
+spec fn shows(
+  list: [Item],
+  trend: Trend,
+  latest: Edition,
+  state: State,
+  min_sessions: Size,
+) -> Bool {
+  wanted = latest.saved().filter(
+    it => it.trend == trend and it.different_sessions >= min_sessions and is_in_use(state, it.term)
+  )
+  (every item in list {
+    any listing in wanted { item.repeats(listing) }
+  })
+    and every listing in wanted {
+      any item in list { item.repeats(listing) }
+    }
+}
+
+spec fn is_in_use(state: State, name: Text) -> Bool {
+  state.terms.row(name) is some(entry) and entry.kind is :dish | :ingredient
+}
+
+spec fn Item.repeats(self, listing: Listing) -> Bool {
+  @term == listing.term
+    and @kind == listing.kind
+    and @sessions == listing.sessions
+    and @expected == listing.expected
 }
