@@ -3,7 +3,14 @@ import time { Date, epoch_day }
 
 const japan_offset = 9h  // Japan has no summer time.
 
-pub fn day_of(moment: Moment) -> Date { time.date(moment + japan_offset) }
+pub fn day_of(moment: Moment) -> Date {
+  // This covers the years 1970 to 9998.
+  claim if 0 <= moment.seconds() < 253_370_764_800 {
+    epoch_day(result) == (moment.seconds() + 9 * 3600) / 86_400
+  }
+
+  time.date(moment + japan_offset)
+}
 
 pub fn plus(day: Date, count: Int) -> Date {
   claim epoch_day(result) == epoch_day(day) + count

@@ -29,6 +29,10 @@ const clock_tolerance = 5m
 
 // Fails with a Refusal if the search can't be counted.
 pub fn Search.key(self, now: Moment) -> SearchKey {
+  claim if succeeds {
+    result == (days.day_of(@at else now), @session, fold(@phrase))
+  }
+
   moment = @at else now
   if moment > now + clock_tolerance { fail Refusal.in_the_future }
   day = days.day_of(moment)
