@@ -1,5 +1,6 @@
 // Who may call what. This finds the routes by itself, so it covers any that are added later.
 import server/access_test { Customer }
+import server/request_search
 import server/scenarios { anonymous }
 import ./scenes { editor, put_dish, searches, send, site, trends, with_server }
 
@@ -21,4 +22,9 @@ fn set_up(name: Str) -> Customer {
 test "each token is refused by every route but its own" {
   set_time_limit(5m)
   access_test.run(with_server, set_up, [:shared("/*")])
+}
+
+test "no request breaks a rule of the store, or gets a 500" (seed: request_search.Seed) {
+  set_time_limit(5m)
+  request_search.run(with_server, seed, set_up, requests: 200)
 }

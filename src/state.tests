@@ -44,3 +44,12 @@ test "only the site adds a search" {
   key: SearchKey = (days.day_of(Clock.now()), "s1", "鍋")
   expect roles_that_may(state => state.searches.put(key, Searched {})) == [access.site_role]
 }
+
+// The route looks for a clash first, so no request gets this far.
+test "the store itself won't give a spelling to two terms, in either script" {
+  var state = State {}
+  state.terms.put("唐揚げ", Term { kind: :dish, spellings: ["からあげ"] })
+  expect state.terms.has_conflict("カラアゲ", Term { kind: :dish })
+  expect state.terms.has_conflict("竜田揚げ", Term { kind: :dish, spellings: ["ｶﾗｱｹﾞ"] })
+  expect not state.terms.has_conflict("唐揚げ", Term { kind: :dish, spellings: ["カラアゲ"] })
+}
