@@ -127,7 +127,6 @@ fn count_day(snapshot: Frozen<State>, words: Vocabulary, source: Source) -> DayC
 
   var counting = Tally(source.day, words.entries.size, source.sample_size), last: SearchKey? = none
   loop {
-    invariant counting.day == source.day and counting.sample_size == source.sample_size
     invariant is_from(counting.searches, source.day, snapshot, words)
 
     page = store.read_state(copy snapshot, state => page_of(state, source.day, last))

@@ -94,7 +94,6 @@ pub fn Tally.add(edit self, session: Str, terms: [TermId]) {
 
   @everyone.add(session, 0)
   for done, id in terms {
-    invariant @terms.size == old @terms.size
     invariant every other, counter in @terms {
       earlier = searchers(@searches, other)
       counter.seen

@@ -35,10 +35,15 @@ pub fn Vocabulary.of(state: State) -> Vocabulary {
   }
 
   var vocabulary = Vocabulary {}
-  for (name, entry) in state.terms.all().to_list() {
-    for spelling in entry.folded_spellings(name) {
-      vocabulary.splitter.add(spelling, vocabulary.entries.size)
+  for id, (name, entry) in state.terms.all().to_list() {
+    // The proof is found without this, but only by a long search.
+    invariant every i in 0..id {
+      every spelling in terms[i].1.folded_spellings(terms[i].0) {
+        vocabulary.splitter.owner(spelling.bytes) is not none
+      }
     }
+
+    for spelling in entry.folded_spellings(name) { vocabulary.splitter.add(spelling, id) }
 
     vocabulary.entries.push(Entry { name, kind: entry.kind })
   }

@@ -15,6 +15,7 @@ proof fn samples_give_a_fair_count(week: [Frozen<DayCounts>], id: TermId, sample
   if week.first_where(day => searchers(day.searches, id).size > day.sample_size) is some(busy) {
     pigeonhole(busy.sample_of(id), session => session, sampled)
   } else {
+    // No sample was cut short, so between them they have every session.
     prove every day in week { day.sample_of(id) == searchers(day.searches, id) }
     pigeonhole(all, session => session, sampled)
   }
@@ -37,14 +38,6 @@ spec fn is_comparison_at(it: Comparison, daily: [Share], first: Int) -> Bool {
     and is_total(it.week, daily[first + 28..first + 35])
 }
 
-proof fn totals_agree(share: Share, daily: [Share], counted: [Frozen<DayCounts>], id: TermId) {
-  require are_shares_of(daily, counted, id), is_total(share, daily)
-  claim share == share_of(counted, id)
-
-  prove daily.sum(day => day.term) == counted.sum(counts => searchers(counts.searches, id).size)
-  prove daily.sum(day => day.all) == counted.sum(counts => visitors(counts.searches).size)
-}
-
 proof fn is_that_week(
   it: Comparison,
   daily: [Share],
@@ -54,7 +47,4 @@ proof fn is_that_week(
 ) {
   require are_shares_of(daily, counted, id), is_comparison_at(it, daily, first)
   claim it == week_ending(counted, id, epoch_day(counted[0].day) + first + 34)
-
-  totals_agree(it.before, daily[first..first + 28], counted[first..first + 28], id)
-  totals_agree(it.week, daily[first + 28..first + 35], counted[first + 28..first + 35], id)
 }
