@@ -21,6 +21,7 @@
 5. A rise that matches last year's is called seasonal, and never a surprise.
 6. A search that the service accepted isn't lost while the lists need it, even in a crash.
 7. Only editors change the dictionary, and only the site posts searches.
+8. No session ID or phrase is shown to the public, or written to the log.
 
 ## Other rules
 - Voicing marks, small kana and the long vowel mark aren't folded away: カキ isn't カギ. Kanji and
@@ -30,6 +31,8 @@
 - A term is addressed by its exact name. To rename it, or merge it into another, remove it first.
 - A term that's removed or ignored leaves the lists at once. Other edits wait for the recount.
 - A search that matches no term still counts toward all sessions.
+- A list is ordered by the square of each term's standard deviations, rounded down to a whole number.
+  Terms that tie go by name.
 - A fall is fading whether or not it also happened last year.
 - On February 29, the same date last year is February 28.
 - Old searches are removed by the machine's clock, so one that's set far ahead erases history.

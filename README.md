@@ -82,23 +82,27 @@ server under 300 MB of memory.
 
 ## What's proved, and what's tested
 
-Proved:
-- A list that's read for the public has every saved entry of its kind whose number of different
-  sessions reaches the minimum, and no others. Working out that number is only tested.
-- A term's counter for a day counts each session that it's given exactly once. That the sessions come
-  in order is checked on every call. Feeding it the day's searches is only tested.
-- Splitting takes the longest spelling at each place, without overlaps, and misses none that begins
-  outside another match. Loading the dictionary's spellings for it is only tested.
-- Each katakana letter from ァ to ヶ is turned into its hiragana twin. The rest of folding, such as
-  widths and voicing marks, is only tested.
-- Given the shares, a term is rising, seasonal or fading exactly as the table says, and one with the
-  same numbers as a week of last year's season is never `rising`. Choosing the weeks and adding up
-  their days is only tested.
-- No route or job removes a search from the oldest day that's kept, or a later one. That this is 420
-  days ago, and older than any that the lists need, is only tested.
+The proofs are about calls that return, and take the store's word for what its tables do.
 
-Checked at run time: the store refuses any change that would give a spelling to two terms.
+| Rule | Proved | Only tested |
+|-|-|-|
+| The minimum | The number that's saved with a listing is never more than the different sessions counted for its term in the week, and reaches the minimum if they do. Each public list has just the saved listings of its kind that reach the minimum, less the terms that were removed or ignored | That `MIN_SESSIONS` is the minimum that's passed in, and that the lists that were worked out are the ones saved |
+| Privacy | The reply to `GET /trends`, or its refusal, is the same whatever searches are stored and whatever listings below the minimum were saved. It's made from the saved lists and the dictionary | That the route sends that reply, and that the saved lists don't change with session IDs, the rest of a phrase or a term below the minimum. That neither IDs nor phrases reach the log |
+| Once a day | A day's counts have each session once, and once for each of its terms. Each search that's counted was stored under that day, and split by the vocabulary in use. That holds for reused counts too | That paging through a day misses no search, that a day is recounted when it gets more, and that the vocabulary is reloaded after an edit |
+| Spellings | Each katakana letter from ァ to ヶ becomes its hiragana twin. The splitter is loaded with every folded spelling in the dictionary and no others, each for a term that has it | The rest of folding, such as widths and voicing marks, and so that retyping a search leaves the lists as they were |
+| Longest match | Splitting takes the longest spelling at each place, without overlaps, and misses none that begins outside another match | |
+| The lists | Given the days' counts, a term that isn't ignored is rising, seasonal or fading exactly as the table says, with the right `sessions` and `expected`. The weeks are the right ones on every date, including leap days. A term with the same numbers as a week of last year's season is never `rising` | The order of the lists, and the reply's `from`, `through` and `has_last_year` |
+| No search is lost | Each search in a batch is either put in the store, under its day in Japan, its session and its folded phrase, or reported. No route or job removes one until it's over 420 days old, and the lists need none that old | Which searches are refused, that old ones are removed, and that accepted ones outlast crashes, disk faults and simultaneous requests |
+| Who may call | Every route but `GET /trends` and `GET /healthz` needs a token | Which token. The test finds the routes by itself, so it covers new ones |
 
-Only tested: who may call each route, the order of the lists, recounts after an edit, and keeping
-accepted searches through crashes, disk faults and simultaneous requests. test/busy_site.py checks
-the built server's counts against a plain version, and sends it the largest requests.
+The privacy proof says nothing of how long a reply takes. And every session counts toward the site's
+traffic, whatever it searched for, so the number of sessions does affect the lists.
+
+Checked at run time:
+- The store refuses any change that would give a spelling to two terms, any change to the dictionary
+  that isn't an editor's, and any search that doesn't come from the site.
+- Counting checks that a day's sessions come in order, which the proof of once a day relies on.
+
+src/model.tests is a slow, plain version of the service that shares no code with it, and
+src/histories.tests compares the whole reply with it on drawn histories. test/busy_site.py does the
+same for the built server, with a plain version of its own, and sends it the largest requests.

@@ -39,7 +39,7 @@ type Publisher {
   // The days that the saved lists were made from.
   counted: Map<Source, Frozen<DayCounts>> = Map(),
 }
-  // Counts are only reused for their own day, and never after the dictionary has changed.
+  // Counts are only reused for their own day, and with the vocabulary that they were made by.
   claim every source, counts in @counted { is_for(counts, source) and was_stored(counts, @words) }
 
 // If this fails, the server starts `run` again, with a new Publisher.
