@@ -33,10 +33,10 @@ pub fn rare_terms_change_no_reply(
   one: Edition,
   other: Edition,
 ) -> ProofOnly<Bool> fails nothing {
-  claim if one.last_day == other.last_day
-      and one.has_last_year == other.has_last_year
-      and one.reaching(min_sessions) == other.reaching(min_sessions) {
-    result
+  claim result
+
+  if one.last_day != other.last_day or one.has_last_year != other.has_last_year {
+    return proof_only(true)
   }
 
   prove if one.reaching(min_sessions) == other.reaching(min_sessions) {
@@ -49,5 +49,5 @@ pub fn rare_terms_change_no_reply(
   before = outcome(state, min_sessions)
   state.editions.put(current, other)
   after = outcome(state, min_sessions)
-  proof_only(identical(before, after))
+  proof_only(one.reaching(min_sessions) != other.reaching(min_sessions) or identical(before, after))
 }
