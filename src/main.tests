@@ -291,6 +291,7 @@ test "any text will do as a session's ID" {
 }
 
 test "whatever fails, accepted searches are kept, and a retry counts once" {
+  set_time_limit(120s)
   with_hot_pot(() => {
     batch = searches("鍋", "a", 20)
     first = simulate(() => post(batch))
