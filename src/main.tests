@@ -102,6 +102,17 @@ test "an editor sees how a phrase is split" {
   })
 }
 
+test "a large dictionary doesn't keep an editor from seeing how a phrase is split" {
+  with_server(() => {
+    for name in ["a", "b", "鍋"] {
+      expect put_dish(name, List.filled_by(100, i => "{name}{i}" + "ﷺ".repeat(61))).status() == 201
+    }
+
+    expect editor().get("/split?phrase={"鍋".percent_encode()}").body
+      == `{"folded":"鍋","terms":[{"name":"鍋","kind":"dish"}]}`
+  })
+}
+
 test "only the site posts searches" {
   with_server(() => {
     for stranger in [anonymous(), editor(), bearer("eve", "a-token-that-nobody-issued")] {
