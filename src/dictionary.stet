@@ -6,7 +6,7 @@ import server/verbs { Verbs }
 import ./search
 import ./state { database }
 import ./term { Kind, Spelling, Spellings, Term }
-import ./vocabulary { Entry, Vocabulary }
+import ./vocabulary { Entry }
 
 pub fn add_routes(edit router: http.Router<Text>) {
   router.read("GET /terms", list)
@@ -86,8 +86,5 @@ data Split is Json { folded: Text, terms: List<Entry> }
 // Shows an editor how a phrase would be counted, without counting it.
 fn split(_: SignedIn<Text>, request: Request, sample: Sample) -> Split {
   folded = error.check_field("phrase", search.folded_phrase(sample.phrase), "is too long")
-  database.read(request, state => {
-    words = Vocabulary.of(state)
-    Split { folded, terms: words.terms_in(folded).map(id => copy words.entries[id]) }
-  })
+  database.read(request, state => Split { folded, terms: vocabulary.entries_in(state, folded) })
 }

@@ -158,6 +158,33 @@ test "the drawn histories fill every list, and have terms that only the minimum 
   expect shown.count(it => it.seasonal.size > 0) >= 4 and shown.count(it => it.fading.size > 0) >= 4
 }
 
+// These take from one to four bytes, and there are few of them, so that spellings overlap.
+const letters: List<Text> = ["a", "é", "カ", "か", "鍋", "𩸽"]
+
+fn draw_text(edit rng: Rng, most: Size) -> Text {
+  var text = ""
+  for _ in 0..rng.between(1, most) { text.add(pick(edit rng, letters)) }
+  text
+}
+
+test "an editor is shown the model's split, whatever the dictionary" (seed: sim.Seed) {
+  var rng = random.new(seed), site = Model { today: 0 }
+  for _ in 0..12 {
+    name = draw_text(edit rng, 3)
+    _ = site.define(Word { name, kind: "dish", spellings: [draw_text(edit rng, 4)] })
+  }
+
+  typed = List.filled_by(10, _ => draw_text(edit rng, 12))
+  with_server(() => {
+    for word in site.dictionary { expect put_word(word) }
+    for phrase in typed {
+      reply = editor().get("/split?phrase={phrase.percent_encode()}")
+      shown = List.filled_by(Size(reply.int_at("terms.size")), i => reply.text_at("terms.{i}.name"))
+      expect shown == site.split(phrase)
+    }
+  })
+}
+
 // Returns all that a new server sends the public about this site.
 fn reply_for(site: Model) -> Text {
   var sent = ""

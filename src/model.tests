@@ -71,6 +71,9 @@ fn names_in(phrase: Str, spellings: [(Text, Text)]) -> List<Text> {
   names
 }
 
+// The terms that GET /split should find.
+pub fn Model.split(self, phrase: Str) -> List<Text> { names_in(phrase, spellings_of(@dictionary)) }
+
 // The days on which something was searched for, each with a session that did so.
 type Sightings = Set<(Int, Text)>
 

@@ -51,10 +51,32 @@ pub fn Vocabulary.of(state: State) -> Vocabulary {
   vocabulary
 }
 
+// Loads only the spellings that occur in this folded phrase, which is enough to split it. A term
+// gets an ID for each place where it occurs, so these can't be used for counting.
+fn Vocabulary.for_phrase(state: State, phrase: Str) -> Vocabulary {
+  var vocabulary = Vocabulary {}
+  for start in 0..phrase.size {
+    for end in start + 1..=phrase.size {
+      piece = phrase.slice(start, end) else continue  // It would cut a character in two.
+      (name, entry) = state.terms.find(it => it.spelling, piece) else continue
+      vocabulary.splitter.add(piece, vocabulary.entries.size)
+      vocabulary.entries.push(Entry { name, kind: entry.kind })
+    }
+  }
+
+  vocabulary
+}
+
 // Returns the terms in a folded phrase, in order, with any repeats and those that are ignored.
 pub fn Vocabulary.terms_in(self, phrase: Str) -> List<TermId> {
   // A search for just one of a term's spellings counts for that term, and for no other.
   claim if not phrase.is_empty() and @splitter.owner(phrase.bytes) is some(id) { result == [id] }
 
   @splitter.split(phrase).map(found => found.id)
+}
+
+// Splits one folded phrase as the whole dictionary would, without loading that.
+pub fn entries_in(state: State, phrase: Str) -> List<Entry> {
+  words = Vocabulary.for_phrase(state, phrase)
+  words.terms_in(phrase).map(id => copy words.entries[id])
 }
