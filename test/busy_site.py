@@ -48,8 +48,8 @@ def step(name):
 
 
 @contextlib.contextmanager
-def server():
-    settings = {"EDITOR_TOKENS": f"aiko:{EDITOR}", "SITE_TOKENS": f"web:{SITE}"}
+def server(**settings):
+    settings |= {"EDITOR_TOKENS": f"aiko:{EDITOR}", "SITE_TOKENS": f"web:{SITE}"}
     process = subprocess.Popen([os.environ["PROGRAM"]], env=os.environ | settings, stdout=subprocess.PIPE)
     try:
         assert b"ready" in process.stdout.readline()
@@ -190,6 +190,16 @@ def largest_requests():
     assert len(call("GET", "/terms?limit=1000", EDITOR)["terms"]) >= min(TERMS, 1000)
 
 
+def large_dictionary(pool, letters):
+    """The lists keep up with 200,000 ordinary spellings, and with a term of the longest ones."""
+    spellings = [[f"{''.join(rng.choices(letters, k=8))}{n}-{i}" for i in range(100)] for n in range(2000)]
+    list(pool.map(put_term, (own[0] for own in spellings), spellings))
+    put_term("長い名前", [f"{i:02}" + "\ufdfa" * 62 for i in range(100)])  # Each folds to 2 KB.
+    post([{"session": f"{i}", "phrase": "火鍋", "at": NOW.isoformat()} for i in range(DAILY)])
+    put_term("火鍋")
+    lists_with("火鍋")
+
+
 def main():
     letters = "アイウエオカキクケコサシスセソハヒフヘホラリルレロ"
     staples = sorted({"".join(rng.choices(letters, k=rng.randint(3, 8))) for _ in range(TERMS * 2)})
@@ -215,6 +225,9 @@ def main():
         print({name: len(lists[name]) for name in ["rising", "seasonal", "fading"]})
         with step("the largest requests"):
             largest_requests()
+
+    with server(STET_MEMORY="384M"), ThreadPoolExecutor(8) as pool, step("a large dictionary"):
+        large_dictionary(pool, letters)
 
 
 main()
