@@ -1,3 +1,7 @@
+import random
+import sim
+import tasks
+
 const words: List<Text> = [
   "とまと", "とまと鍋", "鍋", "鍋焼きうどん", "うどん", "すいか", "いか", "pot au feu",
 ]
@@ -22,3 +26,18 @@ expect found_in("とまと鍋焼きうどん") == ["とまと鍋", "うどん"]
 
 expect found_in(each("", "とま", "かれー")).is_empty()
 expect Splitter {}.split("とまと").is_empty()
+
+// Each dictionary has about 200 KB of spellings, which may be many short ones or a few long ones.
+test "a splitter's memory is in proportion to its spellings" (seed: sim.Seed) {
+  var rng = random.new(seed)
+  size = Size(16 << rng.below(8))
+  spellings = List.filled_by(200_000 / size, _ => List.filled_by(size, _ => u8(rng.below(256))))
+  allowed = (1 << 20) + spellings.size * (2 * size + 100)
+  found = tasks.isolated(limits: tasks.Limits { memory: allowed }, () => {
+    var splitter = Splitter {}
+    for id, spelling in spellings { splitter.add(spelling, id) }
+    splitter.split(spellings[0])
+  })
+
+  expect found == [Match { id: 0, start: 0, end: size }]
+}
