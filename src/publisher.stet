@@ -117,7 +117,9 @@ fn Publisher.counts(
   found
 }
 
-const page_size = 1000
+// A background task is stopped if it runs for 5 s without a pause. With the worst dictionary,
+// splitting one of the longest phrases takes several milliseconds.
+const page_size = 200
 
 // The table has a day's searches in the order of their sessions, as a Tally needs them.
 fn count_day(snapshot: Frozen<State>, words: Vocabulary, source: Source) -> DayCounts {

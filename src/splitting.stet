@@ -7,10 +7,10 @@ pub type TermId = Size
 // A spelling, and where it was found in a phrase, in bytes.
 pub data Match { id: TermId, start: Size, end: Size }
 
-// `beginnings` lets a search stop as soon as no spelling can match.
-pub type Splitter { ids: Map<List<u8>, TermId> = Map(), beginnings: Set<List<u8>> = Set() }
+// `sizes` has the sizes of the spellings that begin with each byte, so a search tries only those.
+pub type Splitter { ids: Map<List<u8>, TermId> = Map(), sizes: Map<u8, List<Size>> = Map() }
   claim every spelling, _ in @ids {
-    every size in 1..spelling.size + 1 { @beginnings.has(spelling[..size]) }
+    spelling.is_empty() or (@sizes.get(spelling[0]) is some(known) and known.has(spelling.size))
   }
 
 pub fn Splitter.new() -> Splitter {
@@ -30,7 +30,7 @@ pub fn Splitter.add(edit self, spelling: [u8], id: TermId) {
     other == spelling or @owner(other) == (old self).owner(other)
   }
 
-  for size in 1..spelling.size + 1 { @beginnings.add(copy spelling[..size]) }
+  if spelling.first() is some(first) { @sizes.get_or_insert(first, []).push_unique(spelling.size) }
   @ids[copy spelling] = id
 }
 
@@ -43,21 +43,23 @@ fn Splitter.longest_at(self, phrase: [u8], start: Size) -> Match? {
     none => @has_none_at(phrase, start)
   }
 
+  sizes = try @sizes.get(phrase[start])
   var longest: Match? = none
-  for end in start + 1..phrase.size + 1 {
-    invariant match longest {
-      some(found) => found.start == start and @is_longest(phrase[..end - 1], found)
-      none => @has_none_at(phrase[..end - 1], start)
+  for done, size in sizes {
+    invariant if longest is some(found) {
+      found.start == start < found.end <= phrase.size
+        and @ids.get(phrase[start..found.end]) == some(found.id)
     }
 
-    if not @beginnings.has(phrase[start..end]) {
-      prove every later in end..phrase.size + 1 { not @ids.has(phrase[start..later]) } by {
-        @has_every_beginning(phrase[start..later], end - start)
+    invariant every end in start + 1..phrase.size + 1 {
+      if sizes[..done].has(end - start) and @ids.has(phrase[start..end]) {
+        longest is some(found) and end <= found.end
       }
-
-      break
     }
 
+    if not 0 < size <= phrase.size - start { continue }
+    end = start + size
+    if longest is some(found) and end <= found.end { continue }
     if @ids.get(phrase[start..end]) is some(id) { longest = Match { id, start, end } }
   }
 
@@ -102,9 +104,4 @@ spec fn Splitter.has_none_at(self, phrase: [u8], start: Int) -> Bool {
 
 spec fn is_covered(matches: [Match], place: Int) -> Bool {
   any found in matches { found.start <= place < found.end }
-}
-
-proof fn Splitter.has_every_beginning(self, spelling: [u8], size: Size) {
-  require 1 <= size <= spelling.size
-  claim if @ids.has(spelling) { @beginnings.has(spelling[..size]) }
 }
