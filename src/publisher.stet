@@ -40,7 +40,7 @@ type Publisher {
   counted: Map<Source, Frozen<DayCounts>> = Map(),
 }
   // Counts are only reused for their own day, and with the vocabulary that they were made by.
-  claim every source, counts in @counted { is_for(counts, source) and was_stored(counts, @words) }
+  claim every source, counts in @counted { is_for(counts, source) and is_split_by(counts, @words) }
 
 // If this fails, the server starts `run` again, with a new Publisher.
 fn Publisher.refresh(edit self) {
@@ -100,7 +100,17 @@ fn Publisher.counts(
 ) -> List<Frozen<DayCounts>> {
   claim if succeeds {
     result.size == needed.size
-      and every i, counts in result { is_for(counts, needed[i]) and was_stored(counts, @words) }
+      and every i, counts in result { is_for(counts, needed[i]) and is_split_by(counts, @words) }
+  }
+
+  // What's returned is kept, and what's kept was either kept before or counted from this snapshot.
+  claim if succeeds {
+    every i, counts in result { identical(@counted.get(needed[i]), some(counts)) }
+  }
+
+  claim every source, counts in @counted {
+    identical((old @counted).get(source), some(counts))
+      or is_from(counts.searches, source.day, snapshot, @words)
   }
 
   var found = List<Frozen<DayCounts>>()
@@ -161,7 +171,9 @@ spec fn is_from(searches: [SplitSearch], day: Date, state: State, words: Vocabul
   }
 }
 
-// The same, of the store as it was when they were counted.
-spec fn was_stored(counts: DayCounts, words: Vocabulary) -> Bool {
-  any state: State { is_from(counts.searches, counts.day, state, words) }
+// Each search that was counted has the terms that these words find in some phrase.
+spec fn is_split_by(counts: DayCounts, words: Vocabulary) -> Bool {
+  every counted in counts.searches {
+    any phrase: Text { words.terms_in(phrase) == counted.terms }
+  }
 }
