@@ -10,7 +10,22 @@
   look like a surprise. The price is that phrases are stored with their session IDs, for 420 days.
 - **When does a rise match last year's?** When the term also rose within two weeks of the same date,
   by at least half as much. README.md has the exact thresholds, which nobody has yet tried on a real
-  site's searches.
+  site's searches. On a made-up site with no seasons, chance made 24 of 294 real surprises seasonal.
+  A higher bar for last year would cut that, but call more yearly favorites surprises. And a feast
+  that moves further, as the harvest moon does by 18 days in 2028, can be called a surprise.
+- **Should the service distrust its own clock?** It doesn't. A clock that's a week ahead starts to
+  erase searches that the lists need, at 5,000 a minute, and only a backup brings them back. It could
+  instead stop erasing after a jump until an operator agrees, and keep searches past 420 days meanwhile.
+- **Should a term be hidden while an edit to it is recounted?** It isn't. If an editor takes away the
+  spelling that brought it to the minimum, it stays listed with its old count until the recount ends.
+  Hiding it would make every edited term vanish for that long.
+- **Should one unreadable search cost the whole batch?** It does, with a 400 that names it. A site
+  that cuts a phrase inside an emoji, or sends an empty session, has to mend the batch and post it
+  again. The service could instead report that search in `rejected`.
+- **Should `has_last_year` wait for the whole season?** It doesn't. With just 365 days of logs it's
+  true, though the same week last year can't be compared yet.
+- **Should anything warn that the lists are stale?** Only the log does. If recounts keep failing, the
+  last lists are served with their own dates, and `/healthz` still says 200.
 
 ## Rules that must always hold
 1. A term that fewer than the minimum number of sessions searched for is never shown to the public.
@@ -22,6 +37,7 @@
 6. A search that the service accepted isn't lost while the lists need it, even in a crash.
 7. Only editors change the dictionary, and only the site posts searches.
 8. No session ID or phrase is shown to the public, or written to the log.
+9. Loading the dictionary takes memory in proportion to its spellings, and no request loads it all.
 
 ## Other rules
 - Voicing marks, small kana and the long vowel mark aren't folded away: カキ isn't カギ. Kanji and

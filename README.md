@@ -52,10 +52,11 @@ The reply has the week's dates and the three lists:
 フライパン from counting as パン.
 
 **A search** has a `session` of up to 128 bytes, a `phrase` of up to 200 characters, and optionally
-`at`, an RFC 3339 time that defaults to now. Use `at` to load last year's logs, and to make a retry
-safe across midnight. The reply's `rejected` has the `index` and `reason` of each search that wasn't
-stored: `blank_phrase`, `phrase_too_long`, `in_the_future` (by over five minutes) or `too_old` (over
-420 days). A malformed batch gets 400, and none of it is stored.
+`at`, an RFC 3339 time that defaults to now. Use `at` to load the last 414 days' logs, and to make a
+retry safe across midnight. The reply's `rejected` has the `index` and `reason` of each search that
+wasn't stored: `blank_phrase`, `phrase_too_long`, `in_the_future` (by over five minutes) or
+`too_old` (over 420 days). A malformed batch gets 400, and one of over 4 MB gets 413, and none of
+either is stored.
 
 ## How the lists are made
 
@@ -72,13 +73,14 @@ share would have given. The lists are empty until both periods have searches.
 | `seasonal` | Has risen like that, and also rose in the same week last year, moved by up to 14 days. That rise was at least 1.25 times, by two standard deviations, and gained at least half as much share |
 | `fading` | Is at most two thirds of what it was, by three standard deviations |
 
-While `has_last_year` is false there's nothing to call seasonal, so every rise is in `rising`. With
-thousands of terms, a few reach the foot of a list by chance.
+While `has_last_year` is false there's nothing to call seasonal, so every rise is in `rising`. It
+turns true once any week of last year's season can be compared, so with less than 414 days of
+searches a yearly favorite may still be in `rising`. About one steady term in 500 is listed by chance.
 
 The lists are made in the background, and usually follow a post within a few seconds. An edit to the
 dictionary applies to earlier searches too, and the previous lists are served until they've been
-recounted. With 20,000 terms and 100,000 searches a day, a recount took half a minute, and the
-server under 300 MB of memory.
+recounted. With 20,000 terms and 100,000 searches a day, a recount took 12 seconds, and the
+server under 150 MB of memory.
 
 ## What's proved, and what's tested
 
@@ -87,11 +89,11 @@ The proofs are about calls that return, and take the store's word for what its t
 | Rule | Proved | Only tested |
 |-|-|-|
 | The minimum | The number that's saved with a listing is never more than the different sessions counted for its term in the week, and reaches the minimum if they do. Each public list has just the saved listings of its kind that reach the minimum, less the terms that were removed or ignored | That `MIN_SESSIONS` is the minimum that's passed in, and that the lists that were worked out are the ones saved |
-| Privacy | The reply to `GET /trends`, or its refusal, is the same whatever searches are stored and whatever listings below the minimum were saved. It's made from the saved lists and the dictionary | That the route sends that reply, and that the saved lists don't change with session IDs, the rest of a phrase or a term below the minimum. That neither IDs nor phrases reach the log |
-| Once a day | A day's counts have each session once, and once for each of its terms. Each search that's counted was stored under that day, and split by the vocabulary in use. That holds for reused counts too | That paging through a day misses no search, that a day is recounted when it gets more, and that the vocabulary is reloaded after an edit |
+| Privacy | The reply to `GET /trends`, or its refusal, is the same whatever searches are stored and whatever listings below the minimum were saved. It's made from the saved lists and the dictionary | That the route sends that reply, and that the reply doesn't change with session IDs, the rest of a phrase or a term below the minimum. That neither IDs nor phrases reach the log |
+| Once a day | A day's counts have each session once, and once for each of its terms. Each search that's counted was stored under that day, and split by the vocabulary in use. Counts that are reused are that day's earlier ones, from the same vocabulary | That paging through a day misses no search, that a day is recounted when it gets more, and that the vocabulary is reloaded after an edit |
 | Spellings | Each katakana letter from ァ to ヶ becomes its hiragana twin. The splitter is loaded with every folded spelling in the dictionary and no others, each for a term that has it | The rest of folding, such as widths and voicing marks, and so that retyping a search leaves the lists as they were |
-| Longest match | Splitting takes the longest spelling at each place, without overlaps, and misses none that begins outside another match | |
-| The lists | Given the days' counts, a term that isn't ignored is rising, seasonal or fading exactly as the table says, with the right `sessions` and `expected`. The weeks are the right ones on every date, including leap days. A term with the same numbers as a week of last year's season is never `rising` | The order of the lists, and the reply's `from`, `through` and `has_last_year` |
+| Longest match | Splitting takes the longest spelling at each place, without overlaps, and misses none that begins outside another match | That every match is passed on to be counted, and that `GET /split` shows the same ones |
+| The lists | Given the days' counts, a term that isn't ignored is rising, seasonal or fading exactly as the table says, with the right `sessions` and `expected`. The weeks are the right ones on every date, including leap days. A term with the same numbers as a week of last year's season is never `rising` | The order of the lists, that no term is listed twice, and the reply's `from`, `through` and `has_last_year` |
 | No search is lost | Each search in a batch is either put in the store, under its day in Japan, its session and its folded phrase, or reported. No route or job removes one until it's over 420 days old, and the lists need none that old | Which searches are refused, that old ones are removed, and that accepted ones outlast crashes, disk faults and simultaneous requests |
 | Who may call | Every route but `GET /trends` and `GET /healthz` needs a token | Which token. The test finds the routes by itself, so it covers new ones |
 
@@ -105,4 +107,5 @@ Checked at run time:
 
 src/model.tests is a slow, plain version of the service that shares no code with it, and
 src/histories.tests compares the whole reply with it on drawn histories. test/busy_site.py does the
-same for the built server, with a plain version of its own, and sends it the largest requests.
+same for the built server, with a plain version of its own. It also sends the largest requests, and
+checks that the lists keep up with 200,000 spellings in 384 MB of memory.
