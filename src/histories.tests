@@ -5,7 +5,7 @@ import sim
 import time { Date }
 import server/scenarios { kill, move_clock, start }
 import ./model { Model, Visit, Word }
-import ./scenes { editor, send, term_path, trends, with_server }
+import ./scenes { editor, pick, send, term_path, trends, with_server }
 import ./search { Search, SessionId }
 
 with scenarios
@@ -29,8 +29,6 @@ const phrases: List<Text> = [
 
 // The days on each side of the ends of the week, and of the weeks before it.
 const edge_days = [0, 0, 0, 1, 3, 6, 6, 6, 7, 34, 35]
-
-fn pick<T: Copy>(edit rng: Rng, items: [T]) -> T { rng.choice(items) else panic("there are items") }
 
 // There are few sessions, so the same ones come back on other days and for other phrases.
 fn burst(edit rng: Rng, day: Int, phrase: Str, most: Size) -> List<Visit> {

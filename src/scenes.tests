@@ -1,5 +1,6 @@
 // Steps for the tests that run the real server on a simulated network, disk and clock.
 import json { Json }
+import random { Rng }
 import server/scenarios { Reply, TestClient, anonymous, as_user, wait }
 import ./main
 import ./search { Search, SessionId }
@@ -68,3 +69,5 @@ pub fn with_hot_pot(scene: fn()) {
 }
 
 pub fn rising() -> List<Text> { listed(trends(), "rising") }
+
+pub fn pick<T: Copy>(edit rng: Rng, items: [T]) -> T { rng.choice(items) else panic("there are items") }
