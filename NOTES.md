@@ -13,9 +13,6 @@
   site's searches. On a made-up site with no seasons, chance made 24 of 294 real surprises seasonal.
   A higher bar for last year would cut that, but call more yearly favorites surprises. And a feast
   that moves further, as the harvest moon does by 18 days in 2028, can be called a surprise.
-- **Should the service distrust its own clock?** It doesn't. A clock that's a week ahead starts to
-  erase searches that the lists need, at 5,000 a minute, and only a backup brings them back. It could
-  instead stop erasing after a jump until an operator agrees, and keep searches past 420 days meanwhile.
 - **Should a term be hidden while an edit to it is recounted?** It isn't. If an editor takes away the
   spelling that brought it to the minimum, it stays listed with its old count until the recount ends.
   Hiding it would make every edited term vanish for that long.
@@ -38,6 +35,7 @@
 7. Only editors change the dictionary, and only the site posts searches.
 8. No session ID or phrase is shown to the public, or written to the log.
 9. Loading the dictionary takes memory in proportion to its spellings, and no request loads it all.
+10. A clock that jumps, and is put right within six days, costs no search that the lists need.
 
 ## Other rules
 - Voicing marks, small kana and the long vowel mark aren't folded away: カキ isn't カギ. Kanji and
@@ -51,5 +49,7 @@
   Terms that tie go by name.
 - A fall is fading whether or not it also happened last year.
 - On February 29, the same date last year is February 28.
-- Old searches are removed by the machine's clock, so one that's set far ahead erases history.
+- A new store's first date isn't a jump.
+- A date counts as seen once a change is saved on it, so three days in which the disk takes no writes
+  end in a jump.
 - A token that's in both settings is the site's.

@@ -82,6 +82,25 @@ dictionary applies to earlier searches too, and the previous lists are served un
 recounted. With 20,000 terms and 100,000 searches a day, a recount took 12 seconds, and the
 server under 150 MB of memory.
 
+## Erasing, and a wrong clock
+
+A search is erased once it's over 420 days old by the machine's clock. The service can't know the
+true date, so it's wary of a *jump*, which is when today's date in Japan is more than two days from
+the last date that it saw, in either direction. Time spent stopped counts, and so does first opening
+data from a release that didn't watch the clock.
+
+After a jump nothing is erased until the seventh day after the new date. Another jump starts the wait
+again from its own date, and a restart doesn't shorten it. Then erasing goes on by itself. Each jump
+gets one line in the log, beside the store's own warning if the clock went back:
+
+    WARNING: clock jump from 2027-01-07 to 2029-03-17, so erasing waits for a week
+
+That has limits:
+- A clock that stays wrong for a week does erase. The week is by that clock too, so one that also runs
+  fast gets there sooner, and one that gains no more than two days at a time never jumps.
+- Posts and lists still go by the clock. A search without `at` keeps the date that the clock gave it,
+  and one with a true `at` may be rejected as `too_old` or `in_the_future`.
+
 ## What's proved, and what's tested
 
 The proofs are about calls that return, and take the store's word for what its tables do.
@@ -95,6 +114,7 @@ The proofs are about calls that return, and take the store's word for what its t
 | Longest match | Splitting takes the longest spelling at each place, without overlaps, and misses none that begins outside another match | That every match is passed on to be counted, and that `GET /split` shows the same ones |
 | The lists | Given the days' counts, a term that isn't ignored is rising, seasonal or fading exactly as the table says, with the right `sessions` and `expected`. The weeks are the right ones on every date, including leap days. A term with the same numbers as a week of last year's season is never `rising` | The order of the lists, that no term is listed twice, and the reply's `from`, `through` and `has_last_year` |
 | No search is lost | Each search in a batch is either put in the store, under its day in Japan, its session and its folded phrase, or reported. No route or job removes one until it's over 420 days old, and the lists need none that old | Which searches are refused, that old ones are removed, and that accepted ones outlast crashes, disk faults and simultaneous requests |
+| A wrong clock | No route or job removes a search at a jump, or before the seventh day after the last one that was saved. If a clock that was right is off by a fixed number of days for up to six days, that rule lets no day of last year's season be erased | That each jump is saved and logged once, across restarts and on an earlier release's data, that erasing goes on afterward, and a clock that's set wrong several times |
 | Who may call | Every route but `GET /trends` and `GET /healthz` needs a token | Which token. The test finds the routes by itself, so it covers new ones |
 
 The privacy proof says nothing of how long a reply takes. And every session counts toward the site's

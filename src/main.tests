@@ -5,8 +5,8 @@ import server/scenarios {
   start, wait,
 }
 import ./scenes {
-  bearer, editor, listed, post, put_dish, rising, searches, send, send_traffic, site, term_path,
-  trends, with_hot_pot, with_server,
+  bearer, editor, listed, post, put_dish, rising, run_after, searches, send, send_traffic, site,
+  term_path, trends, with_hot_pot, with_server,
 }
 import ./search { Search, SessionId }
 
@@ -334,8 +334,8 @@ test "searches are forgotten after 420 days" {
     send(searches("鍋", "a", 20) + searches("鍋", "b", 10, days_ago: 1))
     expect rising() == ["鍋 30"]
 
-    move_clock(24h * 420)
-    wait(2m)
+    // Erasing waits for a week after a jump.
+    for step in [413, 2, 2, 2, 1] { run_after(step) }
     move_clock(-24h * 420)
     send_traffic()
     expect rising() == ["鍋 20"]

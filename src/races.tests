@@ -1,7 +1,9 @@
 // Requests at the same time. Each scene is as small as it can be, so that many orders are tried.
 import tasks
-import server/scenarios { anonymous, becomes_true, set_disk_fault, wait }
-import ./scenes { editor, listed, put_dish, rising, searches, send, term_path, with_server }
+import server/scenarios { anonymous, becomes_true, move_clock, set_disk_fault, wait }
+import ./scenes {
+  editor, jumps_logged, listed, put_dish, rising, searches, send, term_path, with_server,
+}
 
 with scenarios
 
@@ -31,6 +33,17 @@ test "a post is counted under a spelling that's added at the same time" {
     })
 
     expect rising() == ["鍋 5"]
+  })
+}
+
+test "two posts at once just after the clock jumps log it once" {
+  with_quiet_site(() => {
+    move_clock(24h * 3)
+    simulate(only: [], () => {
+      _ = tasks.all(() => send(searches("鍋", "a", 5)), () => send(searches("鍋", "b", 1)))
+    })
+
+    expect rising() == ["鍋 6"] and jumps_logged() == 1
   })
 }
 

@@ -14,7 +14,10 @@ pub fn run() {
 }
 
 fn forget_old_searches(edit state: State, edit tx: Tx) {
-  oldest = days.oldest_kept(days.day_of(tx.now))
+  today = days.day_of(tx.now)
+  if not state.clock.allows_erasing(today) { return }
+
+  oldest = days.oldest_kept(today)
   spec before = state.searches
   for key in state.searches.all().before(oldest).limit(searches_per_minute).keys() {
     invariant every known: SearchKey {

@@ -2,8 +2,10 @@
 // back to see which are left.
 import random { Rng }
 import sim
-import server/scenarios { Checkpoint, checkpoint, kill, move_clock, start, wait }
-import ./scenes { listed, pick, rising, searches, send, send_traffic, trends, with_hot_pot }
+import server/scenarios { kill, move_clock, start, wait }
+import ./scenes {
+  jumps_logged, listed, pick, rising, run_after, searches, send, send_traffic, trends, with_hot_pot,
+}
 
 with scenarios
 
@@ -15,21 +17,11 @@ fn with_rising_hot_pot(scene: fn()) {
   })
 }
 
-// Moves the clock, and gives the server time to erase.
-fn run_after(day_count: Int) {
-  move_clock(24h * day_count)
-  wait(2m)
-}
-
 fn restart_after(day_count: Int) {
   kill()
   move_clock(24h * day_count)
   start([])
   wait(2m)
-}
-
-fn jumps_logged(since: Checkpoint) -> Int {
-  since.log_lines().count(line => line.contains("clock jump"))
 }
 
 fn lists_are_empty() -> Bool {
@@ -42,7 +34,7 @@ test "a clock that's far ahead for two minutes erases nothing, and each jump is 
     run_after(800)
     run_after(-800)
     expect trends().json_at("rising") == `[{"term":"鍋","kind":"dish","sessions":30,"expected":0}]`
-    expect jumps_logged(Checkpoint {}) == 2
+    expect jumps_logged() == 2
   })
 }
 
@@ -130,7 +122,7 @@ test "whatever the clock does, just the right days are erased and each jump is l
       eraser.pass(step)
     }
 
-    expect jumps_logged(Checkpoint {}) == eraser.jumps.size
+    expect jumps_logged() == eraser.jumps.size
     run_after(-eraser.today)
     send(searches("簡単", "again", 900, days_ago: 14))
     days_left = (1 - eraser.oldest_left).clamp(0, 7)

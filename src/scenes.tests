@@ -1,20 +1,16 @@
 // Steps for the tests that run the real server on a simulated network, disk and clock.
 import json { Json }
 import random { Rng }
-import server/scenarios { Reply, TestClient, anonymous, as_user, wait }
+import server/scenarios { Checkpoint, Reply, TestClient, anonymous, as_user, move_clock, wait }
 import ./main
 import ./search { Search, SessionId }
 
 const editor_token = "editor-token-for-tests"
 const site_token = "site-token-for-tests"
 
-pub fn with_server(scene: fn()) {
-  scenarios.run(
-    main.main,
-    settings: ["EDITOR_TOKENS=aiko:{editor_token}", "SITE_TOKENS=web:{site_token}"],
-    scene,
-  )
-}
+pub const tokens: [Str] = ["EDITOR_TOKENS=aiko:{editor_token}", "SITE_TOKENS=web:{site_token}"]
+
+pub fn with_server(scene: fn()) { scenarios.run(main.main, settings: tokens, scene) }
 
 pub fn bearer(name: Str, token: Str) -> TestClient {
   as_user(name).with_header("authorization", "Bearer {token}")
@@ -70,4 +66,16 @@ pub fn with_hot_pot(scene: fn()) {
 
 pub fn rising() -> List<Text> { listed(trends(), "rising") }
 
-pub fn pick<T: Copy>(edit rng: Rng, items: [T]) -> T { rng.choice(items) else panic("there are items") }
+// Moves the clock, and gives the server time to erase.
+pub fn run_after(day_count: Int) {
+  move_clock(24h * day_count)
+  wait(2m)
+}
+
+pub fn jumps_logged() -> Int {
+  Checkpoint {}.log_lines().count(it => it.contains("clock jump"))
+}
+
+pub fn pick<T: Copy>(edit rng: Rng, items: [T]) -> T {
+  rng.choice(items) else panic("there are items")
+}

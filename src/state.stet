@@ -4,6 +4,7 @@ import server/store
 import ./access
 import ./days
 import ./edition { Edition }
+import ./jumps { Watch }
 import ./search { SearchKey }
 import ./term { Term }
 
@@ -18,6 +19,18 @@ pub type State {
 
   // One row, under `current`. It's in a table since a change copies every other field.
   pub editions: store.Table<Text, Edition> = store.Table(),
+
+  // Every change brings this up to date. The publisher makes one at each start and on each new
+  // date.
+  pub readonly clock: Watch = Watch {},
+}
+
+// A store that has data but has seen no date was written by an earlier release.
+fn State.is_new(self) -> Bool {
+  @clock.last_seen is none
+    and @terms.size() == 0
+    and @searches.size() == 0
+    and @editions.size() == 0
 }
 
 pub const current = "current"
@@ -38,9 +51,21 @@ TermIndexes is store.Indexes<Text, Term> {
 pub State is saved_state.Stored {
   keeps_jobs = true
 
-  fn add_to_change(before: State, edit after: State, edit _tx: Tx) {
+  fn add_to_change(before: State, edit after: State, edit tx: Tx) {
     if not after.terms.all_changes(before.terms, (_, _, _) => false) {
       after.dictionary_version += 1
+    }
+
+    today = days.day_of(tx.now)
+    if before.is_new() {
+      after.clock = Watch { last_seen: today }
+      return
+    }
+
+    after.clock = before.clock.after_seeing(today)
+    if before.clock.is_jump(today) {
+      last = if before.clock.last_seen is some(date) { "{date}" } else { "an unknown date" }
+      tx.log_after_commit("WARNING: clock jump from {last} to {today}, so erasing waits for a week")
     }
   }
 
@@ -51,12 +76,20 @@ pub State is saved_state.Stored {
     none_added = after.searches.all_changes(before.searches, (_, _, row) => row is none)
     tx.guard_rule("only the site adds searches", none_added or tx.role == access.site_role)
 
-    oldest = days.oldest_kept(days.day_of(tx.now))
+    today = days.day_of(tx.now)
+    oldest = days.oldest_kept(today)
     only_old = after.searches.all_changes(
       before.searches,
       (key, _, row) => row is not none or key.0 < oldest,
     )
     kept_searches = tx.keeps_rule("a search is kept until it's too old to matter", only_old)
     proved require kept_searches
+
+    none_removed = after.searches.all_changes(before.searches, (_, _, row) => row is not none)
+    waited = tx.keeps_rule(
+      "nothing is erased for a week after the clock jumps",
+      none_removed or before.clock.allows_erasing(today),
+    )
+    proved require waited
   }
 }

@@ -1,9 +1,11 @@
 import time { Date }
 
+fn days_ago(count: Int) -> Date { days.plus(Date { year: 2027, month: 3, day: 1 }, -count) }
+
 // Returns whether the rules let a search from this day be removed, on 2027-03-01 in Japan.
-fn may_remove(day: Date) -> Bool {
+fn may_remove(day: Date, clock: Watch = Watch { last_seen: days_ago(0) }) -> Bool {
   key: SearchKey = (day, "s1", "鍋")
-  var before = State {}
+  var before = State { clock }
   before.searches.put(key, Searched {})
 
   now = time.parse("2027-03-01T23:59:59+09:00") else panic("that's a time")
@@ -16,6 +18,14 @@ fn may_remove(day: Date) -> Bool {
 test "a search is kept for 420 days" {
   expect may_remove(Date { year: 2026, month: 1, day: 4 })
   expect not may_remove(Date { year: 2026, month: 1, day: 5 })
+}
+
+test "the store won't remove a search at a jump of the clock, or for a week after it" {
+  old_day = days_ago(500)
+  expect may_remove(old_day, Watch { last_seen: days_ago(each(-2, 2)), last_jump: days_ago(7) })
+  expect not may_remove(old_day, Watch { last_seen: days_ago(each(-3, 3)) })
+  expect not may_remove(old_day, Watch { last_seen: days_ago(0), last_jump: days_ago(each(-1, 6)) })
+  expect not may_remove(old_day, Watch {})
 }
 
 // Returns the roles that the rules let make this change, to a state with one term.

@@ -1,0 +1,39 @@
+// Opens data that the first release wrote, on 2027-01-07. It has the dish 鍋, five sessions that
+// searched for it that day, and searches for 簡単 from 14, 352 and 364 days before.
+import time { Date }
+import server/scenarios { kill, move_clock, start, wait }
+import ./main
+import ./scenes { jumps_logged, rising, run_after, tokens }
+
+with scenarios
+
+const files: [(Str, [u8])] = embed "../test/first_release/"
+
+// The server isn't started, and the clock is at the day after the data was written.
+fn with_old_data(scene: fn()) {
+  scenarios.run(main.main, autostart: false, settings: tokens + ["DATA=data"], files, () => {
+    move_clock(Date { year: 2027, month: 1, day: 8 }.start_of_day() - Clock.now())
+    scene()
+  })
+}
+
+test "opening the first release's data is a jump, the first time" {
+  with_old_data(() => {
+    start([])
+    expect rising() == ["鍋 5"] and jumps_logged() == 1
+
+    kill()
+    start([])
+    expect rising() == ["鍋 5"] and jumps_logged() == 1
+  })
+}
+
+test "opening the first release's data with a wrong clock erases nothing" {
+  with_old_data(() => {
+    move_clock(24h * 800)
+    start([])
+    wait(2m)
+    run_after(-800)
+    expect rising() == ["鍋 5"] and jumps_logged() == 2
+  })
+}
