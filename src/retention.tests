@@ -4,18 +4,10 @@ import random { Rng }
 import sim
 import server/scenarios { kill, move_clock, start, wait }
 import ./scenes {
-  jumps_logged, listed, pick, rising, run_after, searches, send, send_traffic, trends, with_hot_pot,
+  jumps_logged, listed, pick, rising, run_after, searches, send, send_traffic, trends, with_hot_pot, with_rising_hot_pot,
 }
 
 with scenarios
-
-fn with_rising_hot_pot(scene: fn()) {
-  with_hot_pot(() => {
-    send(searches("鍋", "a", 30))
-    expect rising() == ["鍋 30"]
-    scene()
-  })
-}
 
 fn restart_after(day_count: Int) {
   kill()

@@ -64,6 +64,14 @@ pub fn with_hot_pot(scene: fn()) {
   })
 }
 
+pub fn with_rising_hot_pot(scene: fn()) {
+  with_hot_pot(() => {
+    send(searches("鍋", "a", 30))
+    expect rising() == ["鍋 30"]
+    scene()
+  })
+}
+
 pub fn rising() -> List<Text> { listed(trends(), "rising") }
 
 // Moves the clock, and gives the server time to erase.
