@@ -16,9 +16,6 @@
 - **Should a term be hidden while an edit to it is recounted?** It isn't. If an editor takes away the
   spelling that brought it to the minimum, it stays listed with its old count until the recount ends.
   Hiding it would make every edited term vanish for that long.
-- **Should one unreadable search cost the whole batch?** It does, with a 400 that names it. A site
-  that cuts a phrase inside an emoji, or sends an empty session, has to mend the batch and post it
-  again. The service could instead report that search in `rejected`.
 - **Should `has_last_year` wait for the whole season?** It doesn't. With just 365 days of logs it's
   true, though the same week last year can't be compared yet.
 - **Should anything warn that the lists are stale?** Only the log does. If recounts keep failing, the
@@ -36,6 +33,8 @@
 8. No session ID or phrase is shown to the public, or written to the log.
 9. Loading the dictionary takes memory in proportion to its spellings, and no request loads it all.
 10. A clock that jumps, and is put right within six days, costs no search that the lists need.
+11. Within the 4 MB limit, whatever strings one search has for its session and phrase, the rest of the
+    batch is treated as it would be without it.
 
 ## Other rules
 - Voicing marks, small kana and the long vowel mark aren't folded away: カキ isn't カギ. Kanji and
@@ -52,4 +51,6 @@
 - A new store's first date isn't a jump.
 - A date counts as seen once a change is saved on it, so three days in which the disk takes no writes
   end in a jump.
+- The site's own mistake gets the 400 even in a search that has a bad session.
+- A body that isn't UTF-8 isn't JSON, and gets 400. Half of a surrogate pair has to be an escape.
 - A token that's in both settings is the site's.

@@ -54,9 +54,13 @@ The reply has the week's dates and the three lists:
 **A search** has a `session` of up to 128 bytes, a `phrase` of up to 200 characters, and optionally
 `at`, an RFC 3339 time that defaults to now. Use `at` to load the last 414 days' logs, and to make a
 retry safe across midnight. The reply's `rejected` has the `index` and `reason` of each search that
-wasn't stored: `blank_phrase`, `phrase_too_long`, `in_the_future` (by over five minutes) or
-`too_old` (over 420 days). A malformed batch gets 400, and one of over 4 MB gets 413, and none of
-either is stored.
+wasn't stored: `bad_session`, `blank_phrase`, `phrase_too_long`, `in_the_future` (by over five
+minutes) or `too_old` (over 420 days).
+
+`bad_session` comes before any other reason. It means that the session is missing, null, empty, over
+128 bytes, or has half of a surrogate pair. In a phrase, such a half is read as U+FFFD. Any other
+malformed batch gets a 400 that names the field, one of over 4 MB gets 413, and none of either is
+stored.
 
 ## How the lists are made
 
@@ -113,7 +117,7 @@ The proofs are about calls that return, and take the store's word for what its t
 | Spellings | Each katakana letter from ァ to ヶ becomes its hiragana twin. The splitter is loaded with every folded spelling in the dictionary and no others, each for a term that has it | The rest of folding, such as widths and voicing marks, and so that retyping a search leaves the lists as they were |
 | Longest match | Splitting takes the longest spelling at each place, without overlaps, and misses none that begins outside another match | That every match is passed on to be counted, and that `GET /split` shows the same ones |
 | The lists | Given the days' counts, a term that isn't ignored is rising, seasonal or fading exactly as the table says, with the right `sessions` and `expected`. The weeks are the right ones on every date, including leap days. A term with the same numbers as a week of last year's season is never `rising` | The order of the lists, that no term is listed twice, and the reply's `from`, `through` and `has_last_year` |
-| No search is lost | Each search in a batch is either put in the store, under its day in Japan, its session and its folded phrase, or reported. No route or job removes one until it's over 420 days old, and the lists need none that old | Which searches are refused, that old ones are removed, and that accepted ones outlast crashes, disk faults and simultaneous requests |
+| No search is lost | Once a batch has been read, each search in it is either put in the store, under its day in Japan, its session and its folded phrase, or reported. No route or job removes one until it's over 420 days old, and the lists need none that old | That no session or phrase keeps a batch from being read, which searches are refused, that old ones are removed, and that accepted ones outlast crashes, disk faults and simultaneous requests |
 | A wrong clock | No route or job removes a search at a jump, or before the seventh day after the last one that was saved. If a clock that was right is off by a fixed number of days for up to six days, that rule lets no day of last year's season be erased | That each jump is saved and logged once, across restarts and on an earlier release's data, that erasing goes on afterward, and a clock that's set wrong several times |
 | Who may call | Every route but `GET /trends` and `GET /healthz` needs a token | Which token. The test finds the routes by itself, so it covers new ones |
 

@@ -134,10 +134,8 @@ test "a search that can't be counted is reported, and the rest are accepted" {
   })
 }
 
-test "a malformed batch is refused" {
+test "a batch of over 1,000 searches is refused" {
   with_server(() => {
-    expect site().post("/searches", `{"searches":[{"session":"","phrase":"鍋"}]}`).status() == 400
-    expect site().post("/searches", `{"searches":[{"phrase":"鍋"}]}`).status() == 400
     expect post(List.filled(1001, Search { session: "s", phrase: "鍋", at: none })).status() == 400
   })
 }

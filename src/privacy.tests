@@ -13,6 +13,8 @@ test "session IDs and phrases stay out of the log, even from a batch that's refu
     expect post(too_old).int_at("accepted") == 0
     malformed = `{"searches":[{"session":"secret-session","phrase":"secret-phrase","at":"soon"}]}`
     expect site().post("/searches", malformed).status() == 400
+    cut = `{"searches":[{"session":"secret-session\ud83c","phrase":"secret-phrase\ud83c"}]}`
+    expect site().post("/searches", cut).int_at("accepted") == 0
     wait(1m)
     expect since.places_reached(each("secret-session", "secret-phrase")).is_empty()
   })

@@ -4,7 +4,8 @@ import random { Rng }
 import sim
 import server/scenarios { kill, move_clock, start, wait }
 import ./scenes {
-  jumps_logged, listed, pick, rising, run_after, searches, send, send_traffic, trends, with_hot_pot, with_rising_hot_pot,
+  jumps_logged, listed, pick, rising, run_after, searches, send, send_traffic, trends, with_hot_pot,
+  with_rising_hot_pot,
 }
 
 with scenarios

@@ -26,8 +26,11 @@ pub fn put_dish(name: Str, spellings: List<Text> = []) -> Reply {
     .put(term_path(name), json.object().put("kind", "dish").put("spellings", spellings).finish())
 }
 
+data Sent is Json { session: SessionId?, phrase: Text, at: Moment? }
+
 pub fn post(searches: List<Search>) -> Reply {
-  site().post("/searches", json.object().put("searches", searches).finish())
+  sent = searches.map(it => Sent { session: it.session, phrase: it.phrase, at: it.at })
+  site().post("/searches", json.object().put("searches", sent).finish())
 }
 
 // Returns one search for the phrase by each of `count` sessions, which are named after `group`.

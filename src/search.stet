@@ -13,15 +13,15 @@ pub fn folded_phrase(typed: Str) -> Text? {
   if phrase.char_count() > max_phrase_chars { none } else { phrase }
 }
 
-pub type SessionId = Text where 1 <= it.size <= 128, "must have 1 to 128 bytes"
+pub type SessionId = Text where 1 <= it.size <= 128
 
 // All that's kept of a search: its day, its session and its folded phrase.
 pub type SearchKey = (Date, Text, Text)
 
-// A search without `at` was made just now.
-pub data Search is Json { session: SessionId, phrase: Text, at: Moment? }
+// `session` is none if the visitor had no usable one. A search without `at` was made just now.
+pub data Search { session: SessionId?, phrase: Text, at: Moment? }
 
-pub type Refusal = blank_phrase | phrase_too_long | in_the_future | too_old
+pub type Refusal = bad_session | blank_phrase | phrase_too_long | in_the_future | too_old
 pub Refusal is Json
 
 // How far the site's clock may be ahead of ours.
@@ -30,9 +30,12 @@ const clock_tolerance = 5m
 // Fails with a Refusal if the search can't be counted.
 pub fn Search.key(self, now: Moment) -> SearchKey {
   claim if succeeds {
-    result == (days.day_of(@at else now), @session, fold(@phrase))
+    @session is some(id) and result == (days.day_of(@at else now), id, fold(@phrase))
   }
 
+  claim (@session is none) == (fails Refusal.bad_session)
+
+  session = @session else fail Refusal.bad_session
   moment = @at else now
   if moment > now + clock_tolerance { fail Refusal.in_the_future }
   day = days.day_of(moment)
@@ -40,5 +43,5 @@ pub fn Search.key(self, now: Moment) -> SearchKey {
 
   phrase = folded_phrase(@phrase) else fail Refusal.phrase_too_long
   if phrase.is_empty() { fail Refusal.blank_phrase }
-  (day, copy @session, phrase)
+  (day, copy session, phrase)
 }

@@ -20,6 +20,12 @@ test "a search is from the last 420 days, or from a clock that's a little fast" 
   expect day_of(each("2026-01-04T23:59:59+09:00", "0000-01-01T00:00:00Z")) fails :too_old
 }
 
+test "a bad session comes before any other reason" {
+  now = moment("2027-03-01T12:00:00+09:00")
+  search = Search { session: none, phrase: each("", "鍋"), at: now + each(0h, 1h, -24h * 421) }
+  expect search.key(now) fails :bad_session
+}
+
 expect key_of("トマト") == key_of(" とまと ")
 expect key_of(each("", "\u{3000}")) fails :blank_phrase
 expect key_of("あ".repeat(200)).2 == "あ".repeat(200)

@@ -187,6 +187,12 @@ def largest_requests():
     phrase = spellings[0] * 3 + kanji(8)
     assert len(call("GET", "/split?phrase=" + urllib.parse.quote(phrase), EDITOR)["terms"]) == 3
     post([{"session": f"{i:04}" + "\x01" * 124, "phrase": phrase, "at": NOW.isoformat()} for i in range(1000)])
+    for piece in ["\ud83c", "\U0001f372", "\x00"]:  # One string fills the 4 MB.
+        huge = piece * (3_999_800 // (len(json.dumps(piece)) - 2))
+        good = {"session": "x", "phrase": "簡単"}
+        for field, reason in [("session", "bad_session"), ("phrase", "phrase_too_long")]:
+            reply = call("POST", "/searches", SITE, {"searches": [good, good | {field: huge}, good]})
+            assert reply == {"accepted": 2, "rejected": [{"index": 1, "reason": reason}]}, reply
     assert len(call("GET", "/terms?limit=1000", EDITOR)["terms"]) >= min(TERMS, 1000)
 
 
