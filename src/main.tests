@@ -166,6 +166,41 @@ test "terms are listed as rising, seasonal or fading" {
   })
 }
 
+// The logs begin `lead` days before the same date last year, and lack `gap` days from the 30th
+// before it.
+test "has_last_year is false while a week of last year's season has no searches" {
+  set_time_limit(5m)
+  (lead, gap, has_last_year, list) = each(
+    (-1, 0, "false", "rising"),
+    (41, 0, "false", "seasonal"),
+    (42, 0, "true", "seasonal"),
+    (48, 6, "true", "seasonal"),
+    (48, 7, "false", "seasonal"),
+  )
+
+  with_server(() => {
+    for name in ["カレー", "七草粥"] { _ = put_dish(name) }
+    var logs = List<Search>()
+    for days_ago in 0..=365 + lead {
+      if 395 - gap < days_ago <= 395 { continue }
+      fans = if days_ago % 365 < 7 { 30 } else { 2 }
+      logs += searches("カレー", "a", 100, days_ago) + searches("七草粥", "b", fans, days_ago)
+    }
+
+    for batch in logs.chunks(1000) { send(batch) }
+    lists = trends()
+    expect lists.json_at("has_last_year") == has_last_year
+    for name in ["rising", "seasonal", "fading"] {
+      expect lists.json_at(name)
+        == if name == list {
+          `[{"term":"七草粥","kind":"dish","sessions":210,"expected":18}]`
+        } else {
+          "[]"
+        }
+    }
+  })
+}
+
 test "spellings share one count, in which a session counts once a day" {
   with_server(() => {
     _ = put_dish("唐揚げ", ["からあげ"])
