@@ -68,7 +68,24 @@ fn draw_day(edit rng: Rng) -> Int {
 
 fn draw_site(edit rng: Rng) -> Model {
   today = draw_day(edit rng)
-  Model { today, dictionary: words[..6], visits: draw_visits(edit rng, today) }
+  var site = Model { today, dictionary: words[..6], visits: draw_visits(edit rng, today) }
+  if rng.chance(0.7) {
+    site.visits += draw_trickle(edit rng, site.same_date_last_year())
+  }
+
+  site
+}
+
+// A search every few days, from around the start of last year's season to around its end. Most gaps
+// are just short of a week, and a few are a whole one.
+fn draw_trickle(edit rng: Rng, same_date: Int) -> List<Visit> {
+  var visits = List<Visit>(), day = same_date - 48 + pick(edit rng, [-1, 0, 5, 6, 7])
+  while day <= same_date + 15 {
+    visits += burst(edit rng, day, "簡単", 1)
+    day += if rng.chance(0.1) { 8 } else { pick(edit rng, [1, 6, 7, 7]) }
+  }
+
+  visits
 }
 
 fn noon(day: Int) -> Moment { model.date_of(day).start_of_day() + 3h }  // in Japan
@@ -154,6 +171,7 @@ test "the drawn histories fill every list, and have terms that only the minimum 
 
   expect shown.count(it => it.rising.size > 1) >= 4 and hidden >= 4
   expect shown.count(it => it.seasonal.size > 0) >= 4 and shown.count(it => it.fading.size > 0) >= 4
+  expect 8 <= shown.count(it => it.has_last_year) <= 24
 }
 
 // These take from one to four bytes, and there are few of them, so that spellings overlap.

@@ -67,6 +67,7 @@ pub fn compile(today: Date, entries: [Entry], history: History) -> Edition {
   }
 
   claim result.last_day == today
+  claim result.has_last_year == not history.lacks_a_week_of_season(today)
 
   var ranked = List<(i128, Listing)>()
   for id, entry in entries {
@@ -234,6 +235,14 @@ spec fn week_ending(counted: [Frozen<DayCounts>], id: TermId, last: Int) -> Comp
 spec fn History.same_season(self, id: TermId, today: Date) -> [Comparison] {
   same_date = epoch_day(days.year_before(today))
   range_list(same_date - 14, same_date + 15).map(last => week_ending(@season, id, last))
+}
+
+// Seven days in a row have no search, from 48 days before the same date last year through 14 after.
+spec fn History.lacks_a_week_of_season(self, today: Date) -> Bool {
+  same_date = epoch_day(days.year_before(today))
+  any first in same_date - 48..=same_date + 14 - 6 {
+    every counts in days_between(@season, first, first + 6) { counts.searches.is_empty() }
+  }
 }
 
 spec fn History.trend_of(self, id: TermId, today: Date) -> Trend? {

@@ -73,6 +73,19 @@ fn is_seasonal_with_shift(shift: Int) -> Bool {
 expect is_seasonal_with_shift(each(-20, -7, 0, 14))
 expect not is_seasonal_with_shift(each(-21, 15, 100))
 
+// The gap begins on each day of the season in turn, and on those just outside it.
+test "a week without searches anywhere in last year's season clears has_last_year" {
+  (first, length) = (each(-7..64), each(6, 7))
+  counted = (recent_days(today) + season_days(today)).map(day => {
+    var tally = Tally(day, 0, min_sessions)
+    if not (first <= 365 + 48 - ago(day) < first + length) { tally.add("s1", []) }
+    Frozen.of(tally.finish())
+  })
+
+  lists = compile(today, [], History { recent: copy counted[..35], season: copy counted[35..] })
+  expect lists.has_last_year == (length == 6 or first < 0 or first + length > 63)
+}
+
 test "the minimum is of different sessions in the week" {
   lists = edition_of(
     dishes(["four regulars", "five once each", "five, one too early"]),

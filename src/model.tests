@@ -117,11 +117,24 @@ fn Week.repeats(self, then: Week) -> Bool {
     and is_at_least(then.gain(), times(@gain(), (1, 2)))
 }
 
-// The last day of each week that counts as the same season last year.
-fn Model.season(self) -> List<Int> {
+pub fn Model.same_date_last_year(self) -> Int {
   Date { year, month, day } = date_of(@today)
   same = Date.of(year - 1, month, day) else Date.of(year - 1, 2, 28) else panic("that's a date")
-  List.filled_by(29, i => same.day_number() - 14 + i)
+  same.day_number()
+}
+
+// The last day of each week that counts as the same season last year.
+fn Model.season(self) -> List<Int> { List.filled_by(29, i => @same_date_last_year() - 14 + i) }
+
+fn Model.has_last_year(self) -> Bool {
+  busy_days = Set.of(@visits.map(visit => visit.day))
+  var days_without = 0
+  for day in @same_date_last_year() - 48..=@same_date_last_year() + 14 {
+    days_without = if busy_days.has(day) { 0 } else { days_without + 1 }
+    if days_without == 7 { return false }
+  }
+
+  true
 }
 
 pub data Item { term: Text, kind: Text, sessions: Int, expected: Int }
@@ -170,11 +183,10 @@ pub fn Model.lists(self) -> Lists {
   }
 
   found.sort_by(it => (-it.1, it.2.term[..]))
-  last_year = @season().map(last => week_ending(last, Set(), everyone))
   Lists {
     from: date_of(@today - 6),
     through: date_of(@today),
-    has_last_year: last_year.any(week => week.all_now > 0 and week.all_before > 0),
+    has_last_year: @has_last_year(),
     rising: found.filter(it => it.0 == "rising").map(it => it.2),
     seasonal: found.filter(it => it.0 == "seasonal").map(it => it.2),
     fading: found.filter(it => it.0 == "fading").map(it => it.2),

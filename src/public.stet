@@ -31,7 +31,8 @@ pub data Trends is Json {
 pub fn trends(state: State, min_sessions: Size) -> Trends {
   claim fails == (state.editions.row(current) is none)
   claim if succeeds and state.editions.row(current) is some(saved) {
-    shows(result.rising, :rising, saved, state, min_sessions)
+    result.has_last_year == saved.has_last_year
+      and shows(result.rising, :rising, saved, state, min_sessions)
       and shows(result.seasonal, :seasonal, saved, state, min_sessions)
       and shows(result.fading, :fading, saved, state, min_sessions)
   }

@@ -146,7 +146,8 @@ class Plain:
         season = range(year_ago - 14, year_ago + 15)
         reply = {
             "from": str(date - datetime.timedelta(days=6)), "through": str(date),
-            "has_last_year": any(all(self.totals(None, last)) for last in season),
+            "has_last_year": "0" * 7 not in "".join(
+                "1" if self.counts[None][day] else "0" for day in range(year_ago - 48, year_ago + 15)),
             "rising": [], "seasonal": [], "fading": [],
         }
         compared = {term: self.compare(term, today) for term in self.terms}
