@@ -16,8 +16,6 @@
 - **Should a term be hidden while an edit to it is recounted?** It isn't. If an editor takes away the
   spelling that brought it to the minimum, it stays listed with its old count until the recount ends.
   Hiding it would make every edited term vanish for that long.
-- **Should `has_last_year` wait for the whole season?** It doesn't. With just 365 days of logs it's
-  true, though the same week last year can't be compared yet.
 - **Should anything warn that the lists are stale?** Only the log does. If recounts keep failing, the
   last lists are served with their own dates, and `/healthz` still says 200.
 
@@ -35,6 +33,7 @@
 10. A clock that jumps, and is put right within six days, costs no search that the lists need.
 11. Within the 4 MB limit, whatever strings one search has for its session and phrase, the rest of the
     batch is treated as it would be without it.
+12. `has_last_year` is never true while a whole week of last year's season has no searches.
 
 ## Other rules
 - Voicing marks, small kana and the long vowel mark aren't folded away: カキ isn't カギ. Kanji and
@@ -47,6 +46,7 @@
 - A list is ordered by the square of each term's standard deviations, rounded down to a whole number.
   Terms that tie go by name.
 - A fall is fading whether or not it also happened last year.
+- After an upgrade from the first release, `has_last_year` is false until the first recount ends.
 - On February 29, the same date last year is February 28.
 - A new store's first date isn't a jump.
 - A date counts as seen once a change is saved on it, so three days in which the disk takes no writes

@@ -16,6 +16,9 @@ seasonal and fading lists.
 | `HOST`, `PORT`, `DATA` | Where it listens and keeps its data: 127.0.0.1, 8080 and data/ by default |
 | `HOSTS` | The host names that it answers to, once it's deployed |
 
+It opens the first release's data, but that release can't open it afterward, so take a backup before
+you upgrade.
+
 In another shell, add a term, and post some usual traffic and a burst:
 
     curl -X PUT 127.0.0.1:8080/terms/唐揚げ --oauth2-bearer [REDACTED] \
@@ -77,9 +80,10 @@ share would have given. The lists are empty until both periods have searches.
 | `seasonal` | Has risen like that, and also rose in the same week last year, moved by up to 14 days. That rise was at least 1.25 times, by two standard deviations, and gained at least half as much share |
 | `fading` | Is at most two thirds of what it was, by three standard deviations |
 
-While `has_last_year` is false there's nothing to call seasonal, so every rise is in `rising`. It
-turns true once any week of last year's season can be compared, so with less than 414 days of
-searches a yearly favorite may still be in `rising`. About one steady term in 500 is listed by chance.
+Last year's season is the 63 days from 48 days before the same date last year through 14 days after
+it. `has_last_year` is true just when those have no seven days in a row without a search. While it's
+false, a yearly favorite may be in `rising`, though a term can still be seasonal. About one steady
+term in 500 is listed by chance.
 
 The lists are made in the background, and usually follow a post within a few seconds. An edit to the
 dictionary applies to earlier searches too, and the previous lists are served until they've been
@@ -116,7 +120,7 @@ The proofs are about calls that return, and take the store's word for what its t
 | Once a day | A day's counts have each session once, and once for each of its terms. Each search that's counted was stored under that day, and split by the vocabulary in use. Counts that are reused are that day's earlier ones, from the same vocabulary | That paging through a day misses no search, that a day is recounted when it gets more, and that the vocabulary is reloaded after an edit |
 | Spellings | Each katakana letter from ァ to ヶ becomes its hiragana twin. The splitter is loaded with every folded spelling in the dictionary and no others, each for a term that has it | The rest of folding, such as widths and voicing marks, and so that retyping a search leaves the lists as they were |
 | Longest match | Splitting takes the longest spelling at each place, without overlaps, and misses none that begins outside another match | That every match is passed on to be counted, and that `GET /split` shows the same ones |
-| The lists | Given the days' counts, a term that isn't ignored is rising, seasonal or fading exactly as the table says, with the right `sessions` and `expected`. The weeks are the right ones on every date, including leap days. A term with the same numbers as a week of last year's season is never `rising` | The order of the lists, that no term is listed twice, and the reply's `from`, `through` and `has_last_year` |
+| The lists | Given the days' counts, a term that isn't ignored is rising, seasonal or fading exactly as the table says, with the right `sessions` and `expected`. The weeks are the right ones on every date, including leap days. A term with the same numbers as a week of last year's season is never `rising`. `has_last_year` is true just when no seven days in a row of that season had no search counted, and the reply has the one that was saved | The order of the lists, that no term is listed twice, and the reply's `from` and `through` |
 | No search is lost | Once a batch has been read, each search in it is either put in the store, under its day in Japan, its session and its folded phrase, or reported. No route or job removes one until it's over 420 days old, and the lists need none that old | That no session or phrase keeps a batch from being read, which searches are refused, that old ones are removed, and that accepted ones outlast crashes, disk faults and simultaneous requests |
 | A wrong clock | No route or job removes a search at a jump, or before the seventh day after the last one that was saved. If a clock that was right is off by a fixed number of days for up to six days, that rule lets no day of last year's season be erased | That each jump is saved and logged once, across restarts and on an earlier release's data, that erasing goes on afterward, and a clock that's set wrong several times |
 | Who may call | Every route but `GET /trends` and `GET /healthz` needs a token | Which token. The test finds the routes by itself, so it covers new ones |

@@ -18,11 +18,15 @@ pub data Listing {
 // `listings` is private, so that no route can go around `public_list`.
 pub type Edition {
   pub readonly last_day: Date,
-  pub readonly has_last_year: Bool,
+  pub readonly has_last_year: Bool = false,
   listings: List<Listing>,
 }
 
-pub Edition is store.Row
+// The first release's flag promised less, so its editions read as false until they're made again.
+pub Edition is store.Row {
+  has_last_year as "has_whole_season"
+  removed = ["has_last_year"]
+}
 
 pub fn Edition.new(last_day: Date, has_last_year: Bool, take listings: List<Listing>) -> Edition {
   Edition { last_day, has_last_year, listings }

@@ -85,7 +85,11 @@ pub fn compile(today: Date, entries: [Entry], history: History) -> Edition {
   }
 
   ranked.sort_by(((surprise, listing)) => (-surprise, listing.term[..]))
-  Edition(today, has_comparison(history.season), ranked.map(((_, listing)) => copy listing))
+  Edition(
+    today,
+    history.has_last_year(proof_only(today)),
+    ranked.map(((_, listing)) => copy listing),
+  )
 }
 
 // Returns a term's listing and how surprising it is, or none if it isn't to be listed.
@@ -151,10 +155,20 @@ fn compare_each_week(daily: [Share]) -> List<Comparison> {
   )
 }
 
-// Whether any week has both searches of its own and earlier ones to compare them with.
-fn has_comparison(counts: [Frozen<DayCounts>]) -> Bool {
-  traffic = counts.map(day => Share { term: 0, all: Count(day.all) })
-  compare_each_week(traffic).any(it => it.week.all > 0 and it.before.all > 0)
+fn History.has_last_year(self, today: ProofOnly<Date>) -> Bool {
+  proved require @is_for(today)
+  claim result == not @lacks_a_week_of_season(today)
+
+  spec start = epoch_day(days.year_before(today)) - 48
+  for first in 0..@season.size - week_days + 1 {
+    invariant every earlier in start..start + first { not is_empty_week(@season, earlier) }
+
+    week = @season[first..first + week_days]
+    prove week.all(day => day.all == 0) == is_empty_week(@season, start + first)
+    if week.all(day => day.all == 0) { return false }
+  }
+
+  true
 }
 
 // Adding up the days would let one session pass for seven. The samples are enough to tell whether
@@ -240,9 +254,11 @@ spec fn History.same_season(self, id: TermId, today: Date) -> [Comparison] {
 // Seven days in a row have no search, from 48 days before the same date last year through 14 after.
 spec fn History.lacks_a_week_of_season(self, today: Date) -> Bool {
   same_date = epoch_day(days.year_before(today))
-  any first in same_date - 48..=same_date + 14 - 6 {
-    every counts in days_between(@season, first, first + 6) { counts.searches.is_empty() }
-  }
+  any first in same_date - 48..=same_date + 14 - 6 { is_empty_week(@season, first) }
+}
+
+spec fn is_empty_week(counted: [Frozen<DayCounts>], first: Int) -> Bool {
+  every counts in days_between(counted, first, first + 6) { counts.searches.is_empty() }
 }
 
 spec fn History.trend_of(self, id: TermId, today: Date) -> Trend? {

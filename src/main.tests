@@ -162,7 +162,7 @@ test "terms are listed as rising, seasonal or fading" {
     expect lists.json_at("rising") == `[{"term":"麻辣湯","kind":"dish","sessions":24,"expected":0}]`
     expect listed(lists, "seasonal") == ["ちらし寿司 30"]
     expect lists.json_at("fading") == `[{"term":"チョコ","kind":"dish","sessions":6,"expected":60}]`
-    expect lists.json_at("has_last_year") == "true"
+    expect lists.json_at("has_last_year") == "false"  // Most weeks of the season are empty.
   })
 }
 

@@ -1,9 +1,9 @@
 // Opens data that the first release wrote, on 2027-01-07. It has the dish 鍋, five sessions that
 // searched for it that day, and searches for 簡単 from 14, 352 and 364 days before.
 import time { Date }
-import server/scenarios { kill, move_clock, start, wait }
+import server/scenarios { anonymous, becomes_true, kill, move_clock, set_disk_fault, start, wait }
 import ./main
-import ./scenes { jumps_logged, rising, run_after, tokens }
+import ./scenes { jumps_logged, listed, rising, run_after, tokens }
 
 with scenarios
 
@@ -25,6 +25,18 @@ test "opening the first release's data is a jump, the first time" {
     kill()
     start([])
     expect rising() == ["鍋 5"] and jumps_logged() == 1
+  })
+}
+
+// The slow disk holds back the new lists, as a long recount would.
+test "the first release's has_last_year isn't passed on, since it promised less" {
+  with_old_data(() => {
+    set_disk_fault(:slow(2s))
+    start([])
+    expect becomes_true(1m, () => anonymous().get("/healthz").end is :status(200))
+    saved = anonymous().get("/trends")
+    expect saved.text_at("through") == "2027-01-07" and listed(saved, "rising") == ["鍋 5"]
+    expect saved.json_at("has_last_year") == "false"
   })
 }
 
