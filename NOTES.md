@@ -1,23 +1,7 @@
 # Notes
 
 ## Open questions about the spec
-- **What is the minimum number of sessions, and over what time?** It's a setting, 5 by default, and
-  means different sessions in the seven days that the lists cover. One session that comes back every
-  day doesn't reach it.
-- **May a term be shown as fading once it's below the minimum?** No, since the spec says "never". So
-  a term that drops to almost nothing leaves the lists, however popular it was.
-- **Does an edit to the dictionary apply to earlier searches?** Yes. Otherwise every new term would
-  look like a surprise. The price is that phrases are stored with their session IDs, for 420 days.
-- **When does a rise match last year's?** When the term also rose within two weeks of the same date,
-  by at least half as much. README.md has the exact thresholds, which nobody has yet tried on a real
-  site's searches. On a made-up site with no seasons, chance made 24 of 294 real surprises seasonal.
-  A higher bar for last year would cut that, but call more yearly favorites surprises. And a feast
-  that moves further, as the harvest moon does by 18 days in 2028, can be called a surprise.
-- **Should a term be hidden while an edit to it is recounted?** It isn't. If an editor takes away the
-  spelling that brought it to the minimum, it stays listed with its old count until the recount ends.
-  Hiding it would make every edited term vanish for that long.
-- **Should anything warn that the lists are stale?** Only the log does. If recounts keep failing, the
-  last lists are served with their own dates, and `/healthz` still says 200.
+None.
 
 ## Rules that must always hold
 1. A term that fewer than the minimum number of sessions searched for is never shown to the public.
@@ -26,7 +10,8 @@
    spelling belongs to two terms.
 4. A phrase is split by longest match: トマト鍋 isn't counted as トマト if the dictionary has both.
 5. A rise that matches last year's is called seasonal, and never a surprise.
-6. A search that the service accepted isn't lost while the lists need it, even in a crash.
+6. A search that the service accepted isn't lost while the lists need it, even in a crash, within
+   README.md's limits on a wrong clock.
 7. Only editors change the dictionary, and only the site posts searches.
 8. No session ID or phrase is shown to the public, or written to the log.
 9. Loading the dictionary takes memory in proportion to its spellings, and no request loads it all.
@@ -41,7 +26,13 @@
 - A space breaks a match, unless the spelling has a space there too.
 - Of two spellings that overlap in a phrase, the one that begins first wins, even if it's shorter.
 - A term is addressed by its exact name. To rename it, or merge it into another, remove it first.
-- A term that's removed or ignored leaves the lists at once. Other edits wait for the recount.
+- A term that's removed or ignored leaves the lists at once. Other edits wait for the recount, and
+  until it ends the term stays listed with its old count.
+- One session that comes back every day doesn't reach the minimum.
+- A term that drops below the minimum isn't shown as fading, however popular it was.
+- A feast that moves by more than 14 days, as the harvest moon does in 2028, can be called a surprise.
+- If recounts keep failing, the last lists are served with their own dates, and `/healthz` still says
+  200. Only those dates and the log show that they're stale.
 - A search that matches no term still counts toward all sessions.
 - A list is ordered by the square of each term's standard deviations, rounded down to a whole number.
   Terms that tie go by name.

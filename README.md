@@ -92,10 +92,10 @@ server under 150 MB of memory.
 
 ## Erasing, and a wrong clock
 
-A search is erased once it's over 420 days old by the machine's clock. The service can't know the
-true date, so it's wary of a *jump*, which is when today's date in Japan is more than two days from
-the last date that it saw, in either direction. Time spent stopped counts, and so does first opening
-data from a release that didn't watch the clock.
+A search's phrase and session ID are kept until it's over 420 days old by the machine's clock. The
+service can't know the true date, so it's wary of a *jump*, which is when today's date in Japan is
+more than two days from the last date that it saw, in either direction. Time spent stopped counts,
+and first opening the first release's data is a jump too.
 
 After a jump nothing is erased until the seventh day after the new date. Another jump starts the wait
 again from its own date, and a restart doesn't shorten it. Then erasing goes on by itself. Each jump
