@@ -12,13 +12,18 @@ None.
 5. A rise that matches last year's is called seasonal, and never a surprise.
 6. A search that the service accepted isn't lost while the lists need it, even in a crash, within
    README.md's limits on a wrong clock.
-7. Only editors change the dictionary, and only the site posts searches.
+7. Only editors change the dictionary, dismiss words or see suggestions, and only the site posts
+   searches.
 8. No session ID or phrase is shown to the public, or written to the log.
 9. Loading the dictionary takes memory in proportion to its spellings, and no request loads it all.
 10. A clock that jumps, and is put right within six days, costs no search that the lists need.
 11. Within the 4 MB limit, whatever strings one search has for its session and phrase, the rest of the
     batch is treated as it would be without it.
 12. `has_last_year` is never true while a whole week of last year's season has no searches.
+13. Not even an editor is shown a suggestion that fewer than the minimum number of different sessions
+    searched for in its week.
+14. A word that's dismissed, or is a spelling in the dictionary, is never suggested.
+15. Dismissing a word, or undoing that, never changes the public lists.
 
 ## Other rules
 - Voicing marks, small kana and the long vowel mark aren't folded away: カキ isn't カギ. Kanji and
@@ -45,3 +50,11 @@ None.
 - The site's own mistake gets the 400 even in a search that has a bad session.
 - A body that isn't UTF-8 isn't JSON, and gets 400. Half of a surrogate pair has to be an escape.
 - A token that's in both settings is the site's.
+- A word that's inside a match in one place still counts where it stands outside one, even in the same
+  phrase. A match of an ignored term leaves a word out too.
+- A word that has faded is in `common`. One that's past the 100th of `rising` or `seasonal` isn't.
+- Words are ordered by their code points, and their 64 characters are counted after folding.
+- A word that's a spelling can be dismissed, and stays dismissed if its term is removed.
+- Until the recount, `counts_for` may name a term that has been removed or ignored.
+- The suggestions have a recount of their own, so their dates can be behind the public lists' for a
+  moment. A restart serves the previous ones until it ends.
