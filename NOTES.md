@@ -58,3 +58,5 @@ None.
 - Until the recount, `counts_for` may name a term that has been removed or ignored.
 - The suggestions have a recount of their own, so their dates can be behind the public lists' for a
   moment. A restart serves the previous ones until it ends.
+- `/dismissed/` with nothing after it gets 404, as `/terms/` does. The server refuses a path with a
+  segment that's `.` or `..`, so such a word is dismissed by typing it with wide dots, as `．．`.

@@ -22,8 +22,8 @@ fn view(name: Str, entry: Term) -> TermView {
   TermView { name, kind: entry.kind, spellings: entry.spellings }
 }
 
-type PageSize = Int where 1 <= it <= 1000
-data WantedPage is http.Query { from: Text = "", limit: PageSize = 100 }
+pub type PageSize = Int where 1 <= it <= 1000
+pub data WantedPage is http.Query { from: Text = "", limit: PageSize = 100 }
 
 data TermPage { terms: List<TermView>, next: Text? }
 TermPage is Json { writes_null = true }

@@ -10,6 +10,7 @@ import server/saved_state
 import server/saved_state_disk
 import ./access
 import ./dictionary
+import ./dismissals
 import ./intake
 import ./privacy
 import ./public
@@ -26,6 +27,7 @@ fn add_routes(edit router: http.Router<Text>, min_sessions: Size) {
 
   public.add_routes(edit router, min_sessions)
   router.with(access.editors_only(), group => dictionary.add_routes(edit group))
+  router.with(access.editors_only(), group => dismissals.add_routes(edit group))
   router.with(access.site_only(), group => intake.add_routes(edit group))
   router.health("/healthz", () => true)
   router.background(() => publisher.run(min_sessions))

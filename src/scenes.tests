@@ -26,6 +26,9 @@ pub fn put_dish(name: Str, spellings: List<Text> = []) -> Reply {
     .put(term_path(name), json.object().put("kind", "dish").put("spellings", spellings).finish())
 }
 
+pub fn dismiss(word: Str) -> Reply { editor().put("/dismissed/{word.percent_encode()}", "") }
+pub fn undismiss(word: Str) -> Reply { editor().delete("/dismissed/{word.percent_encode()}") }
+
 data Sent is Json { session: SessionId?, phrase: Text, at: Moment? }
 
 pub fn post(searches: List<Search>) -> Reply {

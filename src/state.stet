@@ -9,6 +9,7 @@ import ./search { SearchKey }
 import ./term { Term }
 
 pub data Searched {}
+pub data Dismissed {}
 
 pub type State {
   pub terms: store.Table<Text, Term, store.InMemory, TermIndexes> = store.Table(),  // by name
@@ -19,6 +20,8 @@ pub type State {
 
   // One row, under `current`. It's in a table since a change copies every other field.
   pub editions: store.Table<Text, Edition> = store.Table(),
+
+  pub dismissed: store.Table<Text, Dismissed> = store.Table(),  // by folded word
 
   // Every change brings this up to date. The publisher makes one at each start and on each new
   // date.
@@ -72,6 +75,9 @@ pub State is saved_state.Stored {
   fn rules(before: State, after: State, edit tx: Tx) {
     same_terms = after.terms.all_changes(before.terms, (_, _, _) => false)
     tx.guard_rule("only editors change the dictionary", same_terms or tx.role == access.editor_role)
+
+    same_words = after.dismissed.all_changes(before.dismissed, (_, _, _) => false)
+    tx.guard_rule("only editors dismiss words", same_words or tx.role == access.editor_role)
 
     none_added = after.searches.all_changes(before.searches, (_, _, row) => row is none)
     tx.guard_rule("only the site adds searches", none_added or tx.role == access.site_role)

@@ -28,10 +28,12 @@ test "the store won't remove a search at a jump of the clock, or for a week afte
   expect not may_remove(old_day, Watch {})
 }
 
-// Returns the roles that the rules let make this change, to a state with one term.
+// Returns the roles that the rules let make this change, to a state with one term and one
+// dismissed word.
 fn roles_that_may(change: fn(edit State)) -> List<Int> {
   var before = State {}
   before.terms.put("鍋", Term { kind: :dish })
+  before.dismissed.put("簡単", Dismissed {})
   var after = copy before, allowed = List<Int>()
   change(edit after)
   for role in [0, access.site_role, access.editor_role] {
@@ -48,6 +50,11 @@ test "only an editor adds, replaces or removes a term" {
   expect roles_that_may(state => state.terms.put(name, Term { kind: :ignored }))
     == [access.editor_role]
   expect roles_that_may(state => state.terms.remove("鍋")) == [access.editor_role]
+}
+
+test "only an editor dismisses a word, or undoes that" {
+  expect roles_that_may(state => state.dismissed.put("人気", Dismissed {})) == [access.editor_role]
+  expect roles_that_may(state => state.dismissed.remove("簡単")) == [access.editor_role]
 }
 
 test "only the site adds a search" {
