@@ -29,3 +29,8 @@ expect fold("ト\u{200b}マ\u{feff}ト\u{0}鍋") == "とまと 鍋"
 expect fold(" \u{3000}\u{200b}") == ""
 
 test "folding twice changes nothing more" (text: Text) { expect fold(fold(text)) == fold(text) }
+
+// An editor dismisses a word, or makes it a spelling, by sending it back as it was shown.
+test "each word of a folded phrase is folded already" (text: Text) {
+  for word in fold(text).split(' ') { expect fold(word) == word }
+}

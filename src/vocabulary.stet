@@ -75,6 +75,29 @@ pub fn Vocabulary.terms_in(self, phrase: Str) -> List<TermId> {
   @splitter.split(phrase).map(found => found.id)
 }
 
+// Returns the pieces of a folded phrase between spaces, but for those that lie inside one match.
+pub fn Vocabulary.words_in(self, phrase: Str) -> List<Str> {
+  matches = @splitter.split(phrase)
+  var words = List<Str>(), start = 0
+  for word in phrase.split(' ') {
+    end = start + word.size
+    if not matches.any(found => found.start <= start and end <= found.end) { words.push(word) }
+    start = end + 1
+  }
+
+  words
+}
+
+// Returns the names of the terms that a folded phrase counts for, in order and without repeats.
+pub fn Vocabulary.counts_for(self, phrase: Str) -> List<Text> {
+  var names = List<Text>()
+  for id in @terms_in(phrase) {
+    if @entries[id].kind is not :ignored { names.push_unique(@entries[id].name) }
+  }
+
+  names
+}
+
 // Splits one folded phrase as the whole dictionary would, without loading that.
 pub fn entries_in(state: State, phrase: Str) -> List<Entry> {
   words = Vocabulary.for_phrase(state, phrase)
