@@ -10,5 +10,6 @@ limits src/main.stet
   only src/public may use http.Anyone.admit, src/edition.Edition.public_list
   // The saved lists only come from the code that's proved to make them.
   only src/lists may use src/edition.Edition.new
+  only src/ranking may use src/shortlist.Shortlist.new
   // A request's memory is limited and the dictionary isn't, so no route may load all of it.
   only src/publisher may use src/vocabulary.Vocabulary.of

@@ -101,14 +101,8 @@ fn History.listing(self, entry: Entry, id: TermId, today: ProofOnly<Date>) -> (i
   }
 
   if entry.kind is :ignored { return none }
-  (this_year, season) = (shares(@recent, id), shares(@season, id))
-  (recent, last_year) = (compare(this_year), compare_each_week(season))
-  proof is_that_week(recent, this_year, @recent, id, 0)
+  (recent, last_year) = (latest_week(@recent, id), each_week(@season, id))
   prove recent == week_ending(@recent, id, epoch_day(today))
-  prove every first, week in last_year { week == @same_season(id, today)[first] } by {
-    is_that_week(week, season, @season, id, first)
-  }
-
   prove last_year == @same_season(id, today)
   found = try trend.classify(recent, last_year)
   listing = Listing {
@@ -117,10 +111,38 @@ fn History.listing(self, entry: Entry, id: TermId, today: ProofOnly<Date>) -> (i
     trend: found,
     sessions: recent.week.term,
     expected: recent.expected(),
-    different_sessions: different_sessions(@recent.last_items(week_days), id),
+    different_sessions: @different_sessions(id),
   }
 
   (recent.surprise(), listing)
+}
+
+pub fn latest_week(recent: [Frozen<DayCounts>], id: TermId) -> Comparison {
+  require recent.size == compared_days
+  claim result == week_ending(recent, id, epoch_day(recent[0].day) + 34)
+
+  daily = shares(recent, id)
+  week = compare(daily)
+  proof is_that_week(week, daily, recent, id, 0)
+  week
+}
+
+pub fn each_week(season: [Frozen<DayCounts>], id: TermId) -> List<Comparison> {
+  require season.size >= compared_days
+  claim result.size == season.size - 34
+  claim every first, week in result {
+    week == week_ending(season, id, epoch_day(season[0].day) + first + 34)
+  }
+
+  daily = shares(season, id)
+  weeks = compare_each_week(daily)
+  prove every first, week in weeks {
+    week == week_ending(season, id, epoch_day(season[0].day) + first + 34)
+  } by {
+    is_that_week(week, daily, season, id, first)
+  }
+
+  weeks
 }
 
 fn shares(counts: [Frozen<DayCounts>], id: TermId) -> List<Share> {
@@ -155,7 +177,7 @@ fn compare_each_week(daily: [Share]) -> List<Comparison> {
   )
 }
 
-fn History.has_last_year(self, today: ProofOnly<Date>) -> Bool {
+pub fn History.has_last_year(self, today: ProofOnly<Date>) -> Bool {
   proved require @is_for(today)
   claim result == not @lacks_a_week_of_season(today)
 
@@ -169,6 +191,10 @@ fn History.has_last_year(self, today: ProofOnly<Date>) -> Bool {
   }
 
   true
+}
+
+pub fn History.different_sessions(self, id: TermId) -> Size {
+  different_sessions(@recent.last_items(week_days), id)
 }
 
 // Adding up the days would let one session pass for seven. The samples are enough to tell whether

@@ -1,0 +1,39 @@
+// The suggestions as they were last worked out, and the only way to read them.
+import time { Date }
+import server/store
+
+pub type Group = rising | seasonal | common
+
+pub data Suggestion {
+  word: Text,
+  group: Group,
+  sessions: Int,   // in the week, with each counted once a day
+  expected: Int?,  // none for a common word, which needs no earlier weeks
+  counts_for: List<Text>,
+
+  // At least this many different sessions searched for the word in the week.
+  different_sessions: Int,
+}
+
+// `suggestions` is private, so that no route can go around `reaching`.
+pub type Shortlist {
+  pub readonly last_day: Date,
+  pub readonly has_last_year: Bool,
+  suggestions: List<Suggestion>,
+}
+
+pub Shortlist is store.Row
+
+pub fn Shortlist.new(
+  last_day: Date,
+  has_last_year: Bool,
+  take suggestions: List<Suggestion>,
+) -> Shortlist {
+  Shortlist { last_day, has_last_year, suggestions }
+}
+
+// The minimum is applied again as a list is read, since it may have been raised after this was
+// saved.
+pub fn Shortlist.reaching(self, group: Group, min_sessions: Int) -> List<Suggestion> {
+  @suggestions.filter(it => it.group == group and it.different_sessions >= min_sessions)
+}
