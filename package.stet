@@ -12,4 +12,4 @@ limits src/main.stet
   only src/lists may use src/edition.Edition.new
   only src/ranking may use src/shortlist.Shortlist.new
   // A request's memory is limited and the dictionary isn't, so no route may load all of it.
-  only src/publisher may use src/vocabulary.Vocabulary.of
+  only src/publisher, src/suggester may use src/vocabulary.Vocabulary.of

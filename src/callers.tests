@@ -14,7 +14,7 @@ fn set_up(name: Str) -> Customer {
     people: [editor(), site()],
     refused: [
       (site(), "/* except /searches /trends /healthz"),
-      (editor(), "/* except /terms/* /dismissed/* /split /trends /healthz"),
+      (editor(), "/* except /terms/* /dismissed/* /suggestions /split /trends /healthz"),
     ],
   }
 }

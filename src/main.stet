@@ -17,6 +17,8 @@ import ./public
 import ./publisher
 import ./retention
 import ./state { database }
+import ./suggester
+import ./suggestions
 
 fn add_routes(edit router: http.Router<Text>, min_sessions: Size) {
   // Every route but the lists needs a token.
@@ -26,11 +28,16 @@ fn add_routes(edit router: http.Router<Text>, min_sessions: Size) {
   }
 
   public.add_routes(edit router, min_sessions)
-  router.with(access.editors_only(), group => dictionary.add_routes(edit group))
-  router.with(access.editors_only(), group => dismissals.add_routes(edit group))
+  router.with(access.editors_only(), group => {
+    dictionary.add_routes(edit group)
+    dismissals.add_routes(edit group)
+    suggestions.add_routes(edit group, min_sessions)
+  })
+
   router.with(access.site_only(), group => intake.add_routes(edit group))
   router.health("/healthz", () => true)
   router.background(() => publisher.run(min_sessions))
+  router.background(() => suggester.run(min_sessions))
   router.background(() => retention.run())
 }
 

@@ -20,11 +20,14 @@ pub fn run(min_sessions: Size) {
   loop {
     started = Clock.monotonic()
     publisher.refresh()
-
-    // On a busy site there's always more to count, so leave most of the core to requests.
-    rest = min(max((Clock.monotonic() - started) * 4, 1s), 10s)
-    if tasks.sleep(rest) is not :woke { return }
+    if not rest_after(started) { return }
   }
+}
+
+// On a busy site there's always more to count, so leave most of the core to requests. Returns false
+// if the server is stopping.
+pub fn rest_after(started: MonotonicTime) -> Bool {
+  tasks.sleep(min(max((Clock.monotonic() - started) * 4, 1s), 10s)) is :woke
 }
 
 // What a day's counts depend on, besides the dictionary. A day's searches are only ever added to,
@@ -149,7 +152,7 @@ fn count_day(snapshot: Frozen<State>, words: Vocabulary, source: Source) -> DayC
   }
 }
 
-fn page_of(state: State, day: Date, last: SearchKey?) -> List<SearchKey> {
+pub fn page_of(state: State, day: Date, last: SearchKey?) -> List<SearchKey> {
   claim every key in result { key.0 == day and state.searches.row(key) is not none }
 
   state.searches.all().under(day).after(last).limit(page_size).keys()

@@ -6,6 +6,7 @@ import ./days
 import ./edition { Edition }
 import ./jumps { Watch }
 import ./search { SearchKey }
+import ./shortlist { Shortlist }
 import ./term { Term }
 
 pub data Searched {}
@@ -21,7 +22,12 @@ pub type State {
   // One row, under `current`. It's in a table since a change copies every other field.
   pub editions: store.Table<Text, Edition> = store.Table(),
 
-  pub dismissed: store.Table<Text, Dismissed> = store.Table(),  // by folded word
+  pub dismissed: store.Table<Text, Dismissed> = store.Table(),   // by folded word
+  pub shortlists: store.Table<Text, Shortlist> = store.Table(),  // one row, as in `editions`
+
+  // Goes up at each change to what the suggestions are made from: `terms`, `searches` or
+  // `dismissed`.
+  pub readonly words_version: Int = 0,
 
   // Every change brings this up to date. The publisher makes one at each start and on each new
   // date.
@@ -34,6 +40,10 @@ fn State.is_new(self) -> Bool {
     and @terms.size() == 0
     and @searches.size() == 0
     and @editions.size() == 0
+}
+
+pub fn State.may_suggest(self, word: Str) -> Bool {
+  not @dismissed.has(word) and @terms.find(it => it.spelling, word) is none
 }
 
 pub const current = "current"
@@ -55,9 +65,12 @@ pub State is saved_state.Stored {
   keeps_jobs = true
 
   fn add_to_change(before: State, edit after: State, edit tx: Tx) {
-    if not after.terms.all_changes(before.terms, (_, _, _) => false) {
-      after.dictionary_version += 1
-    }
+    same_terms = after.terms.all_changes(before.terms, (_, _, _) => false)
+    if not same_terms { after.dictionary_version += 1 }
+
+    same_searches = after.searches.all_changes(before.searches, (_, _, _) => false)
+    same_words = after.dismissed.all_changes(before.dismissed, (_, _, _) => false)
+    if not (same_terms and same_searches and same_words) { after.words_version += 1 }
 
     today = days.day_of(tx.now)
     if before.is_new() {

@@ -3,7 +3,7 @@
 import time { Date }
 import server/scenarios { anonymous, becomes_true, kill, move_clock, set_disk_fault, start, wait }
 import ./main
-import ./scenes { jumps_logged, listed, rising, run_after, tokens }
+import ./scenes { editor, jumps_logged, listed, rising, run_after, tokens }
 
 with scenarios
 
@@ -37,6 +37,22 @@ test "the first release's has_last_year isn't passed on, since it promised less"
     saved = anonymous().get("/trends")
     expect saved.text_at("through") == "2027-01-07" and listed(saved, "rising") == ["鍋 5"]
     expect saved.json_at("has_last_year") == "false"
+  })
+}
+
+test "searches from before an upgrade are suggested, after a 503 until they've been counted" {
+  with_old_data(() => {
+    set_disk_fault(:slow(2s))
+    start([])
+    expect becomes_true(1m, () => anonymous().get("/healthz").end is :status(200))
+    early = editor().get("/suggestions")
+    expect early.status() == 503 and early.text_at("error") == "not_ready"
+
+    set_disk_fault(:ok)
+    _ = editor().delete("/terms/{"鍋".percent_encode()}")
+    wait(30s)
+    expect editor().get("/suggestions").json_at("rising")
+      == `[{"word":"鍋","sessions":5,"expected":0,"counts_for":[]}]`
   })
 }
 

@@ -1,0 +1,106 @@
+// Keeps the saved suggestions up to date, in the background.
+//
+// Most words are typed once, so there are too many to keep each day's counts, as the publisher does
+// for terms. Each recount finds the few that could reach the minimum this week, and reads the
+// searches again for just those.
+import error
+import tasks
+import time { Date }
+import server/rules
+import server/store
+import ./days
+import ./lists { History }
+import ./publisher
+import ./ranking { WordCounts }
+import ./search { SearchKey }
+import ./shortlist { Shortlist }
+import ./splitting { TermId }
+import ./state { State, current, database }
+import ./tally { DayCounts, Tally }
+import ./vocabulary { Vocabulary }
+import ./word { Word }
+
+pub fn run(min_sessions: Size) {
+  var made_from: (Date, Int)? = none
+  loop {
+    started = Clock.monotonic()
+    (snapshot, today) = (database.state(), days.day_of(Clock.now()))
+    inputs = (today, snapshot.words_version)
+    if made_from != inputs {
+      latest = recount(snapshot, today, min_sessions)
+      database.change(rules.no_caller(), (state, tx) => {
+        tx.allow_when_full()
+        state.shortlists.put(current, latest)
+      })
+
+      made_from = inputs
+    }
+
+    if not publisher.rest_after(started) { return }
+  }
+}
+
+fn recount(snapshot: Frozen<State>, today: Date, min_sessions: Size) -> Shortlist {
+  dictionary = store.read_state(copy snapshot, state => Vocabulary.of(state))
+  week = lists.first_of_week(today)
+  words = candidates(snapshot, week.through(today), min_sessions)
+  recent = lists.recent_days(today).map(day => {
+    count_day(snapshot, dictionary, words, day, if day >= week { min_sessions } else { 0 })
+  })
+
+  risen = ranking.risen_among(words, recent)
+  season = lists.season_days(today).map(day => count_day(snapshot, dictionary, risen, day, 0))
+  counts = WordCounts { words, risen, history: History { recent, season } }
+  ranking.compile(today, counts, dictionary, min_sessions)
+}
+
+// A word can't have more sessions than it has searches, which are cheaper to count.
+fn candidates(snapshot: Frozen<State>, week: [Date], min_sessions: Size) -> Set<Text> {
+  var times_typed = Map<Text, Int>()
+  for day in week {
+    var last: SearchKey? = none
+    while next_page(snapshot, day, edit last) is some(page) {
+      for (_, _, phrase) in page {
+        for piece in phrase.split(' ') { times_typed.increment(piece) }
+      }
+    }
+  }
+
+  var words = Set<Text>()
+  for piece, times in times_typed {
+    if times >= min_sessions and Word.of(piece) is not none and snapshot.may_suggest(piece) {
+      words.add(piece)
+    }
+  }
+
+  words
+}
+
+fn count_day(
+  snapshot: Frozen<State>,
+  dictionary: Vocabulary,
+  words: Set<Text>,
+  day: Date,
+  sample_size: Size,
+) -> Frozen<DayCounts> {
+  var counting = Tally(day, words.size, sample_size), last: SearchKey? = none
+  while next_page(snapshot, day, edit last) is some(page) {
+    for (_, session, phrase) in page { counting.add(session, ids_in(phrase, words, dictionary)) }
+  }
+
+  Frozen.of(counting.finish())
+}
+
+fn ids_in(phrase: Str, words: Set<Text>, dictionary: Vocabulary) -> List<TermId> {
+  // Finding the matches is the slow part, and most phrases don't need it.
+  if not phrase.split(' ').any(piece => words.has(piece)) { return [] }
+  dictionary.words_in(phrase).filter_map(piece => words.position(piece).map(id => Size(id)))
+}
+
+// Returns none at the end of the day.
+fn next_page(snapshot: Frozen<State>, day: Date, edit last: SearchKey?) -> List<SearchKey>? {
+  if not tasks.yield_now() { fail error.other("stopped while counting") }
+  page = store.read_state(copy snapshot, state => publisher.page_of(state, day, last))
+  last = try page.last()
+  page
+}

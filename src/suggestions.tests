@@ -1,0 +1,177 @@
+import server/scenarios {
+  Reply, anonymous, becomes_true, kill, move_clock, set_disk_fault, start, wait,
+}
+import ./scenes {
+  dismiss, editor, listed, put_dish, rising, searches, send, site, term_path, trends, undismiss,
+  with_server,
+}
+
+with scenarios
+
+fn put_term(name: Str, kind: Str) {
+  expect editor().put(term_path(name), json.object().put("kind", kind).finish()).status() == 201
+}
+
+fn with_usual_start(scene: fn()) {
+  with_server(() => {
+    put_term("カレー", "dish")
+    for name in ["チョコ", "ナシ"] { put_term(name, "ingredient") }
+    for days_ago in [0, 14] { send(searches("カレー", "regular", 200, days_ago)) }
+    scene()
+  })
+}
+
+fn next_reply() -> Reply { editor().get("/suggestions") }
+
+fn after_recount() -> Reply {
+  wait(2s)
+  next_reply()
+}
+
+// Each item of the three lists, as its list, its word and its sessions.
+fn shown(reply: Reply) -> List<Text> {
+  ["rising", "seasonal", "common"].flat_map(list => {
+    List.filled_by(Size(reply.int_at("{list}.size")), i => {
+      "{list} {reply.text_at("{list}.{i}.word")} {reply.int_at("{list}.{i}.sessions")}"
+    })
+  })
+}
+
+const three_words = `{"from":"2027-02-23","through":"2027-03-01","has_last_year":false,"rising":[`
+  + `{"word":"くるんじ","sessions":30,"expected":0,"counts_for":[]},`
+  + `{"word":"どばいちょこ","sessions":20,"expected":0,"counts_for":["チョコ"]},`
+  + `{"word":"卵なし","sessions":15,"expected":0,"counts_for":["ナシ"]}],"seasonal":[],"common":[]}`
+
+fn with_three_words(scene: fn()) {
+  with_usual_start(() => {
+    for phrase in ["クルンジ", "くるんじ", "ｸﾙﾝｼﾞ"] { send(searches(phrase, "a", 30)) }
+    send(searches("ドバイチョコ", "b", 20) + searches("卵なし\u{3000}カレー", "c", 15))
+    expect after_recount().body == three_words
+    scene()
+  })
+}
+
+test "editors, and nobody else, see the words that the dictionary is missing" {
+  with_three_words(() => {
+    expect rising() == ["チョコ 20", "ナシ 15"]
+    for stranger in [anonymous(), site()] { expect stranger.get("/suggestions").status() == 401 }
+  })
+}
+
+test "a word that becomes a spelling goes at once, and comes back when it's removed" {
+  with_three_words(() => {
+    put_term("ドバイチョコ", "dish")
+    put_term("卵なし", "ignored")
+    expect shown(next_reply()) == ["rising くるんじ 30"]
+    expect rising() == ["ドバイチョコ 20"]
+
+    _ = editor().delete(term_path("ドバイチョコ"))
+    expect shown(after_recount()) == ["rising くるんじ 30", "rising どばいちょこ 20"]
+    expect next_reply().json_at("rising.1.counts_for") == `["チョコ"]`
+  })
+}
+
+test "a dismissed word goes at once, and stays away until that's undone" {
+  with_three_words(() => {
+    public = trends().body
+    for _ in 0..2 { expect dismiss("ドバイチョコ").status() == 204 }
+    expect shown(next_reply()) == ["rising くるんじ 30", "rising 卵なし 15"]
+
+    kill()
+    start([])
+    expect shown(after_recount()) == ["rising くるんじ 30", "rising 卵なし 15"]
+    expect editor().get("/dismissed").body == `{"words":["どばいちょこ"],"next":null}`
+    expect trends().body == public
+
+    expect undismiss("ﾄﾞﾊﾞｲﾁｮｺ").status() == 204
+    expect after_recount().body == three_words and trends().body == public
+  })
+}
+
+// The slow disk holds back the new suggestions, as a long recount would.
+fn start_slowly(settings: List<Text>) {
+  set_disk_fault(:slow(300ms))
+  start(settings)
+}
+
+test "a word needs the minimum of different sessions, from the first reply after it's raised" {
+  with_usual_start(() => {
+    for days_ago in 0..7 { send(searches("秘密", "a", 4, days_ago)) }
+    expect shown(after_recount()).is_empty()
+
+    send(searches("秘密", "b", 1))
+    expect shown(after_recount()) == ["rising 秘密 29"]
+
+    kill()
+    start_slowly(["MIN_SESSIONS=6"])
+    for _ in 0..10 {
+      expect shown(next_reply()).is_empty()
+      wait(500ms)
+    }
+  })
+}
+
+test "a restart serves the previous suggestions, with their own dates, until the recount" {
+  with_three_words(() => {
+    kill()
+    move_clock(24h * 7)
+    start_slowly([])
+    expect next_reply().body == three_words
+    expect becomes_true(1m, () => next_reply().text_at("through") == "2027-03-08")
+    expect shown(next_reply()).is_empty()
+  })
+}
+
+test "a word isn't suggested if it's inside a match, a spelling or too long" {
+  with_usual_start(() => {
+    put_term("pot au feu", "dish")
+    put_term("フライパン", "ignored")
+    send(searches("Pot au feu 簡単", "a", 30) + searches("フライパン", "b", 9))
+    send(searches("チョコカレーフライパンチョコ", "c", 8) + searches("feu", "d", 6))
+    send(searches("x".repeat(64), "e", 7) + searches("x".repeat(65), "f", 7))
+    reply = after_recount()
+    expect shown(reply) == [
+      "rising 簡単 30",
+      "common ちょこかれーふらいぱんちょこ 8",
+      "common {"x".repeat(64)} 7",
+      "common feu 6",
+    ]
+    expect reply.json_at("common.0")
+      == `{"word":"ちょこかれーふらいぱんちょこ","sessions":8,"counts_for":["チョコ","カレー"]}`
+  })
+}
+
+test "words are rising, seasonal or common" {
+  with_usual_start(() => {
+    for days_ago in [365, 379] { send(searches("カレー", "earlier", 200, days_ago)) }
+    send(searches("七草がゆ", "a", 30) + searches("七草がゆ", "b", 30, days_ago: 365))
+    send(searches("クルンジ", "c", 20))
+    for days_ago in [0, 14] { send(searches("簡単", "regular", 100, days_ago)) }
+    send(searches("おせち", "regular", 10) + searches("おせち", "regular", 100, days_ago: 14))
+    reply = after_recount()
+    expect shown(reply)
+      == ["rising くるんじ 20", "seasonal 七草がゆ 30", "common 簡単 100", "common おせち 10"]
+    expect reply.int_at("seasonal.0.expected") == 0 and reply.json_at("has_last_year") == "false"
+  })
+}
+
+test "a dictionary can be started from the common words" {
+  with_server(() => {
+    send(searches("から揚げ 簡単", "a", 8) + searches("簡単", "b", 4) + searches("鍋", "c", 8))
+    expect shown(after_recount()) == ["common 簡単 12", "common から揚げ 8", "common 鍋 8"]
+  })
+}
+
+test "a list shows its first 100 words, and the next moves up when one is dismissed" {
+  with_usual_start(() => {
+    words = List.filled_by(101, i => "w{i.zero_pad(3)}")
+    for some_words in words.chunks(100) {
+      send(some_words.flat_map(word => searches(word, "regular", 10)))
+    }
+
+    expect shown(after_recount()) == words[..100].map(word => "rising {word} 10")
+
+    _ = dismiss("w000")
+    expect shown(after_recount()) == words[1..].map(word => "rising {word} 10")
+  })
+}
