@@ -2,6 +2,7 @@
 // rules that must always hold, and README.md says how each is checked.
 
 import cores
+import semaphore
 import settings
 import system
 import server/config
@@ -51,7 +52,8 @@ fn main() {
 
   // Check the settings first, since opening the data may upgrade it, and that can't be undone.
   http_config.validate(host)
-  with saved_state.Store = saved_state_disk.open(database) {
+  with saved_state.Store = saved_state_disk.open(database),
+      publisher.Priority = semaphore.Semaphore.new(1) {
     cores.each(config.core_count(port), _ => {
       http.serve(
         host,

@@ -4,6 +4,7 @@
 // of the dictionary, so an edit to it reaches this week and last year at once. The public sees the
 // previous lists until the new ones are whole.
 import error
+import semaphore
 import tasks
 import time { Date, epoch_day }
 import server/rules
@@ -15,11 +16,25 @@ import ./state { State, current, database }
 import ./tally { DayCounts, SplitSearch, Tally }
 import ./vocabulary { Vocabulary }
 
+// Background tasks share one core, so the public lists would take twice as long if the suggestions
+// were counted at the same time. The publisher holds this while it works.
+pub locked port Priority = semaphore.Semaphore
+
+fn with_priority(work: fn() fails error.Error) {
+  semaphore.with_permit(Priority, () => work()) catch tasks.CancelReason(_) {
+    fail error.other("stopped while waiting to count")
+  }
+}
+
+pub fn wait_until_resting() {
+  with_priority(() => {})
+}
+
 pub fn run(min_sessions: Size) {
   var publisher = Publisher { min_sessions }
   loop {
     started = Clock.monotonic()
-    publisher.refresh()
+    with_priority(() => publisher.refresh())
     if not rest_after(started) { return }
   }
 }

@@ -24,53 +24,63 @@ pub fn run(min_sessions: Size) {
   var made_from: (Date, Int)? = none
   loop {
     started = Clock.monotonic()
-    (snapshot, today) = (database.state(), days.day_of(Clock.now()))
-    inputs = (today, snapshot.words_version)
-    if made_from != inputs {
-      latest = recount(snapshot, today, min_sessions)
+
+    // A recount may see later changes too, and then the next one counts them in full.
+    (today, version) = (days.day_of(Clock.now()), database.state().words_version)
+    if made_from != (today, version) {
+      latest = recount(today, min_sessions)
       database.change(rules.no_caller(), (state, tx) => {
         tx.allow_when_full()
         state.shortlists.put(current, latest)
       })
 
-      made_from = inputs
+      made_from = (today, version)
     }
 
     if not publisher.rest_after(started) { return }
   }
 }
 
-fn recount(snapshot: Frozen<State>, today: Date, min_sessions: Size) -> Shortlist {
-  dictionary = store.read_state(copy snapshot, state => Vocabulary.of(state))
+// The public lists go first. A snapshot may expire if it goes unread for a second, so each day is
+// read from a new one, and none is held during this wait.
+fn next_turn() -> Frozen<State> {
+  publisher.wait_until_resting()
+  database.state()
+}
+
+fn recount(today: Date, min_sessions: Size) -> Shortlist {
+  dictionary = store.read_state(next_turn(), state => Vocabulary.of(state))
   week = lists.first_of_week(today)
-  words = candidates(snapshot, week.through(today), min_sessions)
+  words = candidates(week.through(today), min_sessions)
   recent = lists.recent_days(today).map(day => {
-    count_day(snapshot, dictionary, words, day, if day >= week { min_sessions } else { 0 })
+    count_day(next_turn(), dictionary, words, day, if day >= week { min_sessions } else { 0 })
   })
 
   risen = ranking.risen_among(words, recent)
-  season = lists.season_days(today).map(day => count_day(snapshot, dictionary, risen, day, 0))
+  season = lists.season_days(today).map(day => count_day(next_turn(), dictionary, risen, day, 0))
   counts = WordCounts { words, risen, history: History { recent, season } }
   ranking.compile(today, counts, dictionary, min_sessions)
 }
 
 // A word can't have more sessions than it has searches, which are cheaper to count.
-fn candidates(snapshot: Frozen<State>, week: [Date], min_sessions: Size) -> Set<Text> {
+fn candidates(week: [Date], min_sessions: Size) -> Set<Text> {
   var times_typed = Map<Text, Int>()
   for day in week {
+    snapshot = next_turn()
     var last: SearchKey? = none
     while next_page(snapshot, day, edit last) is some(page) {
       for (_, _, phrase) in page {
-        for piece in phrase.split(' ') { times_typed.increment(piece) }
+        for piece in phrase.split(' ') {
+          if Word.of(piece) is some(word) { times_typed.increment(word) }
+        }
       }
     }
   }
 
+  state = database.state()
   var words = Set<Text>()
-  for piece, times in times_typed {
-    if times >= min_sessions and Word.of(piece) is not none and snapshot.may_suggest(piece) {
-      words.add(piece)
-    }
+  for word, times in times_typed {
+    if times >= min_sessions and state.may_suggest(word) { words.add(word) }
   }
 
   words

@@ -53,7 +53,7 @@ def server(**settings):
     process = subprocess.Popen([os.environ["PROGRAM"]], env=os.environ | settings, stdout=subprocess.PIPE)
     try:
         assert b"ready" in process.stdout.readline()
-        yield
+        yield process
     finally:
         process.kill()
         process.wait()
@@ -237,4 +237,5 @@ def main():
         large_dictionary(pool, letters)
 
 
-main()
+if __name__ == "__main__":
+    main()
