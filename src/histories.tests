@@ -5,7 +5,7 @@ import sim
 import time { Date }
 import server/scenarios { kill, move_clock, start }
 import ./model { Model, Visit, Word }
-import ./scenes { editor, pick, send, term_path, trends, with_server }
+import ./scenes { dismiss, editor, pick, send, term_path, trends, undismiss, with_server }
 import ./search { Search, SessionId }
 
 with scenarios
@@ -172,6 +172,76 @@ test "the drawn histories fill every list, and have terms that only the minimum 
   expect shown.count(it => it.rising.size > 1) >= 4 and hidden >= 4
   expect shown.count(it => it.seasonal.size > 0) >= 4 and shown.count(it => it.fading.size > 0) >= 4
   expect 8 <= shown.count(it => it.has_last_year) <= 24
+}
+
+// With these, a match can take in a whole word, a part of one, or several.
+const spaced_terms: List<Word> = [
+  Word { name: "トマト ナベ", kind: "dish", spellings: ["鍋 の パン"] },
+  Word { name: "の パ", kind: "ignored" },
+]
+
+const typed_words: List<Text> = [
+  "トマト", "ﾅﾍﾞ", "なべのパン", "鍋", "の", "パン", "フライパンの鍋鍋", "簡単",
+]
+
+// Each phrase is replaced by a few words, which often run into one of the spaced terms.
+fn draw_wordy_site(edit rng: Rng) -> Model {
+  var site = draw_site(edit rng)
+  site.dictionary += spaced_terms
+  pieces = typed_words + ["トマト なべ", "鍋 の パン"]
+  wordy =
+    phrases.map(_ => List.filled_by(Size(rng.between(1, 3)), _ => pick(edit rng, pieces)).join(" "))
+  for edit visit in site.visits {
+    visit.phrase = wordy[phrases.find(visit.phrase) else continue]
+  }
+
+  site
+}
+
+// Dismisses a word, or undoes that, both on the server and in the model.
+fn toggle(word: Str, edit site: Model) {
+  folded = model.in_hiragana(word)
+  reply = if site.dismissed.swap_remove(folded) {
+    undismiss(word)
+  } else {
+    site.dismissed.add(folded)
+    dismiss(word)
+  }
+
+  expect reply.status() == 204
+}
+
+// The model's public lists don't look at what's dismissed.
+test "the suggestions are the model's, and dismissing leaves the public lists alone" (
+  seed: sim.Seed,
+) {
+  set_time_limit(120s)
+  var rng = random.new(seed)
+  var site = draw_wordy_site(edit rng)
+  with_site(copy site, () => {
+    for _ in 0..5 {
+      expect trends().body == json.encode(site.lists())
+      expect editor().get("/suggestions").body == json.encode(site.suggestions())
+
+      change(edit rng, edit site)
+      if rng.chance(0.5) { toggle(pick(edit rng, typed_words), edit site) }
+      next = json.decode<model.Suggestions>(editor().get("/suggestions").body)
+      for item in next.rising + next.seasonal + next.common { expect site.may_suggest(item.word) }
+    }
+  })
+}
+
+test "the drawn histories fill every list of suggestions, and have words that the minimum hides" {
+  var shown = List<model.Suggestions>(), hidden = 0
+  for seed in 0..32 {
+    var rng = random.new(u64(seed))
+    site = draw_wordy_site(edit rng)
+    shown.push(site.suggestions())
+    if Model { ..site, min_sessions: 1 }.suggestions() != site.suggestions() { hidden += 1 }
+  }
+
+  expect shown.count(it => it.rising.size > 1) >= 4 and shown.count(it => it.common.size > 1) >= 4
+  expect shown.count(it => it.seasonal.size > 0) >= 4 and hidden >= 4
 }
 
 // These take from one to four bytes, and there are few of them, so that spellings overlap.

@@ -13,6 +13,7 @@ pub data Model {
   min_sessions: Int = 5,
   dictionary: List<Word> = [],
   visits: List<Visit> = [],
+  dismissed: Set<Text> = Set(),  // in hiragana
 }
 
 pub fn date_of(day: Int) -> Date { Date.from_day_number(time.DayNumber(day)) }
@@ -57,18 +58,24 @@ pub fn Model.define(edit self, word: Word) -> Bool {
   true
 }
 
-fn names_in(phrase: Str, spellings: [(Text, Text)]) -> List<Text> {
-  var rest = in_hiragana(phrase), names = List<Text>()
+// The phrase in hiragana, cut into its matches, with their terms' names, and the letters between.
+fn pieces_of(phrase: Str, spellings: [(Text, Text)]) -> List<(Text, Text?)> {
+  var rest = in_hiragana(phrase), pieces = List<(Text, Text?)>()
   while rest.chars.first() is some(letter) {
     if spellings.filter(it => rest.starts_with(it.0)).max_by(it => it.0.size) is some(longest) {
-      names.push(longest.1)
+      pieces.push((longest.0, longest.1))
       rest = rest[longest.0.size..]
     } else {
+      pieces.push(("{letter}", none))
       rest = rest[letter.utf8_size()..]
     }
   }
 
-  names
+  pieces
+}
+
+fn names_in(phrase: Str, spellings: [(Text, Text)]) -> List<Text> {
+  pieces_of(phrase, spellings).filter_map(it => copy it.1)
 }
 
 // The terms that GET /split should find.
@@ -148,6 +155,26 @@ pub data Lists is Json {
   fading: List<Item>,
 }
 
+// The list that these sightings belong in, if any.
+fn Model.list_for(self, seen: Sightings, everyone: Sightings) -> Text? {
+  week = week_ending(@today, seen, everyone)
+  if week.surprise() < 9 { return none }
+  if is_at_least(week.share(), times(week.earlier_share(), (3, 2))) {
+    is_seasonal = @season().any(last => week.repeats(week_ending(last, seen, everyone)))
+    if is_seasonal { "seasonal" } else { "rising" }
+  } else if is_at_least(times(week.earlier_share(), (2, 3)), week.share()) {
+    "fading"
+  } else {
+    none
+  }
+}
+
+fn Model.reaches_minimum(self, seen: Sightings) -> Bool {
+  Set.of(seen.filter(it => @today - 7 < it.0 <= @today).map(it => it.1)).size >= @min_sessions
+}
+
+fn Week.expected(self) -> Int { (2 * @before * @all_now + @all_before) / (2 * @all_before) }
+
 // What GET /trends should reply.
 pub fn Model.lists(self) -> Lists {
   spellings = spellings_of(@dictionary)
@@ -164,21 +191,11 @@ pub fn Model.lists(self) -> Lists {
   var found = List<(Text, Int, Item)>()  // each with its list and its surprise
   for word in @dictionary {
     seen = sightings.get(word.name) else continue
-    sessions = Set.of(seen.filter(it => @today - 7 < it.0 <= @today).map(it => it.1))
+    if word.kind == "ignored" or not @reaches_minimum(seen) { continue }
+
+    list = @list_for(seen, everyone) else continue
     week = week_ending(@today, seen, everyone)
-    if word.kind == "ignored" or sessions.size < @min_sessions or week.surprise() < 9 { continue }
-
-    list = if is_at_least(week.share(), times(week.earlier_share(), (3, 2))) {
-      is_seasonal = @season().any(last => week.repeats(week_ending(last, seen, everyone)))
-      if is_seasonal { "seasonal" } else { "rising" }
-    } else if is_at_least(times(week.earlier_share(), (2, 3)), week.share()) {
-      "fading"
-    } else {
-      continue
-    }
-
-    expected = (2 * week.before * week.all_now + week.all_before) / (2 * week.all_before)
-    item = Item { term: word.name, kind: word.kind, sessions: week.now, expected }
+    item = Item { term: word.name, kind: word.kind, sessions: week.now, expected: week.expected() }
     found.push((list, week.surprise(), item))
   }
 
@@ -191,4 +208,83 @@ pub fn Model.lists(self) -> Lists {
     seasonal: found.filter(it => it.0 == "seasonal").map(it => it.2),
     fading: found.filter(it => it.0 == "fading").map(it => it.2),
   }
+}
+
+// Each letter is marked with the match that it's in, and a word is kept unless its letters all have
+// the same mark.
+fn words_in(phrase: Str, spellings: [(Text, Text)]) -> List<Text> {
+  var letters = List<(Char, Int?)>()
+  for number, (text, name) in pieces_of(phrase, spellings) {
+    for letter in text.chars { letters.push((letter, name.map(_ => number))) }
+  }
+
+  var words = List<Text>()
+  for word in letters.split_where(it => it.0 == ' ') {
+    if word.any(it => it.1 is none or it.1 != word[0].1) {
+      words.push(word.map(it => "{it.0}").join(""))
+    }
+  }
+
+  words
+}
+
+pub data Suggestion { word: Text, sessions: Int, expected: Int?, counts_for: List<Text> }
+
+pub data Suggestions is Json {
+  from: Date,
+  through: Date,
+  has_last_year: Bool,
+  rising: List<Suggestion>,
+  seasonal: List<Suggestion>,
+  common: List<Suggestion>,
+}
+
+pub fn Model.may_suggest(self, word: Str) -> Bool {
+  word.char_count() <= 64
+    and not @dismissed.has(word)
+    and spellings_of(@dictionary).all(it => it.0 != word)
+}
+
+// What GET /suggestions should reply.
+pub fn Model.suggestions(self) -> Suggestions {
+  spellings = spellings_of(@dictionary)
+  everyone = Set.of(@visits.map(visit => (visit.day, copy visit.session)))
+  var sightings = Map<Text, Sightings>(), splits = Map<Text, List<Text>>()
+  for visit in @visits {
+    for word in splits.get_or_insert_by(visit.phrase, () => words_in(visit.phrase, spellings)) {
+      sightings.get_or_insert(word, Set()).add((visit.day, visit.session))
+    }
+  }
+
+  var found = List<(Text, Int, Suggestion)>()  // each with its list and what that's ordered by
+  for word, seen in sightings {
+    if not (@may_suggest(word) and @reaches_minimum(seen)) { continue }
+
+    names = Set.of(names_in(word, spellings)).keys()
+    counts_for =
+      names.filter(name => @dictionary.any(it => it.name == name and it.kind != "ignored"))
+    week = week_ending(@today, seen, everyone)
+    item = Suggestion { word, sessions: week.now, expected: none, counts_for }
+    found.push(
+      if @list_for(seen, everyone) is some(list) and list != "fading" {
+        (list, week.surprise(), Suggestion { ..item, expected: week.expected() })
+      } else {
+        ("common", week.now, item)
+      }
+    )
+  }
+
+  found.sort_by(it => (-it.1, it.2.word[..]))
+  Suggestions {
+    from: date_of(@today - 6),
+    through: date_of(@today),
+    has_last_year: @has_last_year(),
+    rising: first_100(found, "rising"),
+    seasonal: first_100(found, "seasonal"),
+    common: first_100(found, "common"),
+  }
+}
+
+fn first_100(found: [(Text, Int, Suggestion)], list: Str) -> List<Suggestion> {
+  found.filter(it => it.0 == list).first_items(100).map(it => copy it.2)
 }

@@ -1,7 +1,7 @@
 // Searches are private, and the log isn't a place for them. histories.tests checks the public
 // reply.
 import server/scenarios { checkpoint, wait }
-import ./scenes { post, searches, send, site, with_hot_pot }
+import ./scenes { dismiss, editor, post, searches, send, site, undismiss, with_hot_pot }
 
 with scenarios
 
@@ -17,5 +17,18 @@ test "session IDs and phrases stay out of the log, even from a batch that's refu
     expect site().post("/searches", cut).int_at("accepted") == 0
     wait(1m)
     expect since.places_reached(each("secret-session", "secret-phrase")).is_empty()
+  })
+}
+
+test "a word stays out of the log as it's suggested and dismissed" {
+  with_hot_pot(() => {
+    since = checkpoint()
+    send(searches("secret-word", "a", 20))
+    wait(2s)
+    expect editor().get("/suggestions").contains("secret-word")
+    expect dismiss("secret-word").status() == 204 and dismiss("secret-word x").status() == 400
+    for status in [204, 404] { expect undismiss("secret-word").status() == status }
+    wait(1m)
+    expect not since.log_lines().any(line => line.contains("secret-word"))
   })
 }

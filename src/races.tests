@@ -2,7 +2,7 @@
 import tasks
 import server/scenarios { anonymous, becomes_true, move_clock, set_disk_fault, wait }
 import ./scenes {
-  editor, jumps_logged, listed, put_dish, rising, searches, send, term_path, with_server,
+  dismiss, editor, jumps_logged, listed, put_dish, rising, searches, send, term_path, with_server,
 }
 
 with scenarios
@@ -92,5 +92,47 @@ test "a change during a recount isn't missed, and the public only sees whole lis
     between = if edits_first { "鍋 7" } else { "鍋 6" }
     expect seen.all(list => list == ["鍋 5"] or list == [between] or list == ["鍋 12"])
     expect becomes_true(30s, () => rising() == ["鍋 12"])
+  })
+}
+
+// On a slow disk, the editor acts before, during and after the recount that the post sets off.
+test "a recount that's under way doesn't bring back a word that an editor has dealt with" {
+  (dismisses, delay) = (each(true, false), 200ms * each(0..10))
+  with_quiet_site(() => {
+    send(searches("おでん 湯豆腐", "a", 5))
+    wait(2s)
+    set_disk_fault(:slow(300ms))
+    _ = tasks.all(
+      () => send(searches("おでん 湯豆腐", "b", 1)),
+      () => {
+        wait(delay)
+        expect (if dismisses { dismiss("オデン") } else { put_dish("オデン") }).status() < 300
+        for _ in 0..20 {
+          expect not editor().get("/suggestions").contains("おでん")
+          wait(200ms)
+        }
+      },
+    )
+
+    expect becomes_true(30s, () => {
+      editor().get("/suggestions").json_at("rising")
+        == `[{"word":"湯豆腐","sessions":6,"expected":0,"counts_for":[]}]`
+    })
+  })
+}
+
+test "a post, an edit and a dismissal at the same time all reach the suggestions" {
+  with_quiet_site(() => {
+    simulate(only: [], () => {
+      _ = tasks.all(
+        () => send(searches("おでん 湯豆腐", "a", 5)),
+        () => put_dish("豆腐").status(),
+        () => dismiss("おでん").status(),
+      )
+    })
+
+    wait(2s)
+    expect editor().get("/suggestions").json_at("rising")
+      == `[{"word":"湯豆腐","sessions":5,"expected":0,"counts_for":["豆腐"]}]`
   })
 }

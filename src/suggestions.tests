@@ -175,3 +175,15 @@ test "a list shows its first 100 words, and the next moves up when one is dismis
     expect shown(after_recount()) == words[1..].map(word => "rising {word} 10")
   })
 }
+
+test "the suggestions catch up after a disk fault" {
+  with_usual_start(() => {
+    expect shown(after_recount()).is_empty()
+    send(searches("クルンジ", "a", 20))
+    set_disk_fault(:full)
+    expect after_recount().status() == 200
+
+    set_disk_fault(:ok)
+    expect becomes_true(2m, () => shown(next_reply()) == ["rising くるんじ 20"])
+  })
+}
