@@ -27,7 +27,7 @@ def call(method, path, token=None, body=None):
         response = connection.getresponse()
         text = response.read()
         assert response.status < 300, (method, response.status, text)
-        return json.loads(text)
+        return json.loads(text) if text else None
 
 
 def put_term(name, spellings=()):
@@ -69,6 +69,16 @@ def lists_with(term):
     raise AssertionError(f"{term} wasn't listed")
 
 
+def suggestions_where(test):
+    deadline = time.monotonic() + 300
+    while time.monotonic() < deadline:
+        suggestions = call("GET", "/suggestions", EDITOR)
+        if test(suggestions):
+            return suggestions
+        time.sleep(0.1)
+    raise AssertionError(f"the suggestions didn't catch up: {str(suggestions)[:1000]}")
+
+
 def names(items):
     return [item["term"] for item in items]
 
@@ -97,6 +107,8 @@ def make_day(days_ago, staples):
         "簡単トマト鍋": 60 if in_season else 5,
         "ﾄﾏﾄなべ": 20 if in_season else 2,
         "麻辣湯": 40 if days_ago < 5 else 0,
+        "クルンジ\u3000作り置き": 10 if days_ago < 2 else 0,
+        "作り置き 鍋の素": 30,
         "チョコ": 5 if days_ago < 7 else 60,
         **{staple: 6 * rank if days_ago < 3 else 1 for rank, staple in enumerate(staples[:4], 1)},
     }
@@ -108,7 +120,10 @@ def make_day(days_ago, staples):
 
 
 class Plain:
-    """The lists as README.md describes them. Days are ordinals, and the term None is any search."""
+    """The lists as README.md describes them. Days are ordinals, and the term None is any search.
+
+    A word is counted as the term ("word", word). No spelling here has a space.
+    """
 
     def __init__(self, dictionary):
         self.terms = list(dictionary)
@@ -119,7 +134,8 @@ class Plain:
     def add_day(self, days_ago, searches):
         sessions = defaultdict(set)
         for search in searches:
-            for term in [None, *terms_in(search["phrase"], self.owners)]:
+            words = [("word", word) for word in fold(search["phrase"]).split() if word not in self.owners]
+            for term in [None, *terms_in(search["phrase"], self.owners), *words]:
                 sessions[term].add(search["session"])
         for term, seen in sessions.items():
             self.counts[term][NOW.toordinal() - days_ago] = len(seen)
@@ -139,7 +155,11 @@ class Plain:
         surprise = (now - tries * chance) ** 2 / (tries * chance * (1 - chance))
         return Fraction(now, all_now), Fraction(before, all_before), surprise
 
-    def lists(self, date):
+    def has_minimum(self, term, today):
+        return len(set().union(*(seen for day, seen in self.recent[term].items() if day > today - 7))) >= 5
+
+    def lists(self, date, terms=None):
+        terms = self.terms if terms is None else terms
         today = date.toordinal()
         day = 28 if (date.month, date.day) == (2, 29) else date.day
         year_ago = datetime.date(date.year - 1, date.month, day).toordinal()
@@ -150,11 +170,10 @@ class Plain:
                 "1" if self.counts[None][day] else "0" for day in range(year_ago - 48, year_ago + 15)),
             "rising": [], "seasonal": [], "fading": [],
         }
-        compared = {term: self.compare(term, today) for term in self.terms}
-        for term in sorted(self.terms, key=lambda term: (-math.floor(compared[term][2]), term)):
+        compared = {term: self.compare(term, today) for term in terms}
+        for term in sorted(terms, key=lambda term: (-math.floor(compared[term][2]), term)):
             share, earlier, surprise = compared[term]
-            sessions = set().union(*(seen for day, seen in self.recent[term].items() if day > today - 7))
-            if surprise < 9 or len(sessions) < 5:
+            if surprise < 9 or not self.has_minimum(term, today):
                 continue
             if 2 * share >= 3 * earlier:
                 matched = any(
@@ -170,6 +189,24 @@ class Plain:
                 {"term": term, "kind": "dish", "sessions": self.totals(term, today)[0], "expected": expected})
         return reply
 
+    def suggestions(self, through):
+        date = datetime.date.fromisoformat(through)
+        today = date.toordinal()
+        words = [term for term in list(self.recent) if type(term) is tuple and self.has_minimum(term, today)]
+        reply = self.lists(date, words)
+        del reply["fading"]
+        risen = set(names(reply["rising"] + reply["seasonal"]))
+        reply["common"] = sorted(
+            ({"term": word, "sessions": self.totals(word, today)[0]} for word in words if word not in risen),
+            key=lambda item: (-item["sessions"], item["term"]))
+        for name in ["rising", "seasonal", "common"]:
+            del reply[name][100:]
+            for item in reply[name]:
+                item.pop("kind", None)
+                _, item["word"] = item.pop("term")
+                item["counts_for"] = list(dict.fromkeys(terms_in(item["word"], self.owners)))
+        return reply
+
 
 def check(lists, plain):
     assert "トマト鍋" in names(lists["seasonal"]) and "チョコ" in names(lists["fading"]), lists
@@ -179,10 +216,11 @@ def check(lists, plain):
     assert lists == wanted, (lists, wanted)
 
 
-def largest_requests():
-    def kanji(count):  # each takes 12 bytes as JSON
-        return "".join(chr(rng.randrange(0x20000, 0x2A000)) for _ in range(count))
+def kanji(count):  # each takes 12 bytes as JSON
+    return "".join(chr(rng.randrange(0x20000, 0x2A000)) for _ in range(count))
 
+
+def largest_requests():
     spellings = [kanji(64) for _ in range(100)]
     put_term(kanji(64), spellings)
     phrase = spellings[0] * 3 + kanji(8)
@@ -197,14 +235,39 @@ def largest_requests():
     assert len(call("GET", "/terms?limit=1000", EDITOR)["terms"]) >= min(TERMS, 1000)
 
 
+def largest_suggestions(pool):
+    """A full list of the longest words, each of which counts for 64 terms with the longest names."""
+    owners = {chr(0x2A700 + i): kanji(64) for i in range(64)}
+    list(pool.map(put_term, owners.values(), owners))
+    words = sorted("".join(rng.sample(list(owners), 64)) for _ in range(102))
+    post([{"session": f"{i:04}" + "\x01" * 124, "phrase": " ".join(words[at:at + 3])}
+          for at in range(0, 102, 3) for i in range(100)])
+    post([{"session": f"{i}", "phrase": " ".join(kanji(100))} for i in range(1000)])  # the most words
+
+    dismissed = sorted([words[0], *(kanji(64) for _ in range(1000))])
+    list(pool.map(lambda word: call("PUT", "/dismissed/" + urllib.parse.quote(word), EDITOR), dismissed))
+    assert call("GET", "/dismissed?limit=1000", EDITOR)["words"] == dismissed[:1000]
+    call("DELETE", "/dismissed/" + urllib.parse.quote(dismissed[0]), EDITOR)
+
+    def is_full(suggestions):
+        found = [item for item in suggestions["rising"] if item["word"] in words]
+        return len(suggestions["rising"]) == 100 and len(found) > 90 and found == [
+            {"word": word, "sessions": 100, "expected": 0, "counts_for": [owners[letter] for letter in word]}
+            for word in words[1:len(found) + 1]]
+
+    suggestions_where(is_full)
+
+
 def large_dictionary(pool, letters):
-    """The lists keep up with 200,000 ordinary spellings, and with a term of the longest ones."""
+    """The lists and suggestions keep up with 200,000 ordinary spellings, and a term of the longest ones."""
     spellings = [[f"{''.join(rng.choices(letters, k=8))}{n}-{i}" for i in range(100)] for n in range(2000)]
     list(pool.map(put_term, (own[0] for own in spellings), spellings))
     put_term("長い名前", [f"{i:02}" + "\ufdfa" * 62 for i in range(100)])  # Each folds to 2 KB.
     post([{"session": f"{i}", "phrase": "火鍋", "at": NOW.isoformat()} for i in range(DAILY)])
     put_term("火鍋")
     lists_with("火鍋")
+    post([{"session": f"{i}", "phrase": "薬膳火鍋"} for i in range(DAILY)])
+    suggestions_where(lambda it: ("薬膳火鍋", ["火鍋"]) in [(item["word"], item["counts_for"]) for item in it["rising"]])
 
 
 def main():
@@ -224,14 +287,20 @@ def main():
                 list(pool.map(post, [searches[at:at + 1000] for at in range(0, DAILY, 1000)]))
                 plain.add_day(days_ago, searches)
 
-    with server():  # The first one was killed.
+    with server(), ThreadPoolExecutor(8) as pool:  # The first one was killed.
         with step("recounting for a new term"):
             put_term("麻辣湯")
             lists = lists_with("麻辣湯")
         check(lists, plain)
         print({name: len(lists[name]) for name in ["rising", "seasonal", "fading"]})
+        with step("the suggestions"):
+            suggested = suggestions_where(lambda it: it == plain.suggestions(it["through"]))
+        assert [suggested[name][0]["word"] for name in ["rising", "seasonal", "common"]] == [
+            "くるんじ", "簡単とまと鍋", "作り置き"], suggested
+        print({name: len(suggested[name]) for name in ["rising", "seasonal", "common"]})
         with step("the largest requests"):
             largest_requests()
+            largest_suggestions(pool)
 
     with server(STET_MEMORY="384M"), ThreadPoolExecutor(8) as pool, step("a large dictionary"):
         large_dictionary(pool, letters)
