@@ -4,7 +4,8 @@ import server/store
 import ./edition { Edition }
 import ./public { Trends }
 import ./search { SearchKey }
-import ./state { Searched, State, current }
+import ./shortlist { Shortlist }
+import ./state { Dismissed, Searched, State, current }
 
 type Outcome = replied(Trends) | refused(error.Error)
 
@@ -22,6 +23,22 @@ pub fn searches_change_no_reply(
 
   before = outcome(state, min_sessions)
   state.searches = others
+  after = outcome(state, min_sessions)
+  proof_only(identical(before, after))
+}
+
+// Nor does it read the dismissed words, or the words that are suggested to editors.
+pub fn words_change_no_reply(
+  edit state: State,
+  min_sessions: Size,
+  take dismissed: store.Table<Text, Dismissed>,
+  take shortlists: store.Table<Text, Shortlist>,
+) -> ProofOnly<Bool> fails nothing {
+  claim result
+
+  before = outcome(state, min_sessions)
+  state.dismissed = dismissed
+  state.shortlists = shortlists
   after = outcome(state, min_sessions)
   proof_only(identical(before, after))
 }

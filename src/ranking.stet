@@ -32,6 +32,8 @@ pub fn compile(
   vocabulary: Vocabulary,
   min_sessions: Size,
 ) -> Shortlist {
+  proved require counts.history.is_for(today)
+
   var found = List<Finding>()
   for id in 0..counts.words.size {
     finding = counts.finding(id)

@@ -32,6 +32,9 @@ pub fn Shortlist.new(
   Shortlist { last_day, has_last_year, suggestions }
 }
 
+// Claims may look at every suggestion.
+pub spec fn Shortlist.saved(self) -> [Suggestion] { @suggestions }
+
 // The minimum is applied again as a list is read, since it may have been raised after this was
 // saved.
 pub fn Shortlist.reaching(self, group: Group, min_sessions: Int) -> List<Suggestion> {

@@ -42,7 +42,15 @@ fn State.is_new(self) -> Bool {
     and @editions.size() == 0
 }
 
-pub fn State.may_suggest(self, word: Str) -> Bool {
+pub spec fn State.is_spelling(self, word: Text) -> Bool {
+  any name: Text {
+    @terms.row(name) is some(entry) and entry.folded_spellings(name).has(word)
+  }
+}
+
+pub fn State.may_suggest(self, word: Text) -> Bool {
+  claim result == (@dismissed.row(word) is none and not @is_spelling(word))
+
   not @dismissed.has(word) and @terms.find(it => it.spelling, word) is none
 }
 
@@ -57,7 +65,18 @@ pub data TermIndexes { pub spelling: store.Index<Text> }
 TermIndexes is store.Indexes<Text, Term> {
   // The store refuses any change that would give a spelling to two terms.
   fn add_keys(edit self, name: Text, entry: Term) {
-    for spelling in entry.folded_spellings(name) { @spelling.add_unique(spelling) }
+    claim every key: Text {
+      @spelling.has(key) == ((old @spelling).has(key) or entry.folded_spellings(name).has(key))
+    }
+
+    spellings = entry.folded_spellings(name)
+    for done, spelling in spellings {
+      invariant every key: Text {
+        @spelling.has(key) == ((old @spelling).has(key) or spellings[..done].has(key))
+      }
+
+      @spelling.add_unique(spelling)
+    }
   }
 }
 

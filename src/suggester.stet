@@ -50,14 +50,10 @@ fn next_turn() -> Frozen<State> {
 
 fn recount(today: Date, min_sessions: Size) -> Shortlist {
   dictionary = store.read_state(next_turn(), state => Vocabulary.of(state))
-  week = lists.first_of_week(today)
-  words = candidates(week.through(today), min_sessions)
-  recent = lists.recent_days(today).map(day => {
-    count_day(next_turn(), dictionary, words, day, if day >= week { min_sessions } else { 0 })
-  })
-
+  words = candidates(lists.first_of_week(today).through(today), min_sessions)
+  recent = count_days(lists.recent_days(today), today, dictionary, words, min_sessions)
   risen = ranking.risen_among(words, recent)
-  season = lists.season_days(today).map(day => count_day(next_turn(), dictionary, risen, day, 0))
+  season = count_days(lists.season_days(today), today, dictionary, risen, min_sessions)
   counts = WordCounts { words, risen, history: History { recent, season } }
   ranking.compile(today, counts, dictionary, min_sessions)
 }
@@ -86,6 +82,26 @@ fn candidates(week: [Date], min_sessions: Size) -> Set<Text> {
   words
 }
 
+fn count_days(
+  dates: [Date],
+  today: Date,
+  dictionary: Vocabulary,
+  words: Set<Text>,
+  min_sessions: Size,
+) -> List<Frozen<DayCounts>> {
+  claim if succeeds {
+    result.size == dates.size and every i, counts in result { counts.day == dates[i] }
+  }
+
+  var counted = List<Frozen<DayCounts>>()
+  for day in dates {
+    sample_size = if day >= lists.first_of_week(today) { min_sessions } else { 0 }
+    counted.push(count_day(next_turn(), dictionary, words, day, sample_size))
+  }
+
+  counted
+}
+
 fn count_day(
   snapshot: Frozen<State>,
   dictionary: Vocabulary,
@@ -93,6 +109,8 @@ fn count_day(
   day: Date,
   sample_size: Size,
 ) -> Frozen<DayCounts> {
+  claim if succeeds { result.day == day and result.sample_size == sample_size }
+
   var counting = Tally(day, words.size, sample_size), last: SearchKey? = none
   while next_page(snapshot, day, edit last) is some(page) {
     for (_, session, phrase) in page { counting.add(session, ids_in(phrase, words, dictionary)) }

@@ -5,7 +5,7 @@ import time { Date }
 import server/http { Request, SignedIn }
 import server/verbs { Verbs }
 import ./lists
-import ./shortlist { Group, Shortlist }
+import ./shortlist { Group, Shortlist, Suggestion }
 import ./state { State, current, database }
 
 pub fn add_routes(edit router: http.Router<Text>, min_sessions: Size) {
@@ -26,6 +26,15 @@ data Suggestions is Json {
 }
 
 fn suggestions(state: State, min_sessions: Size) -> Suggestions {
+  claim fails == (state.shortlists.row(current) is none)
+  claim if succeeds and state.shortlists.row(current) is some(saved) {
+    result.through == saved.last_day
+      and result.has_last_year == saved.has_last_year
+      and shows(result.rising, :rising, saved, state, min_sessions)
+      and shows(result.seasonal, :seasonal, saved, state, min_sessions)
+      and shows(result.common, :common, saved, state, min_sessions)
+  }
+
   latest = state.shortlists.get(current) else fail error.new(503, code: "not_ready")
   Suggestions {
     from: lists.first_of_week(latest.last_day),
@@ -39,10 +48,42 @@ fn suggestions(state: State, min_sessions: Size) -> Suggestions {
 
 // A word that an editor has dealt with goes at once, without waiting for the recount.
 fn items(state: State, latest: Shortlist, group: Group, min_sessions: Size) -> List<Item> {
+  claim shows(result, group, latest, state, min_sessions)
+
   latest.reaching(group, min_sessions).filter(it => state.may_suggest(it.word)).map(it => Item {
     word: it.word,
     sessions: it.sessions,
     expected: it.expected,
     counts_for: it.counts_for,
   })
+}
+
+// The list has an item for each saved suggestion that belongs in it, and nothing else.
+spec fn shows(
+  list: [Item],
+  group: Group,
+  latest: Shortlist,
+  state: State,
+  min_sessions: Size,
+) -> Bool {
+  wanted = latest.saved().filter(it => {
+    it.group == group
+      and it.different_sessions >= min_sessions
+      and state.dismissed.row(it.word) is none
+      and not state.is_spelling(it.word)
+  })
+
+  (every item in list {
+    any suggestion in wanted { item.repeats(suggestion) }
+  })
+    and every suggestion in wanted {
+      any item in list { item.repeats(suggestion) }
+    }
+}
+
+spec fn Item.repeats(self, suggestion: Suggestion) -> Bool {
+  @word == suggestion.word
+    and @sessions == suggestion.sessions
+    and @expected == suggestion.expected
+    and @counts_for == suggestion.counts_for
 }
