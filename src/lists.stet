@@ -194,6 +194,8 @@ pub fn History.has_last_year(self, today: ProofOnly<Date>) -> Bool {
 }
 
 pub fn History.different_sessions(self, id: TermId) -> Size {
+  claim is_fair_count(result, @recent.last_items(7), id)
+
   different_sessions(@recent.last_items(week_days), id)
 }
 
@@ -224,7 +226,11 @@ spec fn covers(counted: [Frozen<DayCounts>], first: Int, last: Int) -> Bool {
     and every i, counts in counted { epoch_day(counts.day) == first + i }
 }
 
-spec fn days_between(counted: [Frozen<DayCounts>], first: Int, last: Int) -> [Frozen<DayCounts>] {
+pub spec fn days_between(
+  counted: [Frozen<DayCounts>],
+  first: Int,
+  last: Int,
+) -> [Frozen<DayCounts>] {
   oldest = counted.first() else return []
   start = epoch_day(oldest.day)
   if start <= first <= last < start + counted.size {
@@ -249,7 +255,7 @@ spec fn all_searchers(counted: [Frozen<DayCounts>], id: TermId) -> [Text] {
 }
 
 // `count` is no more than the true number. If it's less, it still reaches each day's sample size.
-spec fn is_fair_count(count: Int, week: [Frozen<DayCounts>], id: TermId) -> Bool {
+pub spec fn is_fair_count(count: Int, week: [Frozen<DayCounts>], id: TermId) -> Bool {
   all = all_searchers(week, id).size
   count == all or (count < all and any day in week { count >= day.sample_size })
 }
@@ -264,7 +270,7 @@ spec fn share_of(counted: [Frozen<DayCounts>], id: TermId) -> Share {
 }
 
 // The seven days that end on `last`, and the 28 before them.
-spec fn week_ending(counted: [Frozen<DayCounts>], id: TermId, last: Int) -> Comparison {
+pub spec fn week_ending(counted: [Frozen<DayCounts>], id: TermId, last: Int) -> Comparison {
   Comparison {
     week: share_of(days_between(counted, last - 6, last), id),
     before: share_of(days_between(counted, last - 34, last - 7), id),
@@ -272,13 +278,13 @@ spec fn week_ending(counted: [Frozen<DayCounts>], id: TermId, last: Int) -> Comp
 }
 
 // Each week that ends within 14 days of the same date last year.
-spec fn History.same_season(self, id: TermId, today: Date) -> [Comparison] {
+pub spec fn History.same_season(self, id: TermId, today: Date) -> [Comparison] {
   same_date = epoch_day(days.year_before(today))
   range_list(same_date - 14, same_date + 15).map(last => week_ending(@season, id, last))
 }
 
 // Seven days in a row have no search, from 48 days before the same date last year through 14 after.
-spec fn History.lacks_a_week_of_season(self, today: Date) -> Bool {
+pub spec fn History.lacks_a_week_of_season(self, today: Date) -> Bool {
   same_date = epoch_day(days.year_before(today))
   any first in same_date - 48..=same_date + 14 - 6 { is_empty_week(@season, first) }
 }

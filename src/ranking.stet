@@ -1,5 +1,5 @@
 // Works out the suggestions from each day's counts of words.
-import time { Date }
+import time { Date, epoch_day }
 import ./lists { History }
 import ./shortlist { Group, Shortlist, Suggestion }
 import ./splitting { TermId }
@@ -15,8 +15,17 @@ const words_per_list = 100
 pub data WordCounts { words: Set<Text>, risen: Set<Text>, history: History }
 
 pub fn risen_among(words: Set<Text>, recent: [Frozen<DayCounts>]) -> Set<Text> {
+  require recent.size == 35
+  claim has_each_rise(result, words, recent)
+
   var risen = Set<Text>()
   for id in 0..words.size {
+    invariant every known in 0..id {
+      if trend.rose(lists.week_ending(recent, known, epoch_day(recent[34].day))) {
+        risen.has(words.key_at(known))
+      }
+    }
+
     if lists.latest_week(recent, id).is_rise() { risen.add(words.key_at(id)) }
   }
 
@@ -33,10 +42,25 @@ pub fn compile(
   min_sessions: Size,
 ) -> Shortlist {
   proved require counts.history.is_for(today)
+  proved require has_each_rise(counts.risen, counts.words, counts.history.recent)
+
+  // Each suggestion is right about one of the words that were counted.
+  claim every suggestion in result.saved() {
+    suggestion.different_sessions >= min_sessions
+      and any id in 0..counts.words.size { counts.bears_out(suggestion, id, today) }
+  }
+
+  claim result.last_day == today
+  claim result.has_last_year == not counts.history.lacks_a_week_of_season(today)
 
   var found = List<Finding>()
   for id in 0..counts.words.size {
-    finding = counts.finding(id)
+    invariant every it in found {
+      it.different_sessions >= min_sessions
+        and any known in 0..id { counts.is_finding_for(it, known, today) }
+    }
+
+    finding = counts.finding(id, proof_only(today))
     if finding.different_sessions >= min_sessions { found.push(finding) }
   }
 
@@ -44,6 +68,7 @@ pub fn compile(
   best = Group.all.flat_map(
     group => copy found.filter(it => it.group == group).first_items(words_per_list)
   )
+  prove every it in best { found.has(it) }
   Shortlist(
     today,
     counts.history.has_last_year(proof_only(today)),
@@ -51,7 +76,10 @@ pub fn compile(
   )
 }
 
-fn WordCounts.finding(self, id: TermId) -> Finding {
+fn WordCounts.finding(self, id: TermId, today: ProofOnly<Date>) -> Finding {
+  proved require @history.is_for(today)
+  claim @is_finding_for(result, id, today)
+
   word = @words.key_at(id)
   recent = lists.latest_week(@history.recent, id)
   last_year = if @risen.position(word) is some(risen_id) {
@@ -74,6 +102,14 @@ fn Finding.rank(self) -> i128 {
 }
 
 fn Finding.suggestion(self, vocabulary: Vocabulary) -> Suggestion {
+  claim result.word == @word and result.group == @group and result.sessions == @recent.week.term
+  claim result.different_sessions == @different_sessions
+  claim if result.expected is some(expected) {
+    trend.is_expected(expected, @recent)
+  } else {
+    @group is :common
+  }
+
   Suggestion {
     word: @word,
     group: @group,
@@ -82,4 +118,46 @@ fn Finding.suggestion(self, vocabulary: Vocabulary) -> Suggestion {
     counts_for: vocabulary.counts_for(@word),
     different_sessions: @different_sessions,
   }
+}
+
+// What the claims mean by their words.
+
+pub spec fn has_each_rise(risen: Set<Text>, words: Set<Text>, recent: [Frozen<DayCounts>]) -> Bool {
+  last = recent.last() else return false
+  every id in 0..words.size {
+    if trend.rose(lists.week_ending(recent, id, epoch_day(last.day))) {
+      risen.has(words.key_at(id))
+    }
+  }
+}
+
+spec fn WordCounts.group_of(self, id: TermId, today: Date) -> Group {
+  now = lists.week_ending(@history.recent, id, epoch_day(today))
+  if not trend.rose(now) { return :common }
+  then_id = @risen.position(@words.key_at(id)) else return :rising
+  if any then in @history.same_season(then_id, today) { trend.matches(then, now) } {
+    :seasonal
+  } else {
+    :rising
+  }
+}
+
+spec fn WordCounts.is_finding_for(self, it: Finding, id: TermId, today: Date) -> Bool {
+  it.word == @words.key_at(id)
+    and it.group == @group_of(id, today)
+    and it.recent == lists.week_ending(@history.recent, id, epoch_day(today))
+    and lists.is_fair_count(it.different_sessions, @history.recent.last_items(7), id)
+}
+
+spec fn WordCounts.bears_out(self, it: Suggestion, id: TermId, today: Date) -> Bool {
+  now = lists.week_ending(@history.recent, id, epoch_day(today))
+  it.word == @words.key_at(id)
+    and it.group == @group_of(id, today)
+    and it.sessions == now.week.term
+    and (if it.expected is some(expected) {
+      trend.is_expected(expected, now)
+    } else {
+      it.group is :common
+    })
+    and lists.is_fair_count(it.different_sessions, @history.recent.last_items(7), id)
 }

@@ -16,7 +16,7 @@ import ./search { SearchKey }
 import ./shortlist { Shortlist }
 import ./splitting { TermId }
 import ./state { State, current, database }
-import ./tally { DayCounts, Tally }
+import ./tally { DayCounts, SplitSearch, Tally }
 import ./vocabulary { Vocabulary }
 import ./word { Word }
 
@@ -109,10 +109,14 @@ fn count_day(
   day: Date,
   sample_size: Size,
 ) -> Frozen<DayCounts> {
-  claim if succeeds { result.day == day and result.sample_size == sample_size }
+  claim if succeeds {
+    result.day == day and is_from(result.searches, day, snapshot, words)
+  }
 
   var counting = Tally(day, words.size, sample_size), last: SearchKey? = none
   while next_page(snapshot, day, edit last) is some(page) {
+    invariant is_from(counting.searches, day, snapshot, words)
+
     for (_, session, phrase) in page { counting.add(session, ids_in(phrase, words, dictionary)) }
   }
 
@@ -120,6 +124,8 @@ fn count_day(
 }
 
 fn ids_in(phrase: Str, words: Set<Text>, dictionary: Vocabulary) -> List<TermId> {
+  claim every id in result { has_word(phrase, words, id) }
+
   // Finding the matches is the slow part, and most phrases don't need it.
   if not phrase.split(' ').any(piece => words.has(piece)) { return [] }
   dictionary.words_in(phrase).filter_map(piece => words.position(piece).map(id => Size(id)))
@@ -127,8 +133,29 @@ fn ids_in(phrase: Str, words: Set<Text>, dictionary: Vocabulary) -> List<TermId>
 
 // Returns none at the end of the day.
 fn next_page(snapshot: Frozen<State>, day: Date, edit last: SearchKey?) -> List<SearchKey>? {
+  claim if succeeds and result is some(page) {
+    every key in page { key.0 == day and snapshot.searches.row(key) is not none }
+  }
+
   if not tasks.yield_now() { fail error.other("stopped while counting") }
   page = store.read_state(copy snapshot, state => publisher.page_of(state, day, last))
   last = try page.last()
   page
+}
+
+// Each search that was counted is one that's stored under that day, and has the words that it was
+// counted for.
+spec fn is_from(searches: [SplitSearch], day: Date, state: State, words: Set<Text>) -> Bool {
+  every counted in searches {
+    any key: SearchKey {
+      state.searches.row(key) is not none
+        and key.0 == day
+        and key.1 == counted.session
+        and every id in counted.terms { has_word(key.2, words, id) }
+    }
+  }
+}
+
+spec fn has_word(phrase: Str, words: Set<Text>, id: TermId) -> Bool {
+  id < words.size and phrase.bytes.parts(' ').has(words.key_at(id).bytes)
 }

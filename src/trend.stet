@@ -39,7 +39,12 @@ fn Comparison.has_grown(self, percent: u8, deviations: u8) -> Bool {
     and @surprise() >= i128(deviations) * i128(deviations)
 }
 
-pub fn Comparison.is_rise(self) -> Bool { @has_grown(percent: 150, deviations: 3) }
+pub fn Comparison.is_rise(self) -> Bool {
+  claim result == rose(self)
+
+  @has_grown(percent: 150, deviations: 3)
+}
+
 fn Comparison.is_fall(self) -> Bool { Comparison { week: @before, before: @week }.is_rise() }
 
 // Last year's rise has a lower bar, or one that just missed it would make its twin a surprise.

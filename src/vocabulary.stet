@@ -77,6 +77,8 @@ pub fn Vocabulary.terms_in(self, phrase: Str) -> List<TermId> {
 
 // Returns the pieces of a folded phrase between spaces, but for those that lie inside one match.
 pub fn Vocabulary.words_in(self, phrase: Str) -> List<Str> {
+  claim every word in result { phrase.bytes.parts(' ').has(word.bytes) }
+
   matches = @splitter.split(phrase)
   var words = List<Str>(), start = 0
   for word in phrase.split(' ') {
