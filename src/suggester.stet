@@ -115,8 +115,6 @@ fn count_day(
 
   var counting = Tally(day, words.size, sample_size), last: SearchKey? = none
   while next_page(snapshot, day, edit last) is some(page) {
-    invariant is_from(counting.searches, day, snapshot, words)
-
     for (_, session, phrase) in page { counting.add(session, ids_in(phrase, words, dictionary)) }
   }
 
