@@ -226,11 +226,7 @@ spec fn covers(counted: [Frozen<DayCounts>], first: Int, last: Int) -> Bool {
     and every i, counts in counted { epoch_day(counts.day) == first + i }
 }
 
-pub spec fn days_between(
-  counted: [Frozen<DayCounts>],
-  first: Int,
-  last: Int,
-) -> [Frozen<DayCounts>] {
+spec fn days_between(counted: [Frozen<DayCounts>], first: Int, last: Int) -> [Frozen<DayCounts>] {
   oldest = counted.first() else return []
   start = epoch_day(oldest.day)
   if start <= first <= last < start + counted.size {
