@@ -5,7 +5,7 @@ None.
 
 ## Rules that must always hold
 1. A term that fewer than the minimum number of sessions searched for is never shown to the public.
-2. A session counts once for a term in a day, however often it searches or the site posts it.
+2. A session counts once for a term or a word in a day, however often it searches or the site posts it.
 3. Spellings that the dictionary treats as equal share one count, in hiragana or katakana, and no
    spelling belongs to two terms.
 4. A phrase is split by longest match: トマト鍋 isn't counted as トマト if the dictionary has both.
@@ -56,7 +56,8 @@ None.
 - Words are ordered by their code points, and their 64 characters are counted after folding.
 - A word that's a spelling can be dismissed, and stays dismissed if its term is removed.
 - Until the recount, `counts_for` may name a term that has been removed or ignored.
-- The suggestions have a recount of their own, so their dates can be behind the public lists' for a
-  moment. A restart serves the previous ones until it ends.
+- The suggestions have a recount of their own, so their dates can lag the public lists' until it
+  ends. A restart serves the previous ones meanwhile. It may see part of a post that arrives while it
+  runs, and the next one counts all of it.
 - `/dismissed/` with nothing after it gets 404, as `/terms/` does. The server refuses a path with a
   segment that's `.` or `..`, so such a word is dismissed by typing it with wide dots, as `．．`.

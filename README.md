@@ -2,7 +2,7 @@
 
 An HTTP service that finds unusually popular searches on a Japanese recipe site. The site posts its
 searches, editors keep a dictionary of dishes and ingredients, and anyone can read the rising,
-seasonal and fading lists.
+seasonal and fading lists. Editors are also shown the words that the dictionary is missing.
 
 ## Running it
 
@@ -12,11 +12,11 @@ seasonal and fading lists.
 | Setting | Meaning |
 |-|-|
 | `EDITOR_TOKENS`, `SITE_TOKENS` | Required. Bearer tokens, as `name:token,name:token` |
-| `MIN_SESSIONS` | The different sessions that a term needs in the week to be shown. 5 by default |
+| `MIN_SESSIONS` | The different sessions that a term or a word needs in the week to be shown. 5 by default |
 | `HOST`, `PORT`, `DATA` | Where it listens and keeps its data: 127.0.0.1, 8080 and data/ by default |
 | `HOSTS` | The host names that it answers to, once it's deployed |
 
-It opens the first release's data, but that release can't open it afterward, so take a backup before
+It opens any earlier release's data, but that release can't open it afterward, so take a backup before
 you upgrade.
 
 In another shell, add a term, and post some usual traffic and a burst:
@@ -38,6 +38,32 @@ The reply has the week's dates and the three lists:
     {"from":"2026-12-31","through":"2027-01-06","has_last_year":false,
      "rising":[{"term":"唐揚げ","kind":"dish","sessions":30,"expected":0}],"seasonal":[],"fading":[]}
 
+## An editor's round
+
+Visitors start to search for something that the dictionary doesn't have:
+
+    search "クルンジ 簡単" 40 0; sleep 2
+    editor() { curl --oauth2-bearer [REDACTED] "$@"; }
+    editor 127.0.0.1:8080/suggestions
+
+    {"from":"2026-12-31","through":"2027-01-06","has_last_year":false,
+     "rising":[{"word":"くるんじ","sessions":40,"expected":0,"counts_for":[]},
+               {"word":"簡単","sessions":40,"expected":0,"counts_for":[]},
+               {"word":"鶏のからあげ","sessions":30,"expected":0,"counts_for":["唐揚げ"]}],
+     "seasonal":[],"common":[{"word":"かれー","sessions":200,"counts_for":[]}]}
+
+クルンジ is a dish, so add it under the name that the public should see. 簡単 (easy) never will be, so
+dismiss it:
+
+    editor -X PUT 127.0.0.1:8080/terms/クルンジ --json '{"kind": "dish"}'
+    editor -X PUT 127.0.0.1:8080/dismissed/簡単
+    sleep 2; curl 127.0.0.1:8080/trends
+
+Both are gone from the very next suggestions, and after the recount the new term is listed, with the
+searches that it already had:
+
+    "rising":[{"term":"クルンジ","kind":"dish","sessions":40,"expected":0},{"term":"唐揚げ", …
+
 ## Routes
 
 | Route | Caller | What it does |
@@ -48,6 +74,10 @@ The reply has the week's dates and the three lists:
 | `GET /terms/NAME`, `DELETE /terms/NAME` | editor | Reads or removes a term |
 | `GET /terms?limit=&from=` | editor | A page of the dictionary. Pass its `next` as `from` |
 | `GET /split?phrase=` | editor | Shows how a phrase is folded and split |
+| `GET /suggestions` | editor | The words that the dictionary is missing, in three lists |
+| `PUT /dismissed/WORD` | editor | Keeps a word from being suggested. 400 unless it folds to one word of 1 to 64 characters |
+| `DELETE /dismissed/WORD` | editor | Undoes that. 404 if the word isn't dismissed |
+| `GET /dismissed?limit=&from=` | editor | A page of the dismissed words, as for `GET /terms` |
 | `GET /healthz` | anyone | 200 while the server is up |
 
 **A term** has a name and up to 100 other spellings, each of up to 64 characters. Its `kind` is
@@ -87,8 +117,36 @@ term in 500 is listed by chance.
 
 The lists are made in the background, and usually follow a post within a few seconds. An edit to the
 dictionary applies to earlier searches too, and the previous lists are served until they've been
-recounted. With 20,000 terms and 100,000 searches a day, a recount took 12 seconds, and the
-server under 150 MB of memory.
+recounted. With 20,000 terms and 100,000 searches a day, a recount took about 13 seconds.
+
+## How words are suggested
+
+A word is a piece of a folded phrase between spaces, and a session counts once per word per day. A
+word is left out where it lies wholly inside one match, as "au" does in the dish "pot au feu". It's
+never suggested if it has over 64 characters, is dismissed, is a spelling of any term, or had fewer
+than the minimum of different sessions in the week.
+
+| List | Its first 100 words |
+|-|-|
+| `rising`, `seasonal` | Pass the same tests as terms do, in the same order, with ties by word |
+| `common` | Are neither, with the most `sessions` first and ties by word. It needs no earlier weeks, so you can start a dictionary from it |
+
+`counts_for` names the terms that the word splits into by itself, without repeats or ignored ones. It
+shows that 卵なし (no eggs) is being counted as ナシ (pear), which adding it as an ignored term stops.
+Dismissing a word only hides it from editors, and changes no count.
+
+A word that's dismissed, or becomes a spelling, goes at once. Other changes wait for a recount, and
+the previous suggestions are served meanwhile, or a 503 before the first. That recount pauses while
+the public lists are made. At the load above, with a word that nobody else typed in half of the
+searches, the suggestions followed a post or an edit within about 30 seconds, and the server stayed
+under 300 MB. slow/full_load.py measures these.
+
+That has limits:
+- Words are shown folded, so ドバイチョコ appears as どばいちょこ.
+- A phrase without spaces is one word, so クルンジの作り方 doesn't count for くるんじ. And a name with a
+  space in it is suggested as separate words.
+- A recount reads all 98 days again, so a site that posts all the time keeps about 40% of a core busy
+  with them. Its memory grows with the week's different words.
 
 ## Erasing, and a wrong clock
 
@@ -123,6 +181,8 @@ The proofs are about calls that return, and take the store's word for what its t
 | The lists | Given the days' counts, a term that isn't ignored is rising, seasonal or fading exactly as the table says, with the right `sessions` and `expected`. The weeks are the right ones on every date, including leap days. A term with the same numbers as a week of last year's season is never `rising`. `has_last_year` is true just when no seven days in a row of that season had no search counted, and the reply has the one that was saved | The order of the lists, that no term is listed twice, and the reply's `from` and `through` |
 | No search is lost | Once a batch has been read, each search in it is either put in the store, under its day in Japan, its session and its folded phrase, or reported. No route or job removes one until it's over 420 days old, and the lists need none that old | That no session or phrase keeps a batch from being read, which searches are refused, that old ones are removed, and that accepted ones outlast crashes, disk faults and simultaneous requests |
 | A wrong clock | No route or job removes a search at a jump, or before the seventh day after the last one that was saved. If a clock that was right is off by a fixed number of days for up to six days, that rule lets no day of last year's season be erased | That each jump is saved and logged once, across restarts and on an earlier release's data, that erasing goes on afterward, and a clock that's set wrong several times |
+| Suggestions | Each list has just the saved suggestions of its kind that reach the minimum, less the words that are dismissed or are any term's spelling at that moment. The different sessions that are saved with a word are never more than were counted for it in the week, and each search that's counted was stored under its day and has that word. Given the days' counts, a suggestion is in the right list, with the right `sessions` and `expected` | That no word or search is missed, which words lie inside a match, the order, the first 100, `counts_for` and the 64 characters. That `MIN_SESSIONS` is the minimum that's passed in, that the counts reach the ranking and its result is saved, and that a change leads to a recount |
+| Dismissing | Given the saved lists and the dictionary, the reply to `GET /trends` is the same whatever words are dismissed or suggested | That dismissing changes neither of those, the three routes, and that a dismissal outlasts restarts and edits |
 | Who may call | Every route but `GET /trends` and `GET /healthz` needs a token | Which token. The test finds the routes by itself, so it covers new ones |
 
 The privacy proof says nothing of how long a reply takes. And every session counts toward the site's
@@ -130,10 +190,10 @@ traffic, whatever it searched for, so the number of sessions does affect the lis
 
 Checked at run time:
 - The store refuses any change that would give a spelling to two terms, any change to the dictionary
-  that isn't an editor's, and any search that doesn't come from the site.
+  or the dismissed words that isn't an editor's, and any search that doesn't come from the site.
 - Counting checks that a day's sessions come in order, which the proof of once a day relies on.
 
 src/model.tests is a slow, plain version of the service that shares no code with it, and
-src/histories.tests compares the whole reply with it on drawn histories. test/busy_site.py does the
-same for the built server, with a plain version of its own. It also sends the largest requests, and
-checks that the lists keep up with 200,000 spellings in 384 MB of memory.
+src/histories.tests compares the lists and the suggestions with it on drawn histories.
+test/busy_site.py does the same for the built server, with a plain version of its own. It also sends
+the largest requests, and checks that both keep up with 200,000 spellings in 384 MB of memory.
