@@ -1,11 +1,17 @@
 # Notes
 
 ## Open questions about the spec
-None.
+- May `with` name a term that's below the minimum? The ticket leaves out only ignored terms, but rule 1
+  forbids it. So such a term is left out too, and takes none of the three places.
+- Should a pair need the minimum as well? The ticket gives it none, so a pair that one session
+  searched for is shown, as long as each of its terms reaches the minimum. That tells the public that
+  somebody typed those two terms in one phrase, though not who, or the phrase.
 
 ## Rules that must always hold
-1. A term that fewer than the minimum number of sessions searched for is never shown to the public.
-2. A session counts once for a term or a word in a day, however often it searches or the site posts it.
+1. A term that fewer than the minimum number of sessions searched for is never shown to the public,
+   in a list or in a `with`.
+2. A session counts once for a term, a pair or a word in a day, however often it searches or the site
+   posts it.
 3. Spellings that the dictionary treats as equal share one count, in hiragana or katakana, and no
    spelling belongs to two terms.
 4. A phrase is split by longest match: トマト鍋 isn't counted as トマト if the dictionary has both.
@@ -24,6 +30,8 @@ None.
     searched for in its week.
 14. A word that's dismissed, or is a spelling in the dictionary, is never suggested.
 15. Dismissing a word, or undoing that, never changes the public lists.
+16. A term is never in its own `with`, and a pair's `sessions` is never more than its item's.
+17. A term that's removed or ignored is in no `with` of the very next reply.
 
 ## Other rules
 - Voicing marks, small kana and the long vowel mark aren't folded away: カキ isn't カギ. Kanji and
@@ -43,6 +51,10 @@ None.
   Terms that tie go by name.
 - A fall is fading whether or not it also happened last year.
 - After an upgrade from the first release, `has_last_year` is false until the first recount ends.
+- After an upgrade from a release without `with`, each `with` is empty until the first recount ends.
+- A raised minimum takes a term out of every `with` from the first reply. Its place stays empty until
+  the recount.
+- Terms that tie in a `with` go by the code points of their names, unfolded.
 - On February 29, the same date last year is February 28.
 - A new store's first date isn't a jump.
 - A date counts as seen once a change is saved on it, so three days in which the disk takes no writes
