@@ -1,4 +1,4 @@
-// Counts the sessions that searched for each term in one day.
+// Counts the sessions that searched for each term in one day, and for each pair of terms.
 import time { Date }
 import ./splitting { TermId }
 
@@ -67,13 +67,22 @@ spec fn first_few(sessions: [Text], count: Size) -> [Text] {
   sessions[..min(sessions.size, max(count, 0))]
 }
 
+// A search that has several terms. It's kept whole and shared between them, since one phrase can
+// have 200 terms, and so 19,900 pairs.
+data Combination { session: Text, terms: List<TermId> }
+
+// The combinations that each term is in, in the order of their sessions.
+type Combinations = Map<TermId, List<Frozen<Combination>>>
+
 // A day that's being counted.
 pub type Tally {
   pub readonly day: Date,
   pub readonly sample_size: Size,
+  pub readonly keeps_pairs: Bool,
   pub readonly searches: ProofOnly<List<SplitSearch>> = proof_only([]),
   everyone: Counter,
   terms: List<Counter>,
+  combinations: Combinations = Map(),
 }
   claim @everyone.seen == visitors(@searches)
   claim every id, counter in @terms {
@@ -81,10 +90,21 @@ pub type Tally {
       and counter.sample == first_few(counter.seen, @sample_size)
   }
 
-pub fn Tally.new(day: Date, term_count: Size, sample_size: Size) -> Tally {
+pub fn Tally.new(
+  day: Date,
+  term_count: Size,
+  sample_size: Size,
+  keeps_pairs: Bool = false,
+) -> Tally {
   claim result.day == day and result.sample_size == sample_size and result.searches.is_empty()
 
-  Tally { day, sample_size, everyone: Counter {}, terms: List.filled(term_count, Counter {}) }
+  Tally {
+    day,
+    sample_size,
+    keeps_pairs,
+    everyone: Counter {},
+    terms: List.filled(term_count, Counter {}),
+  }
 }
 
 // Counts a search that had these terms. Searches have to come in the order of their sessions.
@@ -104,7 +124,15 @@ pub fn Tally.add(edit self, session: Str, terms: [TermId]) {
     @terms[id].add(session, @sample_size)
   }
 
+  if @keeps_pairs and terms.size > 1 { add_combination(edit @combinations, session, terms) }
   @searches = proof_only(@searches + [SplitSearch { session, terms }])
+}
+
+fn add_combination(edit combinations: Combinations, session: Str, terms: [TermId]) {
+  combination = Frozen.of(Combination { session, terms })
+  for done, id in terms {
+    if not terms[..done].has(id) { combinations.get_or_insert(id, []).push(combination) }
+  }
 }
 
 // A day that has been counted. Only a Tally can make one.
@@ -114,7 +142,9 @@ pub type DayCounts {
   pub readonly terms: List<Size>,                 // by TermId
   pub readonly samples: Map<TermId, List<Text>>,  // some of each term's sessions
   pub readonly sample_size: Size,
+  pub readonly keeps_pairs: Bool,
   pub readonly searches: ProofOnly<List<SplitSearch>>,
+  combinations: Combinations,
 }
   // A session counts once for the day, and once for each term that it searched for.
   claim @all == visitors(@searches).size
@@ -127,6 +157,22 @@ pub type DayCounts {
 
 pub spec fn DayCounts.sample_of(self, id: TermId) -> [Text] {
   first_few(searchers(@searches, id), @sample_size)
+}
+
+// Returns the sessions that searched for each other term in one phrase with this one.
+pub fn DayCounts.pairs_with(self, id: TermId) -> Map<TermId, Counter> {
+  require @keeps_pairs
+
+  var counters = Map<TermId, Counter>()
+  for combination in @combinations.get(id) else return counters {
+    for other in combination.terms {
+      if other != id {
+        counters.get_or_insert(other, Counter {}).add(combination.session, 0)
+      }
+    }
+  }
+
+  counters
 }
 
 pub fn Tally.finish(self) -> DayCounts {
@@ -147,6 +193,8 @@ pub fn Tally.finish(self) -> DayCounts {
     terms: @terms.map(counter => counter.sessions),
     samples,
     sample_size: @sample_size,
+    keeps_pairs: @keeps_pairs,
     searches: @searches,
+    combinations: @combinations,
   }
 }

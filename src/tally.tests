@@ -28,3 +28,35 @@ test "counts agree with sets of sessions" (searches: List<(Few, Few)>, sample_si
     expect sessions.has_all(sample) and sample.size == min(sessions.size, sample_size)
   }
 }
+
+fn DayCounts.pairs(self, id: TermId) -> List<(TermId, Size)> {
+  @pairs_with(id).map((other, counter) => (other, counter.sessions)).sorted()
+}
+
+test "a session counts once for each pair of terms that it put in one phrase" {
+  var tally = Tally(day, term_count: 4, sample_size: 0, keeps_pairs: true)
+  tally.add("ann", [0, 1, 0])
+  tally.add("ann", [2, 1, 0])
+  tally.add("ann", [3])
+  tally.add("bo", [1, 0])
+  tally.add("bo", [3, 3])
+  counts = tally.finish()
+  expect counts.pairs(0) == [(1, 2), (2, 1)] and counts.pairs(2) == [(0, 1), (1, 1)]
+  expect counts.pairs(3).is_empty()
+}
+
+test "pairs agree with sets of sessions" (searches: List<(Few, List<Few>)>) {
+  var tally = Tally(day, term_count: 5, sample_size: 0, keeps_pairs: true)
+  for (session, terms) in searches.sorted() { tally.add("s{session}", terms.map(id => Size(id))) }
+  counts = tally.finish()
+
+  for id in 0..5 {
+    var wanted = List<(TermId, Size)>()
+    for other in 0..5 {
+      both = Set.of(searches.filter(it => it.1.has(id) and it.1.has(other)).map(it => it.0))
+      if other != id and both.size > 0 { wanted.push((other, both.size)) }
+    }
+
+    expect counts.pairs(id) == wanted
+  }
+}
