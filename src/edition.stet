@@ -4,6 +4,16 @@ import server/store
 import ./term { Kind }
 import ./trend { Trend }
 
+// Another term that was searched for in one phrase with a listed one.
+pub data Companion {
+  term: Text,
+  sessions: Int,  // that searched for both in the week, with each counted once a day
+
+  // At least this many different sessions searched for this term in the week, with or without the
+  // listed one.
+  different_sessions: Int,
+}
+
 pub data Listing {
   term: Text,
   kind: Kind,
@@ -13,6 +23,7 @@ pub data Listing {
 
   // At least this many different sessions searched for the term in the week.
   different_sessions: Int,
+  companions: List<Companion> = [],  // with the most sessions first
 }
 
 // `listings` is private, so that no route can go around `public_list`.

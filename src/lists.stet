@@ -1,9 +1,11 @@
 // Works out the lists from each day's counts.
 part proofs/lists
 
+import error
+import tasks
 import time { Date, epoch_day }
 import ./days
-import ./edition { Edition, Listing }
+import ./edition { Companion, Edition, Listing }
 import ./splitting { TermId }
 import ./tally { DayCounts, searchers, visitors }
 import ./trend { Comparison, Count, Share, Trend }
@@ -15,6 +17,8 @@ const compared_days = 5 * week_days
 
 // How far a season may move from year to year, with the weather or a feast such as the eel day.
 const season_slack_days = 14
+
+const max_companions = 3
 
 pub fn first_of_week(last_day: Date) -> Date {
   claim epoch_day(result) == epoch_day(last_day) - 6
@@ -41,7 +45,7 @@ pub fn season_days(today: Date) -> List<Date> {
 }
 
 // The counts for each of `recent_days` and `season_days`, oldest first. The latest week's need a
-// sample of as many sessions as the minimum.
+// sample of as many sessions as the minimum, and a listed term needs their pairs.
 pub data History { recent: List<Frozen<DayCounts>>, season: List<Frozen<DayCounts>> }
 
 pub spec fn History.is_for(self, today: Date) -> Bool {
@@ -51,23 +55,30 @@ pub spec fn History.is_for(self, today: Date) -> Bool {
 }
 
 // Lists the terms that have a trend, with the most surprising first.
-pub fn compile(today: Date, entries: [Entry], history: History) -> Edition {
+pub fn compile(today: Date, entries: [Entry], history: History, min_sessions: Size) -> Edition {
   proved require history.is_for(today)
 
   // Each listing is right about one of the dictionary's terms.
-  claim every listing in result.saved() {
-    any id, entry in entries { history.bears_out(listing, entry, id, today) }
+  claim if succeeds {
+    every listing in result.saved() {
+      any id, entry in entries { history.bears_out(listing, entry, id, today) }
+    }
   }
 
   // No term that has a trend is left out, unless it's ignored.
   claim every id, entry in entries {
-    if entry.kind is not :ignored and history.trend_of(id, today) is not none {
+    if succeeds and entry.kind is not :ignored and history.trend_of(id, today) is not none {
       any listing in result.saved() { history.bears_out(listing, entry, id, today) }
     }
   }
 
-  claim result.last_day == today
-  claim result.has_last_year == not history.lacks_a_week_of_season(today)
+  claim if succeeds { result.last_day == today }
+  claim if succeeds {
+    result.has_last_year == not history.lacks_a_week_of_season(today)
+  }
+
+  // It only fails if the server is stopping.
+  claim if fails { pause failed _ }
 
   var ranked = List<(i128, Listing)>()
   for id, entry in entries {
@@ -81,7 +92,13 @@ pub fn compile(today: Date, entries: [Entry], history: History) -> Edition {
       }
     }
 
-    if history.listing(entry, id, proof_only(today)) is some(found) { ranked.push(found) }
+    (surprise, listing) = history.listing(entry, id, proof_only(today)) else continue
+    companions = history.companions(entries, id, min_sessions)
+    ranked.push((surprise, Listing { ..listing, companions }))
+
+    // If many long phrases have the listed terms, their pairs take too long to count without a
+    // pause.
+    pause()
   }
 
   ranked.sort_by(((surprise, listing)) => (-surprise, listing.term[..]))
@@ -90,6 +107,10 @@ pub fn compile(today: Date, entries: [Entry], history: History) -> Edition {
     history.has_last_year(proof_only(today)),
     ranked.map(((_, listing)) => copy listing),
   )
+}
+
+fn pause() {
+  if not tasks.yield_now() { fail error.other("stopped while counting") }
 }
 
 // Returns a term's listing and how surprising it is, or none if it isn't to be listed.
@@ -115,6 +136,33 @@ fn History.listing(self, entry: Entry, id: TermId, today: ProofOnly<Date>) -> (i
   }
 
   (recent.surprise(), listing)
+}
+
+// Returns the terms that were searched for most with this one in the week. One that's ignored or
+// below the minimum takes no place.
+fn History.companions(self, entries: [Entry], id: TermId, min_sessions: Size) -> List<Companion> {
+  var pairs = pairs_with(@recent.last_items(week_days), id).entry_list()
+  pairs.sort_by(pair => (-pair.value, entries[pair.key].name[..]))
+
+  var found = List<Companion>()
+  for pair in pairs {
+    if found.size == max_companions { break }
+    other = entries[pair.key]
+    different = @different_sessions(pair.key)
+    if other.kind is :ignored or different < min_sessions { continue }
+    found.push(Companion { term: other.name, sessions: pair.value, different_sessions: different })
+  }
+
+  found
+}
+
+fn pairs_with(week: [Frozen<DayCounts>], id: TermId) -> Map<TermId, Int> {
+  var totals = Map<TermId, Int>()
+  for day in week {
+    for other, counter in day.pairs_with(id) { totals.get_or_insert(other, 0) += counter.sessions }
+  }
+
+  totals
 }
 
 pub fn latest_week(recent: [Frozen<DayCounts>], id: TermId) -> Comparison {

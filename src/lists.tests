@@ -15,7 +15,7 @@ const others: List<Text> = List.filled_by(1000, i => "other/{i.zero_pad(4)}")
 fn edition_of(entries: [Entry], searchers: fn(TermId, Date) -> List<Text>) -> Edition {
   var counted = List<Frozen<DayCounts>>()
   for day in recent_days(today) + season_days(today) {
-    var searches = List<(Text, TermId)>(), tally = Tally(day, entries.size, min_sessions)
+    var searches = List<(Text, TermId)>(), tally = Tally(day, entries.size, min_sessions, true)
     for id in 0..entries.size {
       for session in searchers(id, day) { searches.push((session, id)) }
     }
@@ -25,7 +25,12 @@ fn edition_of(entries: [Entry], searchers: fn(TermId, Date) -> List<Text>) -> Ed
     counted.push(Frozen.of(tally.finish()))
   }
 
-  compile(today, entries, History { recent: copy counted[..35], season: copy counted[35..] })
+  compile_days(entries, counted)
+}
+
+fn compile_days(entries: [Entry], counted: [Frozen<DayCounts>]) -> Edition {
+  history = History { recent: copy counted[..35], season: copy counted[35..] }
+  compile(today, entries, history, min_sessions)
 }
 
 fn dishes(names: [Str]) -> List<Entry> { names.map(name => Entry { name, kind: :dish }) }
@@ -82,7 +87,7 @@ test "a week without searches anywhere in last year's season clears has_last_yea
     Frozen.of(tally.finish())
   })
 
-  lists = compile(today, [], History { recent: copy counted[..35], season: copy counted[35..] })
+  lists = compile_days([], counted)
   expect lists.has_last_year == (length == 6 or first < 0 or first + length > 63)
 }
 
@@ -119,4 +124,50 @@ test "an ignored term isn't listed" {
   })
 
   expect lists.names(each(Trend.all)).is_empty()
+}
+
+// Each search is how many days ago it was made, by how many sessions, and for which terms. The
+// same sessions come back on every day. Returns the companions of the first term.
+fn companions_of_first(entries: [Entry], searches: [(Int, Size, List<TermId>)]) -> List<Text> {
+  counted = (recent_days(today) + season_days(today)).map(day => {
+    var tally = Tally(day, entries.size, min_sessions, keeps_pairs: true)
+    for i, session in others[..100] {
+      tally.add(session, [])
+      for (days_ago, sessions, terms) in searches {
+        if days_ago == ago(day) and i < sessions { tally.add(session, terms) }
+      }
+    }
+
+    Frozen.of(tally.finish())
+  })
+
+  listings = compile_days(entries, counted).public_list(:rising, min_sessions)
+  first = listings.first_where(it => it.term == entries[0].name) else panic("it has risen")
+  first.companions.map(it => "{it.term} {it.sessions}")
+}
+
+test "a listing has the three terms that were with it most in the week, and ties by name" {
+  found = companions_of_first(dishes(["listed", "tie c", "tie b", "tie a", "daily", "too early"]), [
+    (0, 8, [1, 0, 2, 3]),
+    (0, 5, [0, 4]),
+    (6, 5, [4, 0]),
+    (7, 9, [0, 5]),
+    (0, 20, [5]),
+  ])
+
+  expect found == ["daily 10", "tie a 8", "tie b 8"]
+}
+
+test "a term that's ignored or below the minimum takes none of the three places" {
+  entries =
+    dishes(["listed", "four regulars", "a", "b", "c"]) + [Entry { name: "pan", kind: :ignored }]
+  found = companions_of_first(entries, [
+    (0, 20, [0, 5]),
+    (0, 4, [0, 1]),
+    (1, 4, [0, 1]),
+    (0, 1, [0, 2, 3, 4]),
+    (3, 5, [2, 3, 4]),
+  ])
+
+  expect found == ["a 1", "b 1", "c 1"]
 }

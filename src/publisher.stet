@@ -47,7 +47,7 @@ pub fn rest_after(started: MonotonicTime) -> Bool {
 
 // What a day's counts depend on, besides the dictionary. A day's searches are only ever added to,
 // so their number shows whether they've changed.
-data Source { day: Date, searches: Int, sample_size: Size }
+data Source { day: Date, searches: Int, sample_size: Size, keeps_pairs: Bool }
 
 type Publisher {
   min_sessions: Size,
@@ -63,7 +63,7 @@ type Publisher {
 // If this fails, the server starts `run` again, with a new Publisher.
 fn Publisher.refresh(edit self) {
   // The week's samples are large enough to show that a term has reached the minimum.
-  claim before lists.compile(today, _, history) {
+  claim before lists.compile(today, _, history, _) {
     every counts in history.recent {
       epoch_day(counts.day) <= epoch_day(today) - 7 or counts.sample_size == old @min_sessions
     }
@@ -84,7 +84,7 @@ fn Publisher.refresh(edit self) {
 
   @counted.retain((source, _) => needed.has(source))
   history = History { recent: @counts(snapshot, recent), season: @counts(snapshot, season) }
-  latest = lists.compile(today, @words.entries, history)
+  latest = lists.compile(today, @words.entries, history, @min_sessions)
   database.change(rules.no_caller(), (state, tx) => {
     tx.allow_when_full()
     state.editions.put(current, latest)
@@ -108,6 +108,7 @@ fn sources(
     day,
     searches: state.searches.count_under(day),
     sample_size: if day >= lists.first_of_week(today) { min_sessions } else { 0 },
+    keeps_pairs: day >= lists.first_of_week(today),
   }))
 }
 
@@ -155,7 +156,8 @@ fn count_day(snapshot: Frozen<State>, words: Vocabulary, source: Source) -> DayC
     is_for(result, source) and is_from(result.searches, source.day, snapshot, words)
   }
 
-  var counting = Tally(source.day, words.entries.size, source.sample_size), last: SearchKey? = none
+  var counting = Tally(source.day, words.entries.size, source.sample_size, source.keeps_pairs)
+  var last: SearchKey? = none
   loop {
     invariant is_from(counting.searches, source.day, snapshot, words)
 
