@@ -46,21 +46,38 @@ pub fn Edition.new(last_day: Date, has_last_year: Bool, take listings: List<List
 // Claims may look at every listing.
 pub spec fn Edition.saved(self) -> [Listing] { @listings }
 
+// What's left once every term below the minimum is taken out, wherever it's named.
 pub spec fn Edition.reaching(self, min_sessions: Int) -> [Listing] {
-  @listings.filter(listing => listing.different_sessions >= min_sessions)
+  @listings
+    .filter(listing => listing.different_sessions >= min_sessions)
+    .map(listing => listing.reaching(min_sessions))
+}
+
+pub spec fn Listing.reaching(self, min_sessions: Int) -> Listing {
+  Listing { ..self, companions: @companions.filter(it => it.different_sessions >= min_sessions) }
 }
 
 // The minimum is applied as a list is read, since it may have been raised after this was saved.
 pub fn Edition.public_list(self, trend: Trend, min_sessions: Int) -> List<Listing> {
   claim every listing in result {
-    listing.different_sessions >= min_sessions and listing.trend == trend and @listings.has(listing)
+    listing.different_sessions >= min_sessions
+      and listing.companions.all(it => it.different_sessions >= min_sessions)
+      and listing.trend == trend
+      and any saved in @listings { listing == saved.reaching(min_sessions) }
   }
 
   claim every listing in @listings {
-    if listing.different_sessions >= min_sessions and listing.trend == trend { result.has(listing) }
+    if listing.different_sessions >= min_sessions and listing.trend == trend {
+      result.has(listing.reaching(min_sessions))
+    }
   }
 
   claim result == @reaching(min_sessions).filter(listing => listing.trend == trend)
 
-  @listings.filter(listing => listing.trend == trend and listing.different_sessions >= min_sessions)
+  @listings
+    .filter(listing => listing.trend == trend and listing.different_sessions >= min_sessions)
+    .map(listing => Listing {
+      ..listing,
+      companions: listing.companions.filter(it => it.different_sessions >= min_sessions),
+    })
 }

@@ -159,9 +159,11 @@ test "terms are listed as rising, seasonal or fading" {
 
     send(searches("麻辣湯", "d", 24))
     lists = trends()
-    expect lists.json_at("rising") == `[{"term":"麻辣湯","kind":"dish","sessions":24,"expected":0}]`
+    expect lists.json_at("rising")
+      == `[{"term":"麻辣湯","kind":"dish","sessions":24,"expected":0,"with":[]}]`
     expect listed(lists, "seasonal") == ["ちらし寿司 30"]
-    expect lists.json_at("fading") == `[{"term":"チョコ","kind":"dish","sessions":6,"expected":60}]`
+    expect lists.json_at("fading")
+      == `[{"term":"チョコ","kind":"dish","sessions":6,"expected":60,"with":[]}]`
     expect lists.json_at("has_last_year") == "false"  // Most weeks of the season are empty.
   })
 }
@@ -193,7 +195,7 @@ test "has_last_year is false while a week of last year's season has no searches"
     for name in ["rising", "seasonal", "fading"] {
       expect lists.json_at(name)
         == if name == list {
-          `[{"term":"七草粥","kind":"dish","sessions":210,"expected":18}]`
+          `[{"term":"七草粥","kind":"dish","sessions":210,"expected":18,"with":[]}]`
         } else {
           "[]"
         }

@@ -144,7 +144,9 @@ fn Model.has_last_year(self) -> Bool {
   true
 }
 
-pub data Item { term: Text, kind: Text, sessions: Int, expected: Int }
+pub data Other { term: Text, sessions: Int }
+pub data Item { term: Text, kind: Text, sessions: Int, expected: Int, others: List<Other> }
+pub Item is Json { others as "with" }
 
 pub data Lists is Json {
   from: Date,
@@ -175,6 +177,36 @@ fn Model.reaches_minimum(self, seen: Sightings) -> Bool {
 
 fn Week.expected(self) -> Int { (2 * @before * @all_now + @all_before) / (2 * @all_before) }
 
+// The `with` of the term that has this name.
+fn Model.others(
+  self,
+  name: Text,
+  splits: Map<Text, List<Text>>,
+  sightings: Map<Text, Sightings>,
+) -> List<Other> {
+  var others = List<Other>()
+  for word in @dictionary {
+    seen = sightings.get(word.name) else continue
+    if word.name == name or word.kind == "ignored" or not @reaches_minimum(seen) { continue }
+
+    var together = Set<(Int, Text)>()
+    for visit in @visits {
+      names = splits.get(visit.phrase) else panic("every phrase has been split")
+      if @today - 7 < visit.day <= @today and names.has(name) and names.has(word.name) {
+        together.add((visit.day, visit.session))
+      }
+    }
+
+    if together.size > 0 {
+      others.push(Other { term: word.name, sessions: together.size })
+    }
+  }
+
+  others.sort_by(it => (-it.sessions, it.term[..]))
+  others.truncate(3)
+  others
+}
+
 // What GET /trends should reply.
 pub fn Model.lists(self) -> Lists {
   spellings = spellings_of(@dictionary)
@@ -195,7 +227,14 @@ pub fn Model.lists(self) -> Lists {
 
     list = @list_for(seen, everyone) else continue
     week = week_ending(@today, seen, everyone)
-    item = Item { term: word.name, kind: word.kind, sessions: week.now, expected: week.expected() }
+    item = Item {
+      term: word.name,
+      kind: word.kind,
+      sessions: week.now,
+      expected: week.expected(),
+      others: @others(word.name, splits, sightings),
+    }
+
     found.push((list, week.surprise(), item))
   }
 

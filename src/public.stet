@@ -4,7 +4,7 @@ import json { Json }
 import time { Date }
 import server/http { Anyone, Request }
 import server/verbs { Verbs }
-import ./edition { Edition, Listing }
+import ./edition { Companion, Edition, Listing }
 import ./lists
 import ./state { State, current, database }
 import ./term { Kind }
@@ -16,7 +16,9 @@ pub fn add_routes(edit router: http.Router<Text>, min_sessions: Size) {
   })
 }
 
-pub data Item is Json { term: Text, kind: Kind, sessions: Int, expected: Int }
+pub data Pair { term: Text, sessions: Int }
+pub data Item { term: Text, kind: Kind, sessions: Int, expected: Int, pairs: List<Pair> }
+pub Item is Json { pairs as "with" }
 
 pub data Trends is Json {
   from: Date,
@@ -53,8 +55,25 @@ fn items(state: State, latest: Edition, list: Trend, min_sessions: Size) -> List
   claim shows(result, list, latest, state, min_sessions)
 
   latest.public_list(list, min_sessions)
-    .filter(it => state.terms.get(it.term) is some(entry) and entry.kind is not :ignored)
-    .map(it => Item { term: it.term, kind: it.kind, sessions: it.sessions, expected: it.expected })
+    .filter(it => not is_withdrawn(state, it.term))
+    .map(it => Item {
+      term: it.term,
+      kind: it.kind,
+      sessions: it.sessions,
+      expected: it.expected,
+      pairs: pairs(state, it.companions),
+    })
+}
+
+fn pairs(state: State, companions: [Companion]) -> List<Pair> {
+  companions
+    .filter(it => not is_withdrawn(state, it.term))
+    .map(it => Pair { term: it.term, sessions: it.sessions })
+}
+
+fn is_withdrawn(state: State, name: Text) -> Bool {
+  entry = state.terms.get(name) else return true
+  entry.kind is :ignored
 }
 
 // The list has an item for each saved listing that belongs in it, and nothing else.

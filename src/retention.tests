@@ -26,7 +26,8 @@ test "a clock that's far ahead for two minutes erases nothing, and each jump is 
   with_rising_hot_pot(() => {
     run_after(800)
     run_after(-800)
-    expect trends().json_at("rising") == `[{"term":"鍋","kind":"dish","sessions":30,"expected":0}]`
+    expect trends().json_at("rising")
+      == `[{"term":"鍋","kind":"dish","sessions":30,"expected":0,"with":[]}]`
     expect jumps_logged() == 2
   })
 }

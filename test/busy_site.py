@@ -3,7 +3,7 @@
 
 The whole reply is checked against a plain version here. Set TERMS and DAILY to try a larger site.
 """
-import contextlib, datetime, http.client, json, math, os, random, subprocess, time, unicodedata
+import contextlib, datetime, http.client, itertools, json, math, os, random, subprocess, time, unicodedata
 import urllib.parse
 from collections import Counter, defaultdict
 from concurrent.futures import ThreadPoolExecutor
@@ -130,13 +130,18 @@ class Plain:
         self.owners = {fold(s): name for name, others in dictionary.items() for s in [name, *others]}
         self.counts = defaultdict(Counter)  # by term and day
         self.recent = defaultdict(dict)  # the sessions themselves, for the last week
+        self.pairs = defaultdict(lambda: defaultdict(set))  # by term and other term, as (day, session)
 
     def add_day(self, days_ago, searches):
         sessions = defaultdict(set)
         for search in searches:
             words = [("word", word) for word in fold(search["phrase"]).split() if word not in self.owners]
-            for term in [None, *terms_in(search["phrase"], self.owners), *words]:
+            terms = set(terms_in(search["phrase"], self.owners))
+            for term in [None, *terms, *words]:
                 sessions[term].add(search["session"])
+            if days_ago < 7:
+                for term, other in itertools.permutations(terms, 2):
+                    self.pairs[term][other].add((NOW.toordinal() - days_ago, search["session"]))
         for term, seen in sessions.items():
             self.counts[term][NOW.toordinal() - days_ago] = len(seen)
             if days_ago < 7:
@@ -157,6 +162,11 @@ class Plain:
 
     def has_minimum(self, term, today):
         return len(set().union(*(seen for day, seen in self.recent[term].items() if day > today - 7))) >= 5
+
+    def searched_with(self, term, today):
+        found = [{"term": other, "sessions": sum(day > today - 7 for day, _ in seen)}
+                 for other, seen in self.pairs[term].items() if self.has_minimum(other, today)]
+        return sorted((it for it in found if it["sessions"]), key=lambda it: (-it["sessions"], it["term"]))[:3]
 
     def lists(self, date, terms=None):
         terms = self.terms if terms is None else terms
@@ -185,8 +195,8 @@ class Plain:
             else:
                 continue
             expected = math.floor(earlier * self.totals(None, today)[0] + Fraction(1, 2))
-            reply[name].append(
-                {"term": term, "kind": "dish", "sessions": self.totals(term, today)[0], "expected": expected})
+            reply[name].append({"term": term, "kind": "dish", "sessions": self.totals(term, today)[0],
+                                "expected": expected, "with": self.searched_with(term, today)})
         return reply
 
     def suggestions(self, through):
@@ -203,6 +213,7 @@ class Plain:
             del reply[name][100:]
             for item in reply[name]:
                 item.pop("kind", None)
+                item.pop("with", None)
                 _, item["word"] = item.pop("term")
                 item["counts_for"] = list(dict.fromkeys(terms_in(item["word"], self.owners)))
         return reply
@@ -210,6 +221,7 @@ class Plain:
 
 def check(lists, plain):
     assert "トマト鍋" in names(lists["seasonal"]) and "チョコ" in names(lists["fading"]), lists
+    assert any(len(item["with"]) == 3 for item in lists["rising"]), lists
     through = datetime.date.fromisoformat(lists["through"])
     assert NOW.date() <= through <= datetime.datetime.now(JAPAN).date(), lists  # Midnight may pass.
     wanted = plain.lists(through)

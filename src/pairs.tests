@@ -1,0 +1,144 @@
+// What each listed term is searched with.
+import json
+import server/scenarios { Reply, anonymous, kill, start }
+import ./scenes { editor, listed, put_dish, searches, send, term_path, trends, with_server }
+
+with scenarios
+
+fn put_term(name: Str, kind: Str, spellings: List<Text> = []) {
+  body = json.object().put("kind", kind).put("spellings", spellings).finish()
+  expect editor().put(term_path(name), body).status() < 300
+}
+
+fn with_usual_start(scene: fn()) {
+  with_server(() => {
+    for name in ["カレー", "トマト鍋"] { put_term(name, "dish") }
+    put_term("鯖缶", "dish", ["さば缶"])
+    put_term("大根", "ingredient", ["ダイコン"])
+    for name in ["トマト", "キャベツ", "卵", "パン"] { put_term(name, "ingredient") }
+    put_term("フライパン", "ignored")
+    for days_ago in [0, 14] { send(searches("カレー", "regular", 200, days_ago)) }
+    scene()
+  })
+}
+
+fn next_reply() -> Reply { anonymous().get("/trends") }
+
+// Each item of the three lists, as its list, its term, its sessions and its `with`.
+fn shown(reply: Reply) -> List<Text> {
+  ["rising", "seasonal", "fading"].flat_map(list => {
+    items = listed(reply, list)
+    List.filled_by(
+      items.size,
+      i => "{list} {items[i]} ({listed(reply, "{list}.{i}.with").join(", ")})",
+    )
+  })
+}
+
+test "an item has the terms that it was searched with, whether or not they're listed" {
+  with_usual_start(() => {
+    send(
+      searches("鯖缶 大根", "a", 12)
+        + searches("トマトとサバ缶", "b", 8)
+        + searches("鯖缶", "c", 10)
+    )
+    reply = trends()
+    expect reply.json_at("rising.0")
+      == `{"term":"鯖缶","kind":"dish","sessions":30,"expected":0,`
+        + `"with":[{"term":"大根","sessions":12},{"term":"トマト","sessions":8}]}`
+    expect shown(reply) == ["rising 鯖缶 30 (大根 12, トマト 8)", "rising 大根 12 (鯖缶 12)"]
+  })
+}
+
+test "a session counts once a day for a pair, in any order and spelling, and only in the week" {
+  with_usual_start(() => {
+    for phrase in ["鯖缶 大根", "だいこん さば缶", "鯖缶大根鯖缶"] {
+      send(searches(phrase, "a", 40))
+    }
+
+    send(searches("鯖缶 大根", "a", 6, days_ago: 6) + searches("鯖缶 大根", "b", 5, days_ago: 7))
+    reply = trends()
+    expect shown(reply) == ["rising 大根 46 (鯖缶 46)", "rising 鯖缶 46 (大根 46)"]
+    expect reply.int_at("rising.0.expected") == 6 and reply.int_at("rising.1.expected") == 6
+  })
+}
+
+test "two separate searches don't make a pair" {
+  with_usual_start(() => {
+    for phrase in ["鯖缶", "大根"] { send(searches(phrase, "a", 30)) }
+    expect shown(trends()) == ["rising 大根 30 ()", "rising 鯖缶 30 ()"]
+  })
+}
+
+test "a withdrawn term leaves `with` at once, and the recount fills its place" {
+  with_usual_start(() => {
+    send(
+      searches("鯖缶 大根 卵", "a", 9)
+        + searches("鯖缶 トマト", "b", 7)
+        + searches("鯖缶 キャベツ", "c", 7)
+    )
+    expect shown(trends()) == ["rising 鯖缶 23 (卵 9, 大根 9, キャベツ 7)"]
+
+    expect editor().delete(term_path("卵")).status() == 204
+    expect shown(next_reply()) == ["rising 鯖缶 23 (大根 9, キャベツ 7)"]
+    expect shown(trends()) == ["rising 鯖缶 23 (大根 9, キャベツ 7, トマト 7)"]
+
+    put_term("大根", "ignored")
+    expect shown(next_reply()) == ["rising 鯖缶 23 (キャベツ 7, トマト 7)"]
+    expect shown(trends()) == ["rising 鯖缶 23 (キャベツ 7, トマト 7)"]
+  })
+}
+
+test "`with` has no ignored term, no term inside a longer match and no other word" {
+  with_usual_start(() => {
+    send(searches("鯖缶 トマト鍋 フライパン 簡単", "a", 20))
+    expect shown(trends()) == ["rising トマト鍋 20 (鯖缶 20)", "rising 鯖缶 20 (トマト鍋 20)"]
+  })
+}
+
+test "seasonal and fading items have `with` too, from the first reply after a restart" {
+  with_usual_start(() => {
+    for days_ago in [365, 379] { send(searches("カレー", "regular", 200, days_ago)) }
+    for days_ago in [0, 365] { send(searches("鯖缶 大根", "a{days_ago}", 30, days_ago)) }
+    send(searches("パン 卵", "regular", 10) + searches("パン 卵", "regular", 100, days_ago: 14))
+    before = trends()
+    expect shown(before) == [
+      "seasonal 大根 30 (鯖缶 30)",
+      "seasonal 鯖缶 30 (大根 30)",
+      "fading パン 10 (卵 10)",
+      "fading 卵 10 (パン 10)",
+    ]
+
+    kill()
+    start([])
+    expect next_reply().body == before.body
+  })
+}
+
+test "a term is in no `with` until five different sessions have searched for it, with anything" {
+  with_usual_start(() => {
+    send(searches("鯖缶", "a", 30))
+    for days_ago in [0, 1] { send(searches("鯖缶 卵", "a", 4, days_ago)) }
+    send(searches("鯖缶 カレー", "a", 1))
+    expect shown(trends()) == ["rising 鯖缶 34 (カレー 1)"]
+
+    send(searches("卵", "regular", 1))
+    expect shown(trends()) == ["rising 鯖缶 34 (卵 8, カレー 1)"]
+  })
+}
+
+test "a raised minimum applies to `with` from the first request after a restart" {
+  with_usual_start(() => {
+    for days_ago in 0..3 { send(searches("鯖缶", "a{days_ago}", 10, days_ago)) }
+    send(searches("鯖缶 卵", "a0", 5))
+    expect shown(trends()) == ["rising 鯖缶 30 (卵 5)"]
+
+    kill()
+    start(["MIN_SESSIONS=6"])
+    expect shown(next_reply()) == ["rising 鯖缶 30 ()"] and shown(trends()) == ["rising 鯖缶 30 ()"]
+
+    kill()
+    start(["MIN_SESSIONS=5"])
+    expect shown(trends()) == ["rising 鯖缶 30 (卵 5)"]
+  })
+}
