@@ -19,9 +19,14 @@ POPULARITY = list(itertools.accumulate(1 / (rank + 10) for rank in range(20_000)
 
 
 def post_day(days_ago):
-    """Each search has a term and another word, and in half of them nobody else types that word."""
+    """Half of the searches have one term, and the rest two or three.
+
+    Each has another word too, and in half of them nobody else types that word.
+    """
     own, at = random.Random(days_ago), (NOW - datetime.timedelta(days=days_ago)).isoformat()
     terms, others = (own.choices(words, cum_weights=POPULARITY, k=100_000) for words in [TERMS, OTHERS])
+    terms = [" ".join([term, *own.choices(TERMS, cum_weights=POPULARITY, k=own.choice([0, 0, 1, 2]))])
+             for term in terms]
     others[::2] = ("".join(own.choices(LETTERS, k=12)) for _ in range(50_000))
     post([{"session": f"{own.randrange(50_000):032x}", "phrase": f"{term} {other}", "at": at}
           for term, other in zip(terms, others)])

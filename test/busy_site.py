@@ -282,6 +282,22 @@ def large_dictionary(pool, letters):
     suggestions_where(lambda it: ("薬膳火鍋", ["火鍋"]) in [(item["word"], item["counts_for"]) for item in it["rising"]])
 
 
+def most_pairs(pool):
+    """A full batch of phrases that have 200 terms each, and so 20 million pairs, with the longest names."""
+    owners = {chr(0x2B000 + i): kanji(64) for i in range(1000)}
+    list(pool.map(put_term, owners.values(), owners))
+    phrases = ["".join(rng.sample(list(owners), 200)) for _ in range(1000)]
+    sessions = {name: sum(1 << i for i, phrase in enumerate(phrases) if letter in phrase)  # one bit each
+                for letter, name in owners.items()}
+
+    with step("counting the most pairs"):
+        post([{"session": "\x01" * 124 + f"{i:04}", "phrase": phrase} for i, phrase in enumerate(phrases)])
+        shown = {item["term"]: item["with"] for item in lists_with(owners[phrases[0][0]])["rising"]}
+    for name, own in sessions.items():
+        ranked = sorted((-bin(own & theirs).count("1"), other) for other, theirs in sessions.items() if other != name)
+        assert shown[name] == [{"term": other, "sessions": -count} for count, other in ranked[:3]], shown[name]
+
+
 def main():
     letters = "アイウエオカキクケコサシスセソハヒフヘホラリルレロ"
     staples = sorted({"".join(rng.choices(letters, k=rng.randint(3, 8))) for _ in range(TERMS * 2)})
@@ -316,6 +332,7 @@ def main():
 
     with server(STET_MEMORY="384M"), ThreadPoolExecutor(8) as pool, step("a large dictionary"):
         large_dictionary(pool, letters)
+        most_pairs(pool)
 
 
 if __name__ == "__main__":
