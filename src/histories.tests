@@ -3,7 +3,7 @@ import json
 import random { Rng }
 import sim
 import time { Date }
-import server/scenarios { kill, move_clock, start }
+import server/scenarios { anonymous, kill, move_clock, start }
 import ./model { Model, Visit, Word }
 import ./scenes { dismiss, editor, pick, send, term_path, trends, undismiss, with_server }
 import ./search { Search, SessionId }
@@ -172,6 +172,60 @@ test "the drawn histories fill every list, and have terms that only the minimum 
   expect shown.count(it => it.rising.size > 1) >= 4 and hidden >= 4
   expect shown.count(it => it.seasonal.size > 0) >= 4 and shown.count(it => it.fading.size > 0) >= 4
   expect 8 <= shown.count(it => it.has_last_year) <= 24
+}
+
+// Each burst gets a phrase that joins up to three of the usual ones. A few sessions also search for
+// 河豚 every day, so that it has large pairs whether or not it reaches the minimum.
+fn draw_mixed_site(edit rng: Rng) -> Model {
+  var site = draw_site(edit rng)
+  mixed = phrases.map(_ => rng.sample(phrases, Size(rng.between(1, 3))).join(" "))
+  for edit visit in site.visits {
+    visit.phrase = mixed[phrases.find(visit.phrase) else continue]
+  }
+
+  site.dictionary.push(Word { name: "河豚", kind: "ingredient" })
+  fans = burst(edit rng, site.today, "河豚 {pick(edit rng, mixed)}", 5)
+  for ago in 0..7 {
+    site.visits += fans.map(visit => Visit { ..visit, day: site.today - ago })
+  }
+
+  site
+}
+
+fn items_of(lists: model.Lists) -> List<model.Item> { lists.rising + lists.seasonal + lists.fading }
+
+test "`with` is the model's after a recount, and harmless before it" (seed: sim.Seed) {
+  set_time_limit(120s)
+  var rng = random.new(seed)
+  var site = draw_mixed_site(edit rng)
+  with_site(copy site, () => {
+    for _ in 0..4 {
+      expect trends().body == json.encode(site.lists())
+
+      change(edit rng, edit site)
+      for item in items_of(json.decode<model.Lists>(anonymous().get("/trends").body)) {
+        for other in item.others {
+          expect other.term != item.term and 1 <= other.sessions <= item.sessions
+          expect site.dictionary.any(it => it.name == other.term and it.kind != "ignored")
+        }
+      }
+    }
+  })
+}
+
+test "the drawn histories fill `with`, and have terms that the minimum keeps out of it" {
+  var full = 0, hidden = 0
+  for seed in 0..32 {
+    var rng = random.new(u64(seed))
+    site = draw_mixed_site(edit rng)
+    shown = items_of(site.lists())
+    if shown.any(it => it.others.size == 3) { full += 1 }
+
+    unhidden = items_of(Model { ..site, min_sessions: 1 }.lists())
+    if shown.any(it => not unhidden.has(it)) { hidden += 1 }
+  }
+
+  expect full >= 8 and hidden >= 4
 }
 
 // With these, a match can take in a whole word, a part of one, or several.

@@ -2,7 +2,8 @@
 import tasks
 import server/scenarios { anonymous, becomes_true, move_clock, set_disk_fault, wait }
 import ./scenes {
-  dismiss, editor, jumps_logged, listed, put_dish, rising, searches, send, term_path, with_server,
+  dismiss, editor, jumps_logged, listed, put_dish, rising, searches, send, term_path, trends,
+  with_server,
 }
 
 with scenarios
@@ -134,5 +135,37 @@ test "a post, an edit and a dismissal at the same time all reach the suggestions
     wait(2s)
     expect editor().get("/suggestions").json_at("rising")
       == `[{"word":"湯豆腐","sessions":5,"expected":0,"counts_for":["豆腐"]}]`
+  })
+}
+
+// On a slow disk, the editor acts before, during and after the recount that the post sets off.
+test "a recount that's under way doesn't bring a withdrawn term back into `with`" {
+  (removes, delay) = (each(true, false), 200ms * each(0..10))
+  with_quiet_site(() => {
+    for name in ["豆腐", "白菜"] { _ = put_dish(name) }
+    send(searches("鍋 豆腐 白菜", "a", 5))
+    expect trends().contains("豆腐")
+
+    set_disk_fault(:slow(300ms))
+    _ = tasks.all(
+      () => send(searches("鍋 豆腐 白菜", "b", 1)),
+      () => {
+        wait(delay)
+        path = term_path("豆腐")
+        reply = if removes {
+          editor().delete(path)
+        } else {
+          editor().put(path, `{"kind":"ignored"}`)
+        }
+
+        expect reply.status() < 300
+        for _ in 0..20 {
+          expect not anonymous().get("/trends").contains("豆腐")
+          wait(200ms)
+        }
+      },
+    )
+
+    expect becomes_true(30s, () => listed(trends(), "rising.0.with") == ["鍋 6"])
   })
 }

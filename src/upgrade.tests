@@ -37,6 +37,7 @@ test "the first release's has_last_year isn't passed on, since it promised less"
     saved = anonymous().get("/trends")
     expect saved.text_at("through") == "2027-01-07" and listed(saved, "rising") == ["鍋 5"]
     expect saved.json_at("has_last_year") == "false"
+    expect saved.json_at("rising.0.with") == "[]"  // That release saved none.
   })
 }
 
