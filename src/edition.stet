@@ -74,10 +74,24 @@ pub fn Edition.public_list(self, trend: Trend, min_sessions: Int) -> List<Listin
 
   claim result == @reaching(min_sessions).filter(listing => listing.trend == trend)
 
+  proof either_order(@listings, trend, min_sessions)
   @listings
     .filter(listing => listing.trend == trend and listing.different_sessions >= min_sessions)
-    .map(listing => Listing {
-      ..listing,
-      companions: listing.companions.filter(it => it.different_sessions >= min_sessions),
-    })
+    .map(listing => listing.without_rare_terms(min_sessions))
+}
+
+fn Listing.without_rare_terms(self, min_sessions: Int) -> Listing {
+  claim result == @reaching(min_sessions)
+
+  Listing { ..self, companions: @companions.filter(it => it.different_sessions >= min_sessions) }
+}
+
+proof fn either_order(listings: [Listing], trend: Trend, min_sessions: Int) {
+  claim listings
+      .filter(it => it.trend == trend and it.different_sessions >= min_sessions)
+      .map(it => it.reaching(min_sessions))
+    == listings
+      .filter(it => it.different_sessions >= min_sessions)
+      .map(it => it.reaching(min_sessions))
+      .filter(it => it.trend == trend)
 }

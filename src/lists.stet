@@ -7,7 +7,7 @@ import time { Date, epoch_day }
 import ./days
 import ./edition { Companion, Edition, Listing }
 import ./splitting { TermId }
-import ./tally { DayCounts, searchers, visitors }
+import ./tally { DayCounts, pair_searchers, searchers, visitors }
 import ./trend { Comparison, Count, Share, Trend }
 import ./vocabulary { Entry }
 
@@ -65,6 +65,27 @@ pub fn compile(today: Date, entries: [Entry], history: History, min_sessions: Si
     }
   }
 
+  // So are its companions.
+  claim if succeeds {
+    every listing in result.saved() {
+      any id, entry in entries {
+        listing.term == entry.name
+          and are_companions(
+            listing.companions,
+            history.recent.last_items(7),
+            entries,
+            id,
+            min_sessions,
+          )
+      }
+    }
+  }
+
+  // No term is its own companion, and no pair has more sessions than its listing.
+  claim if succeeds and entries.all_distinct(entry => entry.name) {
+    every listing in result.saved() { is_sensible(listing) }
+  }
+
   // No term that has a trend is left out, unless it's ignored.
   claim every id, entry in entries {
     if succeeds and entry.kind is not :ignored and history.trend_of(id, today) is not none {
@@ -84,6 +105,23 @@ pub fn compile(today: Date, entries: [Entry], history: History, min_sessions: Si
   for id, entry in entries {
     invariant every (_, listing) in ranked {
       any known, other in entries { history.bears_out(listing, other, known, today) }
+    }
+
+    invariant every (_, listing) in ranked {
+      any known, other in entries {
+        listing.term == other.name
+          and are_companions(
+            listing.companions,
+            history.recent.last_items(7),
+            entries,
+            known,
+            min_sessions,
+          )
+      }
+    }
+
+    invariant if entries.all_distinct(other => other.name) {
+      every (_, listing) in ranked { is_sensible(listing) }
     }
 
     invariant every known in 0..id {
@@ -121,6 +159,10 @@ fn History.listing(self, entry: Entry, id: TermId, today: ProofOnly<Date>) -> (i
     none => entry.kind is :ignored or @trend_of(id, today) is none
   }
 
+  claim if result is some((_, listing)) {
+    listing.sessions == term_sessions(@recent.last_items(7), id)
+  }
+
   if entry.kind is :ignored { return none }
   (recent, last_year) = (latest_week(@recent, id), each_week(@season, id))
   prove recent == week_ending(@recent, id, epoch_day(today))
@@ -141,11 +183,34 @@ fn History.listing(self, entry: Entry, id: TermId, today: ProofOnly<Date>) -> (i
 // Returns the terms that were searched for most with this one in the week. One that's ignored or
 // below the minimum takes no place.
 fn History.companions(self, entries: [Entry], id: TermId, min_sessions: Size) -> List<Companion> {
+  claim are_companions(result, @recent.last_items(7), entries, id, min_sessions)
+  claim every companion in result {
+    companion.sessions <= term_sessions(@recent.last_items(7), id)
+  }
+
   var pairs = pairs_with(@recent.last_items(week_days), id).entry_list()
   pairs.sort_by(pair => (-pair.value, entries[pair.key].name[..]))
 
+  prove every pair in pairs { pair.value <= term_sessions(@recent.last_items(7), id) } by {
+    pair_is_within_term(@recent.last_items(7), id, pair.key)
+  }
+
   var found = List<Companion>()
-  for pair in pairs {
+  for done, pair in pairs {
+    invariant every companion in found {
+      is_companion(companion, @recent.last_items(7), entries, id, min_sessions)
+    }
+
+    invariant every earlier in pairs[..done] {
+      if is_eligible(@recent.last_items(7), entries, earlier.key, min_sessions) {
+        found.any(it => it.term == entries[earlier.key].name)
+      }
+    }
+
+    invariant every companion in found {
+      every later in pairs[done..] { companion.sessions >= later.value }
+    }
+
     if found.size == max_companions { break }
     other = entries[pair.key]
     different = @different_sessions(pair.key)
@@ -157,9 +222,23 @@ fn History.companions(self, entries: [Entry], id: TermId, min_sessions: Size) ->
 }
 
 fn pairs_with(week: [Frozen<DayCounts>], id: TermId) -> Map<TermId, Int> {
+  claim every other: TermId { has_total(result, id, other, pair_sessions(week, id, other)) }
+
   var totals = Map<TermId, Int>()
-  for day in week {
-    for other, counter in day.pairs_with(id) { totals.get_or_insert(other, 0) += counter.sessions }
+  for done, day in week {
+    invariant every known: TermId {
+      has_total(totals, id, known, pair_sessions(week[..done], id, known))
+    }
+
+    counters = day.pairs_with(id)
+    for other, counter in counters {
+      invariant every known: TermId {
+        added = if _rest.has(known) { 0 } else { pair_searchers(day.searches, id, known).size }
+        has_total(totals, id, known, pair_sessions(week[..done], id, known) + added)
+      }
+
+      totals.get_or_insert(other, 0) += counter.sessions
+    }
   }
 
   totals
@@ -168,10 +247,12 @@ fn pairs_with(week: [Frozen<DayCounts>], id: TermId) -> Map<TermId, Int> {
 pub fn latest_week(recent: [Frozen<DayCounts>], id: TermId) -> Comparison {
   require recent.size == compared_days
   claim result == week_ending(recent, id, epoch_day(recent[0].day) + 34)
+  claim result.week.term == term_sessions(recent.last_items(7), id)
 
   daily = shares(recent, id)
   week = compare(daily)
   proof is_that_week(week, daily, recent, id, 0)
+  proof is_that_total(daily[28..35], recent.last_items(7), id)
   week
 }
 
@@ -361,4 +442,78 @@ spec fn History.bears_out(self, listing: Listing, entry: Entry, id: TermId, toda
     and listing.sessions == share_of(week, id).term
     and trend.is_expected(listing.expected, week_ending(@recent, id, epoch_day(today)))
     and is_fair_count(listing.different_sessions, week, id)
+}
+
+spec fn term_sessions(week: [Frozen<DayCounts>], id: TermId) -> Int {
+  week.sum(counts => searchers(counts.searches, id).size)
+}
+
+spec fn pair_sessions(week: [Frozen<DayCounts>], id: TermId, other: TermId) -> Int {
+  week.sum(counts => pair_searchers(counts.searches, id, other).size)
+}
+
+spec fn are_companions(
+  found: [Companion],
+  week: [Frozen<DayCounts>],
+  entries: [Entry],
+  id: TermId,
+  min_sessions: Size,
+) -> Bool {
+  found.size <= 3
+    and misses_none(found, week, entries, id, min_sessions)
+    and every companion in found { is_companion(companion, week, entries, id, min_sessions) }
+}
+
+// It's another term that isn't ignored and reaches the minimum, with the pair's true count.
+spec fn is_companion(
+  companion: Companion,
+  week: [Frozen<DayCounts>],
+  entries: [Entry],
+  id: TermId,
+  min_sessions: Size,
+) -> Bool {
+  any other, entry in entries {
+    other != id
+      and companion.term == entry.name
+      and entry.kind is not :ignored
+      and companion.sessions == pair_sessions(week, id, other) > 0
+      and companion.different_sessions >= min_sessions
+      and is_fair_count(companion.different_sessions, week, other)
+  }
+}
+
+// A term that could be among them is only left out for three that have as many sessions.
+spec fn misses_none(
+  found: [Companion],
+  week: [Frozen<DayCounts>],
+  entries: [Entry],
+  id: TermId,
+  min_sessions: Size,
+) -> Bool {
+  every other, entry in entries {
+    sessions = pair_sessions(week, id, other)
+    if other != id and sessions > 0 and is_eligible(week, entries, other, min_sessions) {
+      found.any(it => it.term == entry.name)
+        or (found.size == 3 and found.all(it => it.sessions >= sessions))
+    }
+  }
+}
+
+// The term isn't ignored, and reaches the minimum, with samples that are large enough to show it.
+spec fn is_eligible(
+  week: [Frozen<DayCounts>],
+  entries: [Entry],
+  id: TermId,
+  min_sessions: Size,
+) -> Bool {
+  entries.get(id) is some(entry)
+    and entry.kind is not :ignored
+    and all_searchers(week, id).size >= min_sessions
+    and every day in week { day.sample_size >= min_sessions }
+}
+
+spec fn is_sensible(listing: Listing) -> Bool {
+  every companion in listing.companions {
+    companion.term != listing.term and companion.sessions <= listing.sessions
+  }
 }

@@ -43,7 +43,8 @@ pub fn words_change_no_reply(
   proof_only(identical(before, after))
 }
 
-// Two editions give the same reply if they only differ in the listings that are below the minimum.
+// Two editions give the same reply if they only differ in the listings and companions that are
+// below the minimum.
 pub fn rare_terms_change_no_reply(
   edit state: State,
   min_sessions: Size,

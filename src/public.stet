@@ -4,9 +4,9 @@ import json { Json }
 import time { Date }
 import server/http { Anyone, Request }
 import server/verbs { Verbs }
-import ./edition { Companion, Edition, Listing }
+import ./edition { Edition, Listing }
 import ./lists
-import ./state { State, current, database }
+import ./state { State, Terms, current, database }
 import ./term { Kind }
 import ./trend { Trend }
 
@@ -55,24 +55,29 @@ fn items(state: State, latest: Edition, list: Trend, min_sessions: Size) -> List
   claim shows(result, list, latest, state, min_sessions)
 
   latest.public_list(list, min_sessions)
-    .filter(it => not is_withdrawn(state, it.term))
-    .map(it => Item {
-      term: it.term,
-      kind: it.kind,
-      sessions: it.sessions,
-      expected: it.expected,
-      pairs: pairs(state, it.companions),
-    })
+    .filter(it => not is_withdrawn(state.terms, it.term))
+    .map(it => item_for(it, state.terms))
 }
 
-fn pairs(state: State, companions: [Companion]) -> List<Pair> {
-  companions
-    .filter(it => not is_withdrawn(state, it.term))
-    .map(it => Pair { term: it.term, sessions: it.sessions })
+// This takes just the dictionary, so that privacy.stet can tell that it reads no other table.
+fn item_for(listing: Listing, terms: Terms) -> Item {
+  claim result.repeats(listing, terms)
+
+  Item {
+    term: listing.term,
+    kind: listing.kind,
+    sessions: listing.sessions,
+    expected: listing.expected,
+    pairs: listing.companions
+      .filter(it => not is_withdrawn(terms, it.term))
+      .map(it => Pair { term: it.term, sessions: it.sessions }),
+  }
 }
 
-fn is_withdrawn(state: State, name: Text) -> Bool {
-  entry = state.terms.get(name) else return true
+fn is_withdrawn(terms: Terms, name: Text) -> Bool {
+  claim result == not is_in_use(terms, name)
+
+  entry = terms.get(name) else return true
   entry.kind is :ignored
 }
 
@@ -85,23 +90,28 @@ spec fn shows(
   min_sessions: Size,
 ) -> Bool {
   wanted = latest.saved().filter(
-    it => it.trend == trend and it.different_sessions >= min_sessions and is_in_use(state, it.term)
+    it => it.trend == trend
+      and it.different_sessions >= min_sessions
+      and is_in_use(state.terms, it.term)
   )
   (every item in list {
-    any listing in wanted { item.repeats(listing) }
+    any listing in wanted { item.repeats(listing.reaching(min_sessions), state.terms) }
   })
     and every listing in wanted {
-      any item in list { item.repeats(listing) }
+      any item in list { item.repeats(listing.reaching(min_sessions), state.terms) }
     }
 }
 
-spec fn is_in_use(state: State, name: Text) -> Bool {
-  state.terms.row(name) is some(entry) and entry.kind is :dish | :ingredient
+spec fn is_in_use(terms: Terms, name: Text) -> Bool {
+  terms.row(name) is some(entry) and entry.kind is :dish | :ingredient
 }
 
-spec fn Item.repeats(self, listing: Listing) -> Bool {
+spec fn Item.repeats(self, listing: Listing, terms: Terms) -> Bool {
   @term == listing.term
     and @kind == listing.kind
     and @sessions == listing.sessions
     and @expected == listing.expected
+    and @pairs == listing.companions
+      .filter(it => is_in_use(terms, it.term))
+      .map(it => Pair { term: it.term, sessions: it.sessions })
 }

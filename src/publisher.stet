@@ -63,8 +63,8 @@ type Publisher {
 // If this fails, the server starts `run` again, with a new Publisher.
 fn Publisher.refresh(edit self) {
   // The week's samples are large enough to show that a term has reached the minimum.
-  claim before lists.compile(today, _, history, _) {
-    every counts in history.recent {
+  claim before lists.compile(today, _, history, minimum) {
+    minimum == old @min_sessions and every counts in history.recent {
       epoch_day(counts.day) <= epoch_day(today) - 7 or counts.sample_size == old @min_sessions
     }
   }

@@ -12,8 +12,10 @@ import ./term { Term }
 pub data Searched {}
 pub data Dismissed {}
 
+pub type Terms = store.Table<Text, Term, store.InMemory, TermIndexes>
+
 pub type State {
-  pub terms: store.Table<Text, Term, store.InMemory, TermIndexes> = store.Table(),  // by name
+  pub terms: Terms = store.Table(),          // by name
   pub readonly dictionary_version: Int = 0,  // goes up at each change to `terms`
 
   // The key says it all, so a search that's posted twice is stored once.
@@ -62,7 +64,7 @@ pub const database = saved_state.Database<State>.new()
 
 pub data TermIndexes { pub spelling: store.Index<Text> }
 
-TermIndexes is store.Indexes<Text, Term> {
+pub TermIndexes is store.Indexes<Text, Term> {
   // The store refuses any change that would give a spelling to two terms.
   fn add_keys(edit self, name: Text, entry: Term) {
     claim every key: Text {

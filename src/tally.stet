@@ -47,6 +47,20 @@ pub spec fn searchers(searches: [SplitSearch], id: TermId) -> [Text] {
   if last.terms.has(id) { with_session(earlier, last.session) } else { earlier }
 }
 
+// The different sessions that searched for both terms in one phrase.
+pub spec fn pair_searchers(searches: [SplitSearch], id: TermId, other: TermId) -> [Text] {
+  claim result.all_distinct(session => session)
+  claim every session in result { searchers(searches, id).has(session) }
+
+  last = searches.last() else return []
+  earlier = pair_searchers(searches[..searches.size - 1], id, other)
+  if last.terms.has(id) and last.terms.has(other) {
+    with_session(earlier, last.session)
+  } else {
+    earlier
+  }
+}
+
 // The different sessions that searched for anything.
 pub spec fn visitors(searches: [SplitSearch]) -> [Text] {
   claim result.all_distinct(session => session)
@@ -74,6 +88,23 @@ data Combination { session: Text, terms: List<TermId> }
 // The combinations that each term is in, in the order of their sessions.
 type Combinations = Map<TermId, List<Frozen<Combination>>>
 
+spec fn kept_searchers(kept: [Frozen<Combination>], id: TermId) -> [Text] {
+  last = kept.last() else return []
+  earlier = kept_searchers(kept[..kept.size - 1], id)
+  if last.terms.has(id) { with_session(earlier, last.session) } else { earlier }
+}
+
+// A term's combinations have just the sessions that searched for it with each other term.
+spec fn has_pairs_of(combinations: Combinations, searches: [SplitSearch]) -> Bool {
+  every id: TermId {
+    every other: TermId {
+      other == id
+        or kept_searchers(combinations.get(id) else [], other)
+          == pair_searchers(searches, id, other)
+    }
+  }
+}
+
 // A day that's being counted.
 pub type Tally {
   pub readonly day: Date,
@@ -85,6 +116,7 @@ pub type Tally {
   combinations: Combinations = Map(),
 }
   claim @everyone.seen == visitors(@searches)
+  claim if @keeps_pairs { has_pairs_of(@combinations, @searches) }
   claim every id, counter in @terms {
     counter.seen == searchers(@searches, id)
       and counter.sample == first_few(counter.seen, @sample_size)
@@ -97,6 +129,7 @@ pub fn Tally.new(
   keeps_pairs: Bool = false,
 ) -> Tally {
   claim result.day == day and result.sample_size == sample_size and result.searches.is_empty()
+  claim result.keeps_pairs == keeps_pairs
 
   Tally {
     day,
@@ -110,7 +143,7 @@ pub fn Tally.new(
 // Counts a search that had these terms. Searches have to come in the order of their sessions.
 pub fn Tally.add(edit self, session: Str, terms: [TermId]) {
   claim @searches == old @searches + [SplitSearch { session, terms }]
-  claim @day == old @day and @sample_size == old @sample_size
+  claim @day == old @day and @sample_size == old @sample_size and @keeps_pairs == old @keeps_pairs
 
   @everyone.add(session, 0)
   for done, id in terms {
@@ -129,8 +162,22 @@ pub fn Tally.add(edit self, session: Str, terms: [TermId]) {
 }
 
 fn add_combination(edit combinations: Combinations, session: Str, terms: [TermId]) {
+  claim every id: TermId {
+    every other: TermId {
+      earlier = kept_searchers((old combinations).get(id) else [], other)
+      kept_searchers(combinations.get(id) else [], other)
+        == if terms.has(id) and terms.has(other) { with_session(earlier, session) } else { earlier }
+    }
+  }
+
   combination = Frozen.of(Combination { session, terms })
   for done, id in terms {
+    invariant every known: TermId {
+      earlier = (old combinations).get(known) else []
+      (combinations.get(known) else [])
+        == if terms[..done].has(known) { earlier + [combination] } else { earlier }
+    }
+
     if not terms[..done].has(id) { combinations.get_or_insert(id, []).push(combination) }
   }
 }
@@ -150,6 +197,8 @@ pub type DayCounts {
   claim @all == visitors(@searches).size
   claim every id, count in @terms { count == searchers(@searches, id).size }
 
+  claim if @keeps_pairs { has_pairs_of(@combinations, @searches) }
+
   // A term's sample is as full as it can be, of sessions that did search for it.
   claim every id in 0..@terms.size {
     (@samples.get(id) else []) == first_few(searchers(@searches, id), @sample_size)
@@ -162,10 +211,36 @@ pub spec fn DayCounts.sample_of(self, id: TermId) -> [Text] {
 // Returns the sessions that searched for each other term in one phrase with this one.
 pub fn DayCounts.pairs_with(self, id: TermId) -> Map<TermId, Counter> {
   require @keeps_pairs
+  claim every other: TermId {
+    match result.get(other) {
+      some(counter) =>
+        other != id and counter.sessions == pair_searchers(@searches, id, other).size > 0
+      none => other == id or pair_searchers(@searches, id, other).is_empty()
+    }
+  }
 
   var counters = Map<TermId, Counter>()
-  for combination in @combinations.get(id) else return counters {
-    for other in combination.terms {
+  kept = @combinations.get(id) else return counters
+  for done, combination in kept {
+    invariant every known: TermId {
+      has_counted(counters, id, known, kept_searchers(kept[..done], known))
+    }
+
+    for at, other in combination.terms {
+      invariant every known: TermId {
+        earlier = kept_searchers(kept[..done], known)
+        has_counted(
+          counters,
+          id,
+          known,
+          if combination.terms[..at].has(known) {
+            with_session(earlier, combination.session)
+          } else {
+            earlier
+          },
+        )
+      }
+
       if other != id {
         counters.get_or_insert(other, Counter {}).add(combination.session, 0)
       }
@@ -175,7 +250,20 @@ pub fn DayCounts.pairs_with(self, id: TermId) -> Map<TermId, Counter> {
   counters
 }
 
+spec fn has_counted(
+  counters: Map<TermId, Counter>,
+  id: TermId,
+  other: TermId,
+  sessions: [Text],
+) -> Bool {
+  match counters.get(other) {
+    some(counter) => other != id and counter.seen == sessions and not sessions.is_empty()
+    none => other == id or sessions.is_empty()
+  }
+}
+
 pub fn Tally.finish(self) -> DayCounts {
+  claim result.keeps_pairs == @keeps_pairs
   claim result.day == @day and result.sample_size == @sample_size and result.searches == @searches
 
   var samples = Map<TermId, List<Text>>()

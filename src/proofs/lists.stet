@@ -48,3 +48,29 @@ proof fn is_that_week(
   require are_shares_of(daily, counted, id), is_comparison_at(it, daily, first)
   claim it == week_ending(counted, id, epoch_day(counted[0].day) + first + 34)
 }
+
+proof fn is_that_total(daily: [Share], counted: [Frozen<DayCounts>], id: TermId) {
+  require are_shares_of(daily, counted, id)
+  claim daily.sum(day => day.term) == term_sessions(counted, id)
+}
+
+spec fn has_total(totals: Map<TermId, Int>, id: TermId, other: TermId, sessions: Int) -> Bool {
+  match totals.get(other) {
+    some(total) => other != id and total == sessions > 0
+    none => other == id or sessions == 0
+  }
+}
+
+proof fn pair_is_within_term(week: [Frozen<DayCounts>], id: TermId, other: TermId) {
+  claim pair_sessions(week, id, other) <= term_sessions(week, id)
+
+  prove every day in week {
+    pair_searchers(day.searches, id, other).size <= searchers(day.searches, id).size
+  } by {
+    pigeonhole(
+      pair_searchers(day.searches, id, other),
+      session => session,
+      searchers(day.searches, id),
+    )
+  }
+}
