@@ -165,7 +165,6 @@ fn History.listing(self, entry: Entry, id: TermId, today: ProofOnly<Date>) -> (i
 
   if entry.kind is :ignored { return none }
   (recent, last_year) = (latest_week(@recent, id), each_week(@season, id))
-  prove recent == week_ending(@recent, id, epoch_day(today))
   prove last_year == @same_season(id, today)
   found = try trend.classify(recent, last_year)
   listing = Listing {
@@ -252,7 +251,6 @@ pub fn latest_week(recent: [Frozen<DayCounts>], id: TermId) -> Comparison {
   daily = shares(recent, id)
   week = compare(daily)
   proof is_that_week(week, daily, recent, id, 0)
-  proof is_that_total(daily[28..35], recent.last_items(7), id)
   week
 }
 

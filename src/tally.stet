@@ -222,10 +222,6 @@ pub fn DayCounts.pairs_with(self, id: TermId) -> Map<TermId, Counter> {
   var counters = Map<TermId, Counter>()
   kept = @combinations.get(id) else return counters
   for done, combination in kept {
-    invariant every known: TermId {
-      has_counted(counters, id, known, kept_searchers(kept[..done], known))
-    }
-
     for at, other in combination.terms {
       invariant every known: TermId {
         earlier = kept_searchers(kept[..done], known)

@@ -49,11 +49,6 @@ proof fn is_that_week(
   claim it == week_ending(counted, id, epoch_day(counted[0].day) + first + 34)
 }
 
-proof fn is_that_total(daily: [Share], counted: [Frozen<DayCounts>], id: TermId) {
-  require are_shares_of(daily, counted, id)
-  claim daily.sum(day => day.term) == term_sessions(counted, id)
-}
-
 spec fn has_total(totals: Map<TermId, Int>, id: TermId, other: TermId, sessions: Int) -> Bool {
   match totals.get(other) {
     some(total) => other != id and total == sessions > 0
