@@ -1,4 +1,6 @@
 // Counts the sessions that searched for each term in one day, and for each pair of terms.
+part combinations
+
 import time { Date }
 import ./splitting { TermId }
 
@@ -16,9 +18,10 @@ pub type Counter {
   claim every session in @sample { @seen.has(session) }
   claim every session in @seen { session <= @latest }
   claim @sessions == 0 or @seen.has(@latest)
+  claim @sessions == 0 or @seen.last() == some(@latest)
 
 fn Counter.add(edit self, session: Str, sample_size: Size) {
-  claim @seen == with_session(old @seen, session)
+  claim @seen == with_session(old @seen, session) and @latest == session
   claim if old @sample == first_few(old @seen, sample_size) {
     @sample == first_few(@seen, sample_size)
   }
@@ -81,30 +84,6 @@ spec fn first_few(sessions: [Text], count: Size) -> [Text] {
   sessions[..min(sessions.size, max(count, 0))]
 }
 
-// A search that has several terms. It's kept whole and shared between them, since one phrase can
-// have 200 terms, and so 19,900 pairs.
-data Combination { session: Text, terms: List<TermId> }
-
-// The combinations that each term is in, in the order of their sessions.
-type Combinations = Map<TermId, List<Frozen<Combination>>>
-
-spec fn kept_searchers(kept: [Frozen<Combination>], id: TermId) -> [Text] {
-  last = kept.last() else return []
-  earlier = kept_searchers(kept[..kept.size - 1], id)
-  if last.terms.has(id) { with_session(earlier, last.session) } else { earlier }
-}
-
-// A term's combinations have just the sessions that searched for it with each other term.
-spec fn has_pairs_of(combinations: Combinations, searches: [SplitSearch]) -> Bool {
-  every id: TermId {
-    every other: TermId {
-      other == id
-        or kept_searchers(combinations.get(id) else [], other)
-          == pair_searchers(searches, id, other)
-    }
-  }
-}
-
 // A day that's being counted.
 pub type Tally {
   pub readonly day: Date,
@@ -113,10 +92,10 @@ pub type Tally {
   pub readonly searches: ProofOnly<List<SplitSearch>> = proof_only([]),
   everyone: Counter,
   terms: List<Counter>,
-  combinations: Combinations = Map(),
+  combinations: Combinations = Combinations {},
 }
   claim @everyone.seen == visitors(@searches)
-  claim if @keeps_pairs { has_pairs_of(@combinations, @searches) }
+  claim if @keeps_pairs { @combinations.are_of(@searches) }
   claim every id, counter in @terms {
     counter.seen == searchers(@searches, id)
       and counter.sample == first_few(counter.seen, @sample_size)
@@ -157,29 +136,17 @@ pub fn Tally.add(edit self, session: Str, terms: [TermId]) {
     @terms[id].add(session, @sample_size)
   }
 
-  if @keeps_pairs and terms.size > 1 { add_combination(edit @combinations, session, terms) }
+  if @keeps_pairs and terms.size > 1 {
+    @combinations.add(
+      @everyone.sessions,
+      terms,
+      proof_only(session),
+      proof_only(visitors(@searches)),
+      @everyone.seen,
+    )
+  }
+
   @searches = proof_only(@searches + [SplitSearch { session, terms }])
-}
-
-fn add_combination(edit combinations: Combinations, session: Str, terms: [TermId]) {
-  claim every id: TermId {
-    every other: TermId {
-      earlier = kept_searchers((old combinations).get(id) else [], other)
-      kept_searchers(combinations.get(id) else [], other)
-        == if terms.has(id) and terms.has(other) { with_session(earlier, session) } else { earlier }
-    }
-  }
-
-  combination = Frozen.of(Combination { session, terms })
-  for done, id in terms {
-    invariant every known: TermId {
-      earlier = (old combinations).get(known) else []
-      (combinations.get(known) else [])
-        == if terms[..done].has(known) { earlier + [combination] } else { earlier }
-    }
-
-    if not terms[..done].has(id) { combinations.get_or_insert(id, []).push(combination) }
-  }
 }
 
 // A day that has been counted. Only a Tally can make one.
@@ -197,7 +164,7 @@ pub type DayCounts {
   claim @all == visitors(@searches).size
   claim every id, count in @terms { count == searchers(@searches, id).size }
 
-  claim if @keeps_pairs { has_pairs_of(@combinations, @searches) }
+  claim if @keeps_pairs { @combinations.are_of(@searches) }
 
   // A term's sample is as full as it can be, of sessions that did search for it.
   claim every id in 0..@terms.size {
@@ -209,7 +176,7 @@ pub spec fn DayCounts.sample_of(self, id: TermId) -> [Text] {
 }
 
 // Returns the sessions that searched for each other term in one phrase with this one.
-pub fn DayCounts.pairs_with(self, id: TermId) -> Map<TermId, Counter> {
+pub fn DayCounts.pairs_with(self, id: TermId) -> Map<TermId, PairCounter> {
   require @keeps_pairs
   claim every other: TermId {
     match result.get(other) {
@@ -219,43 +186,7 @@ pub fn DayCounts.pairs_with(self, id: TermId) -> Map<TermId, Counter> {
     }
   }
 
-  var counters = Map<TermId, Counter>()
-  kept = @combinations.get(id) else return counters
-  for done, combination in kept {
-    for at, other in combination.terms {
-      invariant every known: TermId {
-        earlier = kept_searchers(kept[..done], known)
-        has_counted(
-          counters,
-          id,
-          known,
-          if combination.terms[..at].has(known) {
-            with_session(earlier, combination.session)
-          } else {
-            earlier
-          },
-        )
-      }
-
-      if other != id {
-        counters.get_or_insert(other, Counter {}).add(combination.session, 0)
-      }
-    }
-  }
-
-  counters
-}
-
-spec fn has_counted(
-  counters: Map<TermId, Counter>,
-  id: TermId,
-  other: TermId,
-  sessions: [Text],
-) -> Bool {
-  match counters.get(other) {
-    some(counter) => other != id and counter.seen == sessions and not sessions.is_empty()
-    none => other == id or sessions.is_empty()
-  }
+  @combinations.pairs_with(id, proof_only(visitors(@searches)))
 }
 
 pub fn Tally.finish(self) -> DayCounts {
