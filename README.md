@@ -2,7 +2,8 @@
 
 An HTTP service that finds unusually popular searches on a Japanese recipe site. The site posts its
 searches, editors keep a dictionary of dishes and ingredients, and anyone can read the rising,
-seasonal and fading lists. Editors are also shown the words that the dictionary is missing.
+seasonal and fading lists, with what each term is searched with. Editors are also shown the words that
+the dictionary is missing.
 
 ## Running it
 
@@ -36,7 +37,8 @@ In another shell, add a term, and post some usual traffic and a burst:
 The reply has the week's dates and the three lists:
 
     {"from":"2026-12-31","through":"2027-01-06","has_last_year":false,
-     "rising":[{"term":"唐揚げ","kind":"dish","sessions":30,"expected":0}],"seasonal":[],"fading":[]}
+     "rising":[{"term":"唐揚げ","kind":"dish","sessions":30,"expected":0,"with":[]}],
+     "seasonal":[],"fading":[]}
 
 ## An editor's round
 
@@ -62,7 +64,7 @@ dismiss it:
 Both are gone from the very next suggestions, and after the recount the new term is listed, with the
 searches that it already had:
 
-    "rising":[{"term":"クルンジ","kind":"dish","sessions":40,"expected":0},{"term":"唐揚げ", …
+    "rising":[{"term":"クルンジ","kind":"dish","sessions":40,"expected":0,"with":[]},{"term":"唐揚げ", …
 
 ## Routes
 
@@ -119,6 +121,26 @@ The lists are made in the background, and usually follow a post within a few sec
 dictionary applies to earlier searches too, and the previous lists are served until they've been
 recounted. With 20,000 terms and 100,000 searches a day, a recount took about 13 seconds.
 
+## What a term is searched with
+
+Each item's `with` has up to three other terms that were searched for together with it in the week.
+The most `sessions` come first, and ties go by name. If 12 sessions search for "鯖缶 大根", 8 for
+トマトと鯖缶 and 10 for 鯖缶 alone, its item is:
+
+    {"term":"鯖缶","kind":"dish","sessions":30,"expected":0,
+     "with":[{"term":"大根","sessions":12},{"term":"トマト","sessions":8}]}
+
+Two terms are together when one phrase splits into both, in either order and in any spelling. A
+session counts once per pair per day, and two separate searches don't make a pair.
+
+The other term needn't be in a list. But it's left out, and takes no place, if it's ignored or if
+fewer than the minimum of different sessions searched for it in the week. The pair itself has no
+minimum. A term that's removed or ignored goes at once, and the recount fills its place.
+
+The week's searches that have several terms are kept in memory. That takes about 55 MB at the load
+above, with two or three terms in half of the phrases. A phrase's pairs grow with the square of its
+terms, so each 1,000 searches for 200 listed terms delay the lists by about half a second for a week.
+
 ## How words are suggested
 
 A word is a piece of a folded phrase between spaces, and a session counts once per word per day. A
@@ -139,7 +161,7 @@ A word that's dismissed, or becomes a spelling, goes at once. Other changes wait
 the previous suggestions are served meanwhile, or a 503 before the first. That recount pauses while
 the public lists are made. At the load above, with a word that nobody else typed in half of the
 searches, the suggestions followed a post or an edit within about 30 seconds, and the server stayed
-under 300 MB. slow/full_load.py measures these.
+under 350 MB. slow/full_load.py measures these.
 
 That has limits:
 - Words are shown folded, so ドバイチョコ appears as どばいちょこ.
@@ -174,11 +196,12 @@ The proofs are about calls that return, and take the store's word for what its t
 | Rule | Proved | Only tested |
 |-|-|-|
 | The minimum | The number that's saved with a listing is never more than the different sessions counted for its term in the week, and reaches the minimum if they do. Each public list has just the saved listings of its kind that reach the minimum, less the terms that were removed or ignored | That `MIN_SESSIONS` is the minimum that's passed in, and that the lists that were worked out are the ones saved |
-| Privacy | The reply to `GET /trends`, or its refusal, is the same whatever searches are stored and whatever listings below the minimum were saved. It's made from the saved lists and the dictionary | That the route sends that reply, and that the reply doesn't change with session IDs, the rest of a phrase or a term below the minimum. That neither IDs nor phrases reach the log |
+| Privacy | The reply to `GET /trends`, or its refusal, is the same whatever searches are stored and whatever terms below the minimum were saved, in a list or in a `with`. It's made from the saved lists and the dictionary | That the route sends that reply, and that the reply doesn't change with session IDs, the text around a phrase's terms or a term below the minimum. That neither IDs nor phrases reach the log |
 | Once a day | A day's counts have each session once, and once for each of its terms. Each search that's counted was stored under that day, and split by the vocabulary in use. Counts that are reused are that day's earlier ones, from the same vocabulary | That paging through a day misses no search, that a day is recounted when it gets more, and that the vocabulary is reloaded after an edit |
 | Spellings | Each katakana letter from ァ to ヶ becomes its hiragana twin. The splitter is loaded with every folded spelling in the dictionary and no others, each for a term that has it | The rest of folding, such as widths and voicing marks, and so that retyping a search leaves the lists as they were |
 | Longest match | Splitting takes the longest spelling at each place, without overlaps, and misses none that begins outside another match | That every match is passed on to be counted, and that `GET /split` shows the same ones |
 | The lists | Given the days' counts, a term that isn't ignored is rising, seasonal or fading exactly as the table says, with the right `sessions` and `expected`. The weeks are the right ones on every date, including leap days. A term with the same numbers as a week of last year's season is never `rising`. `has_last_year` is true just when no seven days in a row of that season had no search counted, and the reply has the one that was saved | The order of the lists, that no term is listed twice, and the reply's `from` and `through` |
+| `with` | Given the days' counts, each saved `with` has up to three other terms that aren't ignored and reach the minimum, each with its pair's true count for the week. Such a term is only left out for three that have as many sessions or more. As long as no two terms share a name, none is in its own `with`, and no pair has more sessions than its item. The reply has just the saved entries that reach the minimum, less the terms that were removed or ignored | The order, which of two terms that tie is left out, that no term is there twice, and that the field is sent as `with` |
 | No search is lost | Once a batch has been read, each search in it is either put in the store, under its day in Japan, its session and its folded phrase, or reported. No route or job removes one until it's over 420 days old, and the lists need none that old | That no session or phrase keeps a batch from being read, which searches are refused, that old ones are removed, and that accepted ones outlast crashes, disk faults and simultaneous requests |
 | A wrong clock | No route or job removes a search at a jump, or before the seventh day after the last one that was saved. If a clock that was right is off by a fixed number of days for up to six days, that rule lets no day of last year's season be erased | That each jump is saved and logged once, across restarts and on an earlier release's data, that erasing goes on afterward, and a clock that's set wrong several times |
 | Suggestions | Each list has just the saved suggestions of its kind that reach the minimum, less the words that are dismissed or are any term's spelling at that moment. The different sessions that are saved with a word are never more than were counted for it in the week, and each search that's counted was stored under its day and has that word. Given the days' counts, a suggestion is in the right list, with the right `sessions` and `expected` | That no word or search is missed, which words lie inside a match, the order, the first 100, `counts_for` and the 64 characters. That `MIN_SESSIONS` is the minimum that's passed in, that the counts reach the ranking and its result is saved, and that a change leads to a recount |
@@ -196,4 +219,5 @@ Checked at run time:
 src/model.tests is a slow, plain version of the service that shares no code with it, and
 src/histories.tests compares the lists and the suggestions with it on drawn histories.
 test/busy_site.py does the same for the built server, with a plain version of its own. It also sends
-the largest requests, and checks that both keep up with 200,000 spellings in 384 MB of memory.
+the largest requests, and checks that both keep up with 200,000 spellings in 384 MB of memory, and that
+the lists do with a batch of 20 million pairs.
