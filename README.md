@@ -191,30 +191,40 @@ That has limits:
 
 ## What's proved, and what's tested
 
-The proofs are about calls that return, and take the store's word for what its tables do.
+The lists and the suggestions are made in three steps: a recount counts each day's stored searches, it
+works out the lists and saves them, and a route sends what was saved. The proofs cover the steps one at
+a time. So for every rule below, these are only tested:
+- A recount follows each change, uses the latest dictionary and misses no search.
+- What it works out is what's saved, and the routes send the replies that the proofs are about.
+- The minimum that's used is `MIN_SESSIONS`.
+
+Nothing proves that a recount finishes. One that runs out of memory leaves the old lists in place, as
+REVIEWS.md shows. The proofs also assume that Stet's store does what it says.
 
 | Rule | Proved | Only tested |
 |-|-|-|
-| The minimum | The number that's saved with a listing is never more than the different sessions counted for its term in the week, and reaches the minimum if they do. Each public list has just the saved listings of its kind that reach the minimum, less the terms that were removed or ignored | That `MIN_SESSIONS` is the minimum that's passed in, and that the lists that were worked out are the ones saved |
-| Privacy | The reply to `GET /trends`, or its refusal, is the same whatever searches are stored and whatever terms below the minimum were saved, in a list or in a `with`. It's made from the saved lists and the dictionary | That the route sends that reply, and that the reply doesn't change with session IDs, the text around a phrase's terms or a term below the minimum. That neither IDs nor phrases reach the log |
-| Once a day | A day's counts have each session once, and once for each of its terms. Each search that's counted was stored under that day, and split by the vocabulary in use. Counts that are reused are that day's earlier ones, from the same vocabulary | That paging through a day misses no search, that a day is recounted when it gets more, and that the vocabulary is reloaded after an edit |
-| Spellings | Each katakana letter from ァ to ヶ becomes its hiragana twin. The splitter is loaded with every folded spelling in the dictionary and no others, each for a term that has it | The rest of folding, such as widths and voicing marks, and so that retyping a search leaves the lists as they were |
-| Longest match | Splitting takes the longest spelling at each place, without overlaps, and misses none that begins outside another match | That every match is passed on to be counted, and that `GET /split` shows the same ones |
-| The lists | Given the days' counts, a term that isn't ignored is rising, seasonal or fading exactly as the table says, with the right `sessions` and `expected`. The weeks are the right ones on every date, including leap days. A term with the same numbers as a week of last year's season is never `rising`. `has_last_year` is true just when no seven days in a row of that season had no search counted, and the reply has the one that was saved | The order of the lists, that no term is listed twice, and the reply's `from` and `through` |
-| `with` | Given the days' counts, each saved `with` has up to three other terms that aren't ignored and reach the minimum, each with its pair's true count for the week. Such a term is only left out for three that have as many sessions or more. As long as no two terms share a name, none is in its own `with`, and no pair has more sessions than its item. The reply has just the saved entries that reach the minimum, less the terms that were removed or ignored | The order, which of two terms that tie is left out, that no term is there twice, and that the field is sent as `with` |
-| No search is lost | Once a batch has been read, each search in it is either put in the store, under its day in Japan, its session and its folded phrase, or reported. No route or job removes one until it's over 420 days old, and the lists need none that old | That no session or phrase keeps a batch from being read, which searches are refused, that old ones are removed, and that accepted ones outlast crashes, disk faults and simultaneous requests |
-| A wrong clock | No route or job removes a search at a jump, or before the seventh day after the last one that was saved. If a clock that was right is off by a fixed number of days for up to six days, that rule lets no day of last year's season be erased | That each jump is saved and logged once, across restarts and on an earlier release's data, that erasing goes on afterward, and a clock that's set wrong several times |
-| Suggestions | Each list has just the saved suggestions of its kind that reach the minimum, less the words that are dismissed or are any term's spelling at that moment. The different sessions that are saved with a word are never more than were counted for it in the week, and each search that's counted was stored under its day and has that word. Given the days' counts, a suggestion is in the right list, with the right `sessions` and `expected` | That no word or search is missed, which words lie inside a match, the order, the first 100, `counts_for` and the 64 characters. That `MIN_SESSIONS` is the minimum that's passed in, that the counts reach the ranking and its result is saved, and that a change leads to a recount |
-| Dismissing | Given the saved lists and the dictionary, the reply to `GET /trends` is the same whatever words are dismissed or suggested | That dismissing changes neither of those, the three routes, and that a dismissal outlasts restarts and edits |
-| Who may call | Every route but `GET /trends` and `GET /healthz` needs a token | Which token. The test finds the routes by itself, so it covers new ones |
+| The minimum | A term is only listed if at least the minimum of different sessions were counted for it in the week. A saved term that reaches it is shown, unless it has been removed or ignored. But if you raise the minimum, even a popular term may be hidden until the recount | Just the list above |
+| Privacy | `GET /trends` doesn't read the stored searches, which hold the session IDs and phrases. Its reply comes from the saved lists and the dictionary, and a saved term that's below the minimum makes no difference to it | That the saved lists don't depend on session IDs, the text around a phrase's terms or a term below the minimum. That neither IDs nor phrases reach the log |
+| Once a day | A session counts once in a day's total, and once for each of its terms. Each search that's counted was stored under that day, and all days are split by the same dictionary | Just the list above |
+| Spellings | Phrases are matched against every folded spelling in the dictionary and no others, each for a term that has it. The step that converts one letter gives the right hiragana for each katakana from ァ to ヶ | That whole phrases and spellings are folded correctly, in script, case, width and voicing marks. So it's only tested that トマト and とまと share a count |
+| Longest match | Splitting takes the longest spelling at each place, without overlaps, and misses none that begins outside another match | That every match is counted, and that `GET /split` shows the same ones |
+| The lists | Given the days' counts, a term that isn't ignored is rising, seasonal or fading exactly as "How the lists are made" says, with the right `sessions`, `expected` and `has_last_year`. The right weeks are compared on every date, including leap days. A term with the same counts as a week of last year's season is never `rising` | The order of the lists, that no term is listed twice, and the reply's `from` and `through` |
+| `with` | Given the days' counts, a `with` has up to three other terms that aren't ignored and reach the minimum. Each has its pair's true count, which is never more than the item's. A recount only leaves such a term out for three that have as many sessions or more. A term that's removed or ignored is gone from the next reply | The order, which of two terms that tie is left out, and that no term is there twice |
+| No search is lost | Once a batch has been read, each search in it is either rejected with a reason, or stored under its day in Japan, its session and its folded phrase. None is erased until it's over 420 days old by the machine's clock, and the lists need none that old | That a batch is read correctly whatever its sessions and phrases, which searches are rejected, that old ones are erased, and that accepted ones outlast crashes, disk faults and simultaneous requests |
+| A wrong clock | No search is erased at a jump, or before the seventh day after the last jump that was saved. So a clock that's off by a fixed number of days, for up to six days, erases nothing that the lists need | That each jump is saved and logged once, across restarts and on an earlier release's data, that erasing goes on afterward, and a clock that's set wrong several times |
+| Suggestions | A word is only suggested if at least the minimum of different sessions were counted for it in the week, each from a stored search that has the word. It's never shown while it's dismissed or is a term's spelling. Given the days' counts, it's in the right list, with the right `sessions` and `expected` | That no word is missed, which words lie inside a match, the order, the first 100, `counts_for` and the 64 characters |
+| Dismissing | `GET /trends` doesn't read the dismissed or suggested words | That dismissing doesn't change the saved lists or the dictionary, the three routes, and that a dismissal outlasts restarts and edits |
+| Who may call | Every route but `GET /trends` and `GET /healthz` needs a token | That it has to be an editor's or the site's, as "Routes" says. The test finds the routes by itself, so it covers new ones |
 
-The privacy proof says nothing of how long a reply takes. And every session counts toward the site's
-traffic, whatever it searched for, so the number of sessions does affect the lists.
+Privacy has limits. A pair has no minimum, so a `with` can show that one visitor typed two terms
+together. Every session counts toward the site's traffic, whatever it searched for, so the number of
+sessions affects the lists. And the proof says nothing of how long a reply takes.
 
 Checked at run time:
 - The store refuses any change that would give a spelling to two terms, any change to the dictionary
   or the dismissed words that isn't an editor's, and any search that doesn't come from the site.
-- Counting checks that a day's sessions come in order, which the proof of once a day relies on.
+- Counting checks that a day's sessions come in order, which the proofs of once a day and of a pair's
+  count rely on.
 
 src/model.tests is a slow, plain version of the service that shares no code with it, and
 src/histories.tests compares the lists and the suggestions with it on drawn histories.
