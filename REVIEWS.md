@@ -48,3 +48,39 @@ but didn't run them, since that needs another clock.
 - **Should `has_last_year` be true when a short feast's own days are missing?** I loaded last year's
   season but for the three days through the same date. Today's 七草粥 was in `rising`, with
   `has_last_year` true. That follows the seven-day rule, but an editor will read it as a real surprise.
+
+## 2027-01-07, at ca705c3
+**I found no new bug.** The two above are still open, since the code hasn't changed. I tried what that
+review left out, on the built server with a shifted clock:
+- 790 days, one after another, with a gap of eight. On both sides of 71 of Japan's midnights, including
+  those around February 29 and a year after it, `/trends` matched a model of my own. Those lists had
+  seasonal and fading terms, but no rising one.
+- Clocks 30, 365 and 800 days ahead and then put right, while running, and 730 ahead across a restart.
+  Erasing went on afterward, and took just the days that were due.
+- Whether erased phrases and session IDs leave the data files. They did, within a day. After a clock was
+  put right they seemed to stay for weeks, but only when I skipped hours at a time, and not minutes.
+- *The full store*: the full load on all 421 days that are kept, which is 42 million searches in 2.4 GB.
+  Posts, edits, restarts and erasing kept up, with and without `STET_MEMORY=512M`. So did posts while a
+  backlog of 100 days was being erased.
+- Data from four earlier releases, stopped cleanly or killed. The lists were right after the upgrade,
+  and the old release refused the data without harming it.
+- A disk that takes no writes across midnight, and then does again.
+- Folding each character below U+20000, but for most kanji, and dismissing what it folds to. Also words
+  that look like paths, paging through 53,000 words, and batches that are slowest to fold.
+
+README.md's "under 350 MB" was measured on 99 days. On the full store with no memory limit, the peak was
+372 to 402 MB after a restart, and about 420 MB while loading. With `STET_MEMORY=512M` it was 286 MB.
+
+### For the owner to decide
+Both follow README.md's rules. They were seen on one site with 20,000 sessions a day and 1,200 terms,
+each searched for at random at a steady rate in both years. Then 300 of the terms rose, this week only.
+- **Should one real surprise in six or seven be called seasonal, for smaller terms?** Of 100 terms that
+  went from about 10 sessions a week to 30, 13 were `seasonal` and 76 `rising`. Of 100 that went from 35
+  to 70, 16 were `seasonal` and 78 `rising`. None had a season: one of last year's 29 weeks was high by
+  chance. All 100 that went from 140 to 280 were `rising`. README.md gives the odds that a steady term is
+  listed, but not these.
+- **May a crawler that keeps no cookies turn the lists over?** I added 100,000 searches today for `x`,
+  which is no term, each with a new session. `rising` went from 255 terms to 12, and `fading` from none
+  to 412, though no term's count had changed. README.md says that every session counts toward the
+  traffic. But no route takes searches back, so they'd skew the lists for five weeks, and be part of
+  last year's season a year later.
