@@ -3,7 +3,7 @@ import json
 import random { Rng }
 import sim
 import time { Date }
-import server/scenarios { anonymous, kill, move_clock, start }
+import server/scenarios { anonymous, kill, move_clock, start, wait }
 import ./model { Model, Visit, Word }
 import ./scenes { dismiss, editor, pick, send, term_path, trends, undismiss, with_server }
 import ./search { Search, SessionId }
@@ -296,6 +296,42 @@ test "the drawn histories fill every list of suggestions, and have words that th
 
   expect shown.count(it => it.rising.size > 1) >= 4 and shown.count(it => it.common.size > 1) >= 4
   expect shown.count(it => it.seasonal.size > 0) >= 4 and hidden >= 4
+}
+
+// Has the session of one of the visits search for more that day, until it has about 100 different
+// phrases or far more. They sort before and after its others, and some are typed in two scripts.
+fn draw_padding(edit rng: Rng, site: Model) -> List<Visit> {
+  in_week = site.visits.filter(it => it.day > site.today - 7 and it.phrase.has(' '))
+  chosen = pick(edit rng, if in_week.is_empty() or rng.chance(0.3) { site.visits } else { in_week })
+  own = site.visits.filter(it => it.day == chosen.day and it.session == chosen.session)
+  var padding = List<Visit>()
+  for i in Set.of(own.map(it => model.in_hiragana(it.phrase))).size..pick(edit rng, [
+    100, 101, 250,
+  ]) {
+    start = pick(edit rng, ["x", "𩸽"])
+    padding.push(Visit { ..chosen, phrase: "{start}{i}か" })
+    if rng.chance(0.1) { padding.push(Visit { ..chosen, phrase: "{start}{i}カ" }) }
+  }
+
+  padding
+}
+
+test "a session with over 100 phrases in a day counts as the model says" (seed: sim.Seed) {
+  set_time_limit(120s)
+  var rng = random.new(seed)
+  var site = draw_mixed_site(edit rng)
+  with_site(copy site, () => {
+    for _ in 0..2 {
+      wait(2s)  // The day is counted before the session goes on, too.
+      for _ in 0..2 {
+        padding = draw_padding(edit rng, site)
+        post_visits(padding)
+        site.visits += padding
+      }
+
+      expect trends().body == json.encode(site.lists())
+    }
+  })
 }
 
 // These take from one to four bytes, and there are few of them, so that spellings overlap.

@@ -177,12 +177,24 @@ fn Model.reaches_minimum(self, seen: Sightings) -> Bool {
 
 fn Week.expected(self) -> Int { (2 * @before * @all_now + @all_before) / (2 * @all_before) }
 
+// Each day and session that has over 100 different phrases.
+pub fn Model.scripts(self) -> Set<(Int, Text)> {
+  var phrases = Map<(Int, Text), Set<Text>>(), folded = Map<Text, Text>()
+  for visit in @visits {
+    phrase = folded.get_or_insert_by(visit.phrase, () => in_hiragana(visit.phrase))
+    phrases.get_or_insert((visit.day, copy visit.session), Set()).add(phrase)
+  }
+
+  Set.of(phrases.keys().filter(key => phrases.get(key) is some(own) and own.size > 100))
+}
+
 // The `with` of the term that has this name.
 fn Model.others(
   self,
   name: Text,
   splits: Map<Text, List<Text>>,
   sightings: Map<Text, Sightings>,
+  scripts: Set<(Int, Text)>,
 ) -> List<Other> {
   var others = List<Other>()
   for word in @dictionary {
@@ -197,6 +209,7 @@ fn Model.others(
       }
     }
 
+    together = together.difference(scripts)
     if together.size > 0 {
       others.push(Other { term: word.name, sessions: together.size })
     }
@@ -220,6 +233,7 @@ pub fn Model.lists(self) -> Lists {
     }
   }
 
+  scripts = @scripts()
   var found = List<(Text, Int, Item)>()  // each with its list and its surprise
   for word in @dictionary {
     seen = sightings.get(word.name) else continue
@@ -232,7 +246,7 @@ pub fn Model.lists(self) -> Lists {
       kind: word.kind,
       sessions: week.now,
       expected: week.expected(),
-      others: @others(word.name, splits, sightings),
+      others: @others(word.name, splits, sightings, scripts),
     }
 
     found.push((list, week.surprise(), item))

@@ -2,17 +2,24 @@
 """Floods the built server with a script's searches, and checks that it still follows other posts.
 
 There's no other traffic to speak of, so the server only gets the memory that the site's full load leaves over.
+Set SEED to draw other floods.
 """
-import datetime, tempfile, time
+import datetime, os, random, tempfile, time
+from concurrent.futures import ThreadPoolExecutor
 
 from busy_site import NOW, call, post, put_term, server, step
 
 MEMORY = "192M"
+TERMS = [chr(0x3400 + i) for i in range(500)]  # One letter each, so that the most fit in a phrase.
+rng = random.Random(int(os.environ.get("SEED", 1)))
+
+
+def moment(days_ago):
+    return (NOW - datetime.timedelta(days=days_ago)).isoformat()
 
 
 def searches(phrase, group, count, days_ago=0):
-    at = (NOW - datetime.timedelta(days=days_ago)).isoformat()
-    return [{"session": f"{group}{i}", "phrase": phrase, "at": at} for i in range(count)]
+    return [{"session": f"{group}{i}", "phrase": phrase, "at": moment(days_ago)} for i in range(count)]
 
 
 def wait_until(test, what, limit=60):
@@ -30,12 +37,20 @@ def repeated_term(session_of):
     return [{"session": session_of(i), "phrase": f"{'卵' * 194}{i:06}"} for i in range(80_000)]
 
 
+def drawn_terms(different, session_of):
+    """Long phrases on some days of the week, each of which has this many different terms in any order."""
+    days = [moment(days_ago) for days_ago in rng.sample(range(7), rng.randint(1, 7))]
+    phrases = ["".join(rng.sample(rng.sample(TERMS, different) * (194 // different), 194 // different * different))
+               for _ in range(1000)]
+    return [{"session": session_of(i), "phrase": f"{rng.choice(phrases)}{i:06}", "at": rng.choice(days)}
+            for i in range(80_000)]
+
+
 def survives(name, flood):
     """The lists follow a post that comes after the flood, and another after a restart."""
     with step(name), tempfile.TemporaryDirectory() as data:
-        with server(DATA=data, STET_MEMORY=MEMORY):
-            for term in ["卵", "麻辣湯"]:
-                put_term(term)
+        with server(DATA=data, STET_MEMORY=MEMORY), ThreadPoolExecutor(8) as pool:
+            list(pool.map(put_term, ["卵", "麻辣湯", *TERMS]))
             post(searches("簡単", "regular", 20_000) + searches("簡単", "regular", 20_000, days_ago=14))
             post(flood)
             follows_posts(1500)
@@ -51,6 +66,10 @@ def follows_posts(sessions):
 def main():
     survives("one session repeats a term", repeated_term(lambda _: "script"))
     survives("many sessions repeat a term", repeated_term(lambda i: f"script{i}"))
+    for different in [rng.randint(2, 97), 194]:
+        survives(f"one session mixes {different} terms", drawn_terms(different, lambda _: "script"))
+    different = rng.randint(2, 5)
+    survives(f"many sessions repeat {different} terms", drawn_terms(different, lambda i: f"script{i}"))
 
 
 if __name__ == "__main__":
