@@ -170,6 +170,12 @@ That has limits:
 - A recount reads all 98 days again, so a site that posts all the time keeps about 40% of a core busy
   with them. Its memory grows with the week's different words.
 
+## Scripts
+
+A session with over 100 different folded phrases on one day is taken for a script, and adds no pairs on
+that day, not even from its first 100. It still counts for its terms and toward the site's traffic, and
+its searches are accepted and kept.
+
 ## Erasing, and a wrong clock
 
 A search's phrase and session ID are kept until it's over 420 days old by the machine's clock. The

@@ -1,6 +1,6 @@
-// A day's searches that have several terms, from which one term's pairs are counted when they're
-// needed. The pairs themselves aren't kept, since one phrase can have 200 terms, and so 19,900
-// pairs.
+// A day's searches that have several different terms, from which one term's pairs are counted when
+// they're needed. The pairs themselves aren't kept, since one phrase can have 200 terms, and so
+// 19,900 pairs.
 part of tally
 
 // `visitor` numbers the day's sessions from 1, which takes far less room than their IDs. The terms
@@ -23,6 +23,7 @@ fn Combinations.add(
 ) {
   proved require @are_among(earlier) and everyone == with_session(earlier, session)
   proved require 1 <= visitor <= everyone.size and everyone[visitor - 1] == session
+  proved require terms.all_distinct(id => id)  // Repeats would take memory, and add no pair.
   claim @are_among(everyone)
   claim every id: TermId {
     every other: TermId {
@@ -34,7 +35,7 @@ fn Combinations.add(
 
   start = u32(@pool.size)
   @pool.extend(terms)
-  spec search = SplitSearch { session, terms }
+  spec search = SplitSearch { session, terms, is_script: false }
   combination = Combination {
     visitor: u32(visitor),
     start,
@@ -48,7 +49,7 @@ fn Combinations.add(
       @of_term(known) == if terms[..done].has(known) { before + [combination] } else { before }
     }
 
-    if not terms[..done].has(id) { @by_term.get_or_insert(id, []).push(combination) }
+    @by_term.get_or_insert(id, []).push(combination)
   }
 }
 

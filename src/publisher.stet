@@ -11,6 +11,7 @@ import server/rules
 import server/store
 import ./days
 import ./lists { History }
+import ./reading
 import ./search { SearchKey }
 import ./state { State, current, database }
 import ./tally { DayCounts, SplitSearch, Tally }
@@ -146,10 +147,6 @@ fn Publisher.counts(
   found
 }
 
-// A background task is stopped if it runs for 5 s without a pause. With the worst dictionary,
-// splitting one of the longest phrases takes several milliseconds.
-const page_size = 200
-
 // The table has a day's searches in the order of their sessions, as a Tally needs them.
 fn count_day(snapshot: Frozen<State>, words: Vocabulary, source: Source) -> DayCounts {
   claim if succeeds {
@@ -158,21 +155,15 @@ fn count_day(snapshot: Frozen<State>, words: Vocabulary, source: Source) -> DayC
 
   var counting = Tally(source.day, words.entries.size, source.sample_size, source.keeps_pairs)
   var last: SearchKey? = none
-  loop {
+  while reading.next_page(snapshot, source.day, edit last) is some(page) {
     invariant is_from(counting.searches, source.day, snapshot, words)
 
-    page = store.read_state(copy snapshot, state => page_of(state, source.day, last))
-    for (_, session, phrase) in page { counting.add(session, words.terms_in(phrase)) }
-    if page.size < page_size { return counting.finish() }
-    last = page.last()
-    if not tasks.yield_now() { fail error.other("stopped while counting") }
+    for (_, session, phrase) in page.searches {
+      counting.add(session, words.terms_in(phrase), is_script: page.scripts.has(session))
+    }
   }
-}
 
-pub fn page_of(state: State, day: Date, last: SearchKey?) -> List<SearchKey> {
-  claim every key in result { key.0 == day and state.searches.row(key) is not none }
-
-  state.searches.all().under(day).after(last).limit(page_size).keys()
+  counting.finish()
 }
 
 spec fn is_for(counts: DayCounts, source: Source) -> Bool {

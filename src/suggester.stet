@@ -3,8 +3,6 @@
 // Most words are typed once, so there are too many to keep each day's counts, as the publisher does
 // for terms. Each recount finds the few that could reach the minimum this week, and reads the
 // searches again for just those.
-import error
-import tasks
 import time { Date }
 import server/rules
 import server/store
@@ -12,6 +10,7 @@ import ./days
 import ./lists { History }
 import ./publisher
 import ./ranking { WordCounts }
+import ./reading
 import ./search { SearchKey }
 import ./shortlist { Shortlist }
 import ./splitting { TermId }
@@ -64,8 +63,8 @@ fn candidates(week: [Date], min_sessions: Size) -> Set<Text> {
   for day in week {
     snapshot = next_turn()
     var last: SearchKey? = none
-    while next_page(snapshot, day, edit last) is some(page) {
-      for (_, _, phrase) in page {
+    while reading.next_page(snapshot, day, edit last) is some(page) {
+      for (_, _, phrase) in page.searches {
         for piece in phrase.split(' ') {
           if Word.of(piece) is some(word) { times_typed.increment(word) }
         }
@@ -114,8 +113,10 @@ fn count_day(
   }
 
   var counting = Tally(day, words.size, sample_size), last: SearchKey? = none
-  while next_page(snapshot, day, edit last) is some(page) {
-    for (_, session, phrase) in page { counting.add(session, ids_in(phrase, words, dictionary)) }
+  while reading.next_page(snapshot, day, edit last) is some(page) {
+    for (_, session, phrase) in page.searches {
+      counting.add(session, ids_in(phrase, words, dictionary))
+    }
   }
 
   Frozen.of(counting.finish())
@@ -127,18 +128,6 @@ fn ids_in(phrase: Str, words: Set<Text>, dictionary: Vocabulary) -> List<TermId>
   // Finding the matches is the slow part, and most phrases don't need it.
   if not phrase.split(' ').any(piece => words.has(piece)) { return [] }
   dictionary.words_in(phrase).filter_map(piece => words.position(piece).map(id => Size(id)))
-}
-
-// Returns none at the end of the day.
-fn next_page(snapshot: Frozen<State>, day: Date, edit last: SearchKey?) -> List<SearchKey>? {
-  claim if succeeds and result is some(page) {
-    every key in page { key.0 == day and snapshot.searches.row(key) is not none }
-  }
-
-  if not tasks.yield_now() { fail error.other("stopped while counting") }
-  page = store.read_state(copy snapshot, state => publisher.page_of(state, day, last))
-  last = try page.last()
-  page
 }
 
 // Each search that was counted is one that's stored under that day, and has the words that it was

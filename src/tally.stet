@@ -35,7 +35,7 @@ fn Counter.add(edit self, session: Str, sample_size: Size) {
 }
 
 // A search, and the terms that were found in it. Only proofs keep these.
-pub spec data SplitSearch { session: Text, terms: List<TermId> }
+pub spec data SplitSearch { session: Text, terms: List<TermId>, is_script: Bool }
 
 // The different sessions that searched for a term.
 pub spec fn searchers(searches: [SplitSearch], id: TermId) -> [Text] {
@@ -50,14 +50,14 @@ pub spec fn searchers(searches: [SplitSearch], id: TermId) -> [Text] {
   if last.terms.has(id) { with_session(earlier, last.session) } else { earlier }
 }
 
-// The different sessions that searched for both terms in one phrase.
+// The different sessions that searched for both terms in one phrase, but for scripts.
 pub spec fn pair_searchers(searches: [SplitSearch], id: TermId, other: TermId) -> [Text] {
   claim result.all_distinct(session => session)
   claim every session in result { searchers(searches, id).has(session) }
 
   last = searches.last() else return []
   earlier = pair_searchers(searches[..searches.size - 1], id, other)
-  if last.terms.has(id) and last.terms.has(other) {
+  if last.terms.has(id) and last.terms.has(other) and not last.is_script {
     with_session(earlier, last.session)
   } else {
     earlier
@@ -119,34 +119,45 @@ pub fn Tally.new(
   }
 }
 
-// Counts a search that had these terms. Searches have to come in the order of their sessions.
-pub fn Tally.add(edit self, session: Str, terms: [TermId]) {
-  claim @searches == old @searches + [SplitSearch { session, terms }]
+// Counts a search that had these terms. Searches have to come in the order of their sessions. A
+// script's search counts for its terms, but makes no pairs.
+pub fn Tally.add(edit self, session: Str, terms: [TermId], is_script: Bool = false) {
+  claim @searches == old @searches + [SplitSearch { session, terms, is_script }]
   claim @day == old @day and @sample_size == old @sample_size and @keeps_pairs == old @keeps_pairs
 
   @everyone.add(session, 0)
-  for done, id in terms {
+  different = without_repeats(terms)
+  for done, id in different {
     invariant every other, counter in @terms {
       earlier = searchers(@searches, other)
       counter.seen
-          == (if terms[..done].has(other) { with_session(earlier, session) } else { earlier })
+          == (if different[..done].has(other) { with_session(earlier, session) } else { earlier })
         and counter.sample == first_few(counter.seen, @sample_size)
     }
 
     @terms[id].add(session, @sample_size)
   }
 
-  if @keeps_pairs and terms.size > 1 {
+  if @keeps_pairs and not is_script and different.size > 1 {
     @combinations.add(
       @everyone.sessions,
-      terms,
+      different,
       proof_only(session),
       proof_only(visitors(@searches)),
       @everyone.seen,
     )
   }
 
-  @searches = proof_only(@searches + [SplitSearch { session, terms }])
+  @searches = proof_only(@searches + [SplitSearch { session, terms, is_script }])
+}
+
+fn without_repeats(terms: [TermId]) -> List<TermId> {
+  claim result.all_distinct(id => id)
+  claim every id: TermId { result.has(id) == terms.has(id) }
+
+  var different = List<TermId>()
+  for id in terms { different.push_unique(id) }
+  different
 }
 
 // A day that has been counted. Only a Tally can make one.
