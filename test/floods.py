@@ -7,7 +7,7 @@ Set SEED to draw other floods.
 import datetime, os, random, tempfile, time
 from concurrent.futures import ThreadPoolExecutor
 
-from busy_site import NOW, call, post, put_term, server, step
+from busy_site import EDITOR, NOW, call, post, put_term, server, step
 
 MEMORY = "192M"
 TERMS = [chr(0x3400 + i) for i in range(500)]  # One letter each, so that the most fit in a phrase.
@@ -33,6 +33,17 @@ def rising_terms():
     return {item["term"]: item["sessions"] for item in call("GET", "/trends")["rising"]}
 
 
+def suggested_words():
+    reply = call("GET", "/suggestions", EDITOR)
+    return {item["word"]: item["sessions"] for name in ["rising", "seasonal", "common"] for item in reply[name]}
+
+
+def new_words(phrase_number, count):
+    """Returns words of two letters that no other phrase has."""
+    numbers = range(phrase_number * count, (phrase_number + 1) * count)
+    return [chr(0x7A00 + n % 4000) + chr(0x7A00 + n // 4000) for n in numbers]
+
+
 def repeated_term(session_of):
     return [{"session": session_of(i), "phrase": f"{'卵' * 194}{i:06}"} for i in range(80_000)]
 
@@ -47,7 +58,7 @@ def drawn_terms(different, session_of):
 
 
 def survives(name, flood):
-    """The lists follow a post that comes after the flood, and another after a restart."""
+    """The lists and the suggestions follow a post that comes after the flood, and another after a restart."""
     with step(name), tempfile.TemporaryDirectory() as data:
         with server(DATA=data, STET_MEMORY=MEMORY), ThreadPoolExecutor(8) as pool:
             list(pool.map(put_term, ["卵", "麻辣湯", *TERMS]))
@@ -59,8 +70,10 @@ def survives(name, flood):
 
 
 def follows_posts(sessions):
-    post(searches("麻辣湯", "fan", sessions))
+    post(searches("麻辣湯 冰粉", "fan", sessions))
     wait_until(lambda: rising_terms().get("麻辣湯") == sessions, "listing 麻辣湯")
+    wait_until(lambda: suggested_words().get("冰粉") == sessions, "suggesting 冰粉")
+    assert list(suggested_words()) == ["冰粉", "簡単"]
 
 
 def main():
@@ -70,6 +83,11 @@ def main():
         survives(f"one session mixes {different} terms", drawn_terms(different, lambda _: "script"))
     different = rng.randint(2, 5)
     survives(f"many sessions repeat {different} terms", drawn_terms(different, lambda i: f"script{i}"))
+
+    survives("one session repeats new words",
+             [{"session": "script", "phrase": " ".join(new_words(i, 13) * 5)} for i in range(40_000)])
+    survives("five sessions share new words",
+             [it for i in range(4000) for it in searches(" ".join(new_words(i, 67)), "script", 5)])
 
 
 if __name__ == "__main__":
