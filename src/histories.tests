@@ -330,6 +330,7 @@ test "a session with over 100 phrases in a day counts as the model says" (seed: 
       }
 
       expect trends().body == json.encode(site.lists())
+      expect editor().get("/suggestions").body == json.encode(site.suggestions())
     }
   })
 }

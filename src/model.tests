@@ -303,7 +303,9 @@ pub fn Model.suggestions(self) -> Suggestions {
   spellings = spellings_of(@dictionary)
   everyone = Set.of(@visits.map(visit => (visit.day, copy visit.session)))
   var sightings = Map<Text, Sightings>(), splits = Map<Text, List<Text>>()
+  scripts = @scripts()
   for visit in @visits {
+    if scripts.has((visit.day, visit.session)) { continue }
     for word in splits.get_or_insert_by(visit.phrase, () => words_in(visit.phrase, spellings)) {
       sightings.get_or_insert(word, Set()).add((visit.day, visit.session))
     }

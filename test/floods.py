@@ -4,8 +4,8 @@
 There's no other traffic to speak of, so the server only gets the memory that the site's full load leaves over.
 Set SEED to draw other floods.
 """
-import datetime, os, random, tempfile, time
-from concurrent.futures import ThreadPoolExecutor
+import datetime, itertools, os, random, tempfile, time
+from concurrent.futures import ProcessPoolExecutor, ThreadPoolExecutor
 
 from busy_site import EDITOR, NOW, call, post, put_term, server, step
 
@@ -57,6 +57,14 @@ def drawn_terms(different, session_of):
             for i in range(80_000)]
 
 
+def drawn_words(sessions):
+    """Each word is typed at least five times, by repeats in a phrase, by other sessions or on other days."""
+    days = rng.sample(range(7), rng.randint(1, 3))
+    repeats = -(-5 // (sessions * len(days)))
+    phrases = [" ".join(new_words(i, 67 // repeats) * repeats) for i in range(4000 * repeats)]
+    return [it for phrase in phrases for days_ago in days for it in searches(phrase, "script", sessions, days_ago)]
+
+
 def survives(name, flood):
     """The lists and the suggestions follow a post that comes after the flood, and another after a restart."""
     with step(name), tempfile.TemporaryDirectory() as data:
@@ -76,18 +84,41 @@ def follows_posts(sessions):
     assert list(suggested_words()) == ["冰粉", "簡単"]
 
 
-def main():
+def reported_floods():
     survives("one session repeats a term", repeated_term(lambda _: "script"))
     survives("many sessions repeat a term", repeated_term(lambda i: f"script{i}"))
+    survives("one session repeats new words",
+             [{"session": "script", "phrase": " ".join(new_words(i, 13) * 5)} for i in range(40_000)])
+    survives("five sessions share new words",
+             [it for i in range(4000) for it in searches(" ".join(new_words(i, 67)), "script", 5)])
+
+
+def floods_of_terms():
     for different in [rng.randint(2, 97), 194]:
         survives(f"one session mixes {different} terms", drawn_terms(different, lambda _: "script"))
     different = rng.randint(2, 5)
     survives(f"many sessions repeat {different} terms", drawn_terms(different, lambda i: f"script{i}"))
 
-    survives("one session repeats new words",
-             [{"session": "script", "phrase": " ".join(new_words(i, 13) * 5)} for i in range(40_000)])
-    survives("five sessions share new words",
-             [it for i in range(4000) for it in searches(" ".join(new_words(i, 67)), "script", 5)])
+
+def floods_of_words():
+    for sessions in [1, rng.randint(2, 4), rng.randint(5, 8)]:
+        survives(f"{sessions} sessions type words on several days", drawn_words(sessions))
+    survives("one session types the most words that it may",
+             [{"session": "script", "phrase": " ".join(new_words(i, 67)), "at": moment(days_ago)}
+              for i in range(100) for days_ago in range(7)])
+    survives("many sessions repeat words of their own",
+             [{"session": f"script{i}", "phrase": " ".join(new_words(i, 13) * 5)} for i in range(20_000)])
+
+
+def run_on(port, floods):
+    os.environ["PORT"] = str(port)
+    floods()
+
+
+def main():
+    with ProcessPoolExecutor(3) as pool:
+        ports = itertools.count(int(os.environ["PORT"]))
+        list(pool.map(run_on, ports, [reported_floods, floods_of_terms, floods_of_words]))
 
 
 if __name__ == "__main__":
