@@ -32,7 +32,8 @@
 15. Dismissing a word, or undoing that, never changes the public lists.
 16. A term is never in its own `with`, and a pair's `sessions` is never more than its item's.
 17. A term that's removed or ignored is in no `with` of the very next reply.
-18. Whatever one session types, and however often, the lists keep following posts within 512 MB.
+18. Whatever one session types, and however often, the lists and the suggestions keep following posts
+    within 512 MB.
 
 ## Other rules
 - Voicing marks, small kana and the long vowel mark aren't folded away: カキ isn't カギ. Kanji and

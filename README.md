@@ -172,9 +172,9 @@ That has limits:
 
 ## Scripts
 
-A session with over 100 different folded phrases on one day is taken for a script, and adds no pairs on
-that day, not even from its first 100. It still counts for its terms and toward the site's traffic, and
-its searches are accepted and kept.
+A session with over 100 different folded phrases on one day is taken for a script, and adds no pairs and
+no words on that day, not even from its first 100. It still counts for its terms and toward the site's
+traffic, and its searches are accepted and kept.
 
 ## Erasing, and a wrong clock
 

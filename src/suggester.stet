@@ -57,16 +57,17 @@ fn recount(today: Date, min_sessions: Size) -> Shortlist {
   ranking.compile(today, counts, dictionary, min_sessions)
 }
 
-// A word can't have more sessions than it has searches, which are cheaper to count.
+// A word can't have more different sessions than the sum of its days', which is cheaper to count.
 fn candidates(week: [Date], min_sessions: Size) -> Set<Text> {
-  var times_typed = Map<Text, Int>()
+  var sessions = Map<Text, Int>()
   for day in week {
     snapshot = next_turn()
     var last: SearchKey? = none
     while reading.next_page(snapshot, day, edit last) is some(page) {
-      for (_, _, phrase) in page.searches {
-        for piece in phrase.split(' ') {
-          if Word.of(piece) is some(word) { times_typed.increment(word) }
+      for own in page.searches.chunks_by(key => key.1[..]) {
+        if page.scripts.has(own[0].1) { continue }
+        for piece in Set.of(own.flat_map(key => key.2.split(' ').list())) {
+          if Word.of(piece) is some(word) { sessions.increment(word) }
         }
       }
     }
@@ -74,8 +75,8 @@ fn candidates(week: [Date], min_sessions: Size) -> Set<Text> {
 
   state = database.state()
   var words = Set<Text>()
-  for word, times in times_typed {
-    if times >= min_sessions and state.may_suggest(word) { words.add(word) }
+  for word, count in sessions {
+    if count >= min_sessions and state.may_suggest(word) { words.add(word) }
   }
 
   words
@@ -115,7 +116,8 @@ fn count_day(
   var counting = Tally(day, words.size, sample_size), last: SearchKey? = none
   while reading.next_page(snapshot, day, edit last) is some(page) {
     for (_, session, phrase) in page.searches {
-      counting.add(session, ids_in(phrase, words, dictionary))
+      ids = if page.scripts.has(session) { [] } else { ids_in(phrase, words, dictionary) }
+      counting.add(session, ids)
     }
   }
 

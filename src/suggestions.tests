@@ -165,10 +165,7 @@ test "a dictionary can be started from the common words" {
 test "a list shows its first 100 words, and the next moves up when one is dismissed" {
   with_usual_start(() => {
     words = List.filled_by(101, i => "w{i.zero_pad(3)}")
-    for some_words in words.chunks(100) {
-      send(some_words.flat_map(word => searches(word, "regular", 10)))
-    }
-
+    for pair in words.chunks(2) { send(searches(pair.join(" "), "regular", 10)) }
     expect shown(after_recount()) == words[..100].map(word => "rising {word} 10")
 
     _ = dismiss("w000")
