@@ -142,3 +142,39 @@ test "a raised minimum applies to `with` from the first request after a restart"
     expect shown(trends()) == ["rising 鯖缶 30 (卵 5)"]
   })
 }
+
+test "one visitor's pair isn't shown, though both of its terms reach the minimum" {
+  with_usual_start(() => {
+    put_term("離乳食", "dish")
+    send(searches("鯖缶", "a", 40) + searches("離乳食", "b", 5) + searches("鯖缶 離乳食", "c", 1))
+    expect shown(trends()) == ["rising 鯖缶 41 ()"]
+  })
+}
+
+test "a pair needs five different sessions in the week, and then each counts once a day" {
+  with_usual_start(() => {
+    send(searches("鯖缶", "a", 40) + searches("大根", "b", 30))
+    for days_ago in 0..5 { send(searches("鯖缶 大根", "c", 1, days_ago)) }
+    send(searches("鯖缶 大根", "d", 3) + searches("鯖缶 大根", "e", 1, days_ago: 7))
+    expect shown(trends()) == ["rising 鯖缶 48 ()", "rising 大根 38 ()"]
+
+    send(searches("鯖缶 大根", "f", 1, days_ago: 6))
+    expect shown(trends()) == ["rising 鯖缶 49 (大根 9)", "rising 大根 39 (鯖缶 9)"]
+  })
+}
+
+// The pair with 卵 has the most sessions, but only four different ones.
+fn with_four_pairs(scene: fn()) {
+  with_usual_start(() => {
+    send(searches("鯖缶 大根", "a", 7) + searches("鯖缶 トマト", "b", 6))
+    send(searches("鯖缶 キャベツ", "c", 5) + searches("卵", "d", 2))
+    for days_ago in [0, 1] { send(searches("鯖缶 卵", "e", 4, days_ago)) }
+    scene()
+  })
+}
+
+test "a pair below the minimum takes none of the three places" {
+  with_four_pairs(() => {
+    expect shown(trends()) == ["rising 鯖缶 26 (大根 7, トマト 6, キャベツ 5)"]
+  })
+}

@@ -1,5 +1,4 @@
-// Opens data that the first release wrote, on 2027-01-07. It has the dish 鍋, five sessions that
-// searched for it that day, and searches for 簡単 from 14, 352 and 364 days before.
+// Opens data that earlier releases wrote.
 import time { Date }
 import server/scenarios { anonymous, becomes_true, kill, move_clock, set_disk_fault, start, wait }
 import ./main
@@ -7,18 +6,32 @@ import ./scenes { editor, jumps_logged, listed, rising, run_after, tokens }
 
 with scenarios
 
-const files: [(Str, [u8])] = embed "../test/first_release/"
+// Written on 2027-01-07. It has the dish 鍋, five sessions that searched for it that day, and
+// searches for 簡単 from 14, 352 and 364 days before.
+const first_release: [(Str, [u8])] = embed "../test/first_release/"
 
-// The server isn't started, and the clock is at the day after the data was written.
-fn with_old_data(scene: fn()) {
+// Written on 2027-01-08, with the usual minimum, by the last release in which a pair had none. 30
+// sessions searched for "鯖缶 水煮 ." that day, five for 離乳食 and one for "鯖缶 離乳食". Four
+// searched for 卵 on each of three days, and 60 for 簡単 14 days before.
+const rare_pair: [(Str, [u8])] = embed "../test/rare_pair/"
+
+// The server isn't started, and the clock is at 2027-01-08.
+fn with_data(files: [(Str, [u8])], scene: fn()) {
   scenarios.run(main.main, autostart: false, settings: tokens + ["DATA=data"], files, () => {
     move_clock(Date { year: 2027, month: 1, day: 8 }.start_of_day() - Clock.now())
     scene()
   })
 }
 
+// The slow disk holds back the new lists, as a long recount would.
+fn start_slowly(settings: List<Text>) {
+  set_disk_fault(:slow(2s))
+  start(settings)
+  expect becomes_true(1m, () => anonymous().get("/healthz").end is :status(200))
+}
+
 test "opening the first release's data is a jump, the first time" {
-  with_old_data(() => {
+  with_data(first_release, () => {
     start([])
     expect rising() == ["鍋 5"] and jumps_logged() == 1
 
@@ -28,12 +41,9 @@ test "opening the first release's data is a jump, the first time" {
   })
 }
 
-// The slow disk holds back the new lists, as a long recount would.
 test "the first release's has_last_year isn't passed on, since it promised less" {
-  with_old_data(() => {
-    set_disk_fault(:slow(2s))
-    start([])
-    expect becomes_true(1m, () => anonymous().get("/healthz").end is :status(200))
+  with_data(first_release, () => {
+    start_slowly([])
     saved = anonymous().get("/trends")
     expect saved.text_at("through") == "2027-01-07" and listed(saved, "rising") == ["鍋 5"]
     expect saved.json_at("has_last_year") == "false"
@@ -42,10 +52,8 @@ test "the first release's has_last_year isn't passed on, since it promised less"
 }
 
 test "searches from before an upgrade are suggested, after a 503 until they've been counted" {
-  with_old_data(() => {
-    set_disk_fault(:slow(2s))
-    start([])
-    expect becomes_true(1m, () => anonymous().get("/healthz").end is :status(200))
+  with_data(first_release, () => {
+    start_slowly([])
     early = editor().get("/suggestions")
     expect early.status() == 503 and early.text_at("error") == "not_ready"
 
@@ -58,11 +66,19 @@ test "searches from before an upgrade are suggested, after a 503 until they've b
 }
 
 test "opening the first release's data with a wrong clock erases nothing" {
-  with_old_data(() => {
+  with_data(first_release, () => {
     move_clock(24h * 800)
     start([])
     wait(2m)
     run_after(-800)
     expect rising() == ["鍋 5"] and jumps_logged() == 2
+  })
+}
+
+test "a pair that an earlier release saved isn't shown, since it may be below the minimum" {
+  with_data(rare_pair, () => {
+    start_slowly([])
+    expect anonymous().get("/trends").json_at("rising")
+      == `[{"term":"鯖缶","kind":"dish","sessions":31,"expected":0,"with":[]}]`
   })
 }

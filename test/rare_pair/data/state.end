@@ -1,0 +1,2 @@
+
+2981770994 10012 19 2 5740
