@@ -175,7 +175,8 @@ test "the drawn histories fill every list, and have terms that only the minimum 
 }
 
 // Each burst gets a phrase that joins up to three of the usual ones. A few sessions also search for
-// 河豚 every day, so that it has large pairs whether or not it reaches the minimum.
+// 河豚 every day, so that it has large pairs whether or not it reaches the minimum. Many search for
+// 蟹, but only some of six sessions put it with other terms, on any days.
 fn draw_mixed_site(edit rng: Rng) -> Model {
   var site = draw_site(edit rng)
   mixed = phrases.map(_ => rng.sample(phrases, Size(rng.between(1, 3))).join(" "))
@@ -187,6 +188,16 @@ fn draw_mixed_site(edit rng: Rng) -> Model {
   fans = burst(edit rng, site.today, "河豚 {pick(edit rng, mixed)}", 5)
   for ago in 0..7 {
     site.visits += fans.map(visit => Visit { ..visit, day: site.today - ago })
+  }
+
+  site.dictionary.push(Word { name: "蟹", kind: "ingredient" })
+  site.visits += List.filled_by(40, i => Visit { day: site.today, session: "s{i}", phrase: "蟹" })
+  for _ in 0..14 {
+    site.visits.push(Visit {
+      day: site.today - pick(edit rng, edge_days),
+      session: "s{rng.below(6)}",
+      phrase: "蟹 {pick(edit rng, mixed)}",
+    })
   }
 
   site
@@ -226,6 +237,21 @@ test "the drawn histories fill `with`, and have terms that the minimum keeps out
   }
 
   expect full >= 8 and hidden >= 4
+}
+
+test "the drawn histories have pairs of many sessions on each side of the minimum" {
+  var shown = 0, hidden = 0
+  for seed in 0..32 {
+    var rng = random.new(u64(seed))
+    site = draw_mixed_site(edit rng)
+    crab = items_of(site.lists()).first_where(it => it.term == "蟹") else continue
+    if not crab.others.is_empty() { shown += 1 }
+
+    unhidden = items_of(Model { ..site, min_sessions: 1 }.lists()).filter(it => it.term == "蟹")
+    if unhidden[0].others.any(it => it.sessions >= 5 and not crab.others.has(it)) { hidden += 1 }
+  }
+
+  expect shown >= 8 and hidden >= 8
 }
 
 // With these, a match can take in a whole word, a part of one, or several.

@@ -377,6 +377,11 @@ spec fn all_searchers(counted: [Frozen<DayCounts>], id: TermId) -> [Text] {
   searchers(counted.flat_map(counts => counts.searches), id)
 }
 
+// The different sessions that searched for both terms in one phrase on any of these days.
+spec fn all_pair_searchers(counted: [Frozen<DayCounts>], id: TermId, other: TermId) -> [Text] {
+  pair_searchers(counted.flat_map(counts => counts.searches), id, other)
+}
+
 // `count` is no more than the true number. If it's less, it still reaches each day's sample size.
 pub spec fn is_fair_count(count: Int, week: [Frozen<DayCounts>], id: TermId) -> Bool {
   all = all_searchers(week, id).size
@@ -462,7 +467,8 @@ spec fn are_companions(
     and every companion in found { is_companion(companion, week, entries, id, min_sessions) }
 }
 
-// It's another term that isn't ignored and reaches the minimum, with the pair's true count.
+// It's another term that isn't ignored, with the pair's true count. The pair reaches the minimum,
+// and so does the term.
 spec fn is_companion(
   companion: Companion,
   week: [Frozen<DayCounts>],
@@ -475,6 +481,7 @@ spec fn is_companion(
       and companion.term == entry.name
       and entry.kind is not :ignored
       and companion.sessions == pair_sessions(week, id, other) > 0
+      and all_pair_searchers(week, id, other).size >= min_sessions
       and companion.different_sessions >= min_sessions
       and is_fair_count(companion.different_sessions, week, other)
   }

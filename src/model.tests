@@ -210,7 +210,7 @@ fn Model.others(
     }
 
     together = together.difference(scripts)
-    if together.size > 0 {
+    if @reaches_minimum(together) {
       others.push(Other { term: word.name, sessions: together.size })
     }
   }

@@ -165,8 +165,9 @@ class Plain:
 
     def searched_with(self, term, today):
         found = [{"term": other, "sessions": sum(day > today - 7 for day, _ in seen)}
-                 for other, seen in self.pairs[term].items() if self.has_minimum(other, today)]
-        return sorted((it for it in found if it["sessions"]), key=lambda it: (-it["sessions"], it["term"]))[:3]
+                 for other, seen in self.pairs[term].items()
+                 if len({session for day, session in seen if day > today - 7}) >= 5]
+        return sorted(found, key=lambda it: (-it["sessions"], it["term"]))[:3]
 
     def lists(self, date, terms=None):
         terms = self.terms if terms is None else terms
