@@ -1,11 +1,7 @@
 # Notes
 
 ## Open questions about the spec
-- May `with` name a term that's below the minimum? The ticket leaves out only ignored terms, but rule 1
-  forbids it. So such a term is left out too, and takes none of the three places.
-- Should a pair need the minimum as well? The ticket gives it none, so a pair that one session
-  searched for is shown, as long as each of its terms reaches the minimum. That tells the public that
-  somebody typed those two terms in one phrase, though not who, or the phrase.
+None.
 
 ## Rules that must always hold
 1. A term that fewer than the minimum number of sessions searched for is never shown to the public,
@@ -34,6 +30,8 @@
 17. A term that's removed or ignored is in no `with` of the very next reply.
 18. Whatever one session types, and however often, the lists and the suggestions keep following posts
     within 512 MB.
+19. The public never sees a pair that fewer than the minimum number of different sessions searched for
+    in the week.
 
 ## Other rules
 - Voicing marks, small kana and the long vowel mark aren't folded away: カキ isn't カギ. Kanji and
@@ -53,7 +51,8 @@
   Terms that tie go by name.
 - A fall is fading whether or not it also happened last year.
 - After an upgrade from the first release, `has_last_year` is false until the first recount ends.
-- After an upgrade from a release without `with`, each `with` is empty until the first recount ends.
+- After an upgrade from a release in which pairs had no minimum, each `with` is empty until the first
+  recount ends.
 - A raised minimum takes a term out of every `with` from the first reply. Its place stays empty until
   the recount.
 - Terms that tie in a `with` go by the code points of their names, unfolded.

@@ -13,7 +13,7 @@ the dictionary is missing.
 | Setting | Meaning |
 |-|-|
 | `EDITOR_TOKENS`, `SITE_TOKENS` | Required. Bearer tokens, as `name:token,name:token` |
-| `MIN_SESSIONS` | The different sessions that a term or a word needs in the week to be shown. 5 by default |
+| `MIN_SESSIONS` | The different sessions that a term, a pair or a word needs in the week to be shown. 5 by default |
 | `HOST`, `PORT`, `DATA` | Where it listens and keeps its data: 127.0.0.1, 8080 and data/ by default |
 | `HOSTS` | The host names that it answers to, once it's deployed |
 
@@ -134,8 +134,8 @@ Two terms are together when one phrase splits into both, in either order and in 
 session counts once per pair per day, and two separate searches don't make a pair.
 
 The other term needn't be in a list. But it's left out, and takes no place, if it's ignored or if
-fewer than the minimum of different sessions searched for it in the week. The pair itself has no
-minimum. A term that's removed or ignored goes at once, and the recount fills its place.
+fewer than the minimum of different sessions searched for the pair in the week. A term that's removed
+or ignored goes at once, and the recount fills its place.
 
 The week's searches that have several terms are kept in memory. That takes about 55 MB at the load
 above, with two or three terms in half of the phrases. A phrase's pairs grow with the square of its
@@ -222,8 +222,7 @@ REVIEWS.md shows. The proofs also assume that Stet's store does what it says.
 | Dismissing | `GET /trends` doesn't read the dismissed or suggested words | That dismissing doesn't change the saved lists or the dictionary, the three routes, and that a dismissal outlasts restarts and edits |
 | Who may call | Every route but `GET /trends` and `GET /healthz` needs a token | That it has to be an editor's or the site's, as "Routes" says. The test finds the routes by itself, so it covers new ones |
 
-Privacy has limits. A pair has no minimum, so a `with` can show that one visitor typed two terms
-together. Every session counts toward the site's traffic, whatever it searched for, so the number of
+Privacy has limits. A visitor who changes sessions counts as several. Every session counts toward the site's traffic, whatever it searched for, so the number of
 sessions affects the lists. And the proof says nothing of how long a reply takes.
 
 Checked at run time:

@@ -3,28 +3,21 @@
 // 19,900 pairs.
 part of tally
 
-// `visitor` numbers the day's sessions from 1, which takes far less room than their IDs. The terms
-// are `start..end` of the pool.
+// `visitor` numbers the sessions from 1, which takes far less room than an ID for each search. The
+// terms are `start..end` of the pool.
 data Combination { visitor: u32, start: u32, end: u32, search: ProofOnly<SplitSearch> }
 
 type Combinations {
+  sessions: List<Text> = [],  // each visitor's ID
   pool: List<TermId> = [],
   by_term: Map<TermId, List<Combination>> = Map(),  // in the order of their visitors
 }
 
-// `earlier` and `everyone` are the day's sessions, without this search and with it.
-fn Combinations.add(
-  edit self,
-  visitor: Size,
-  terms: [TermId],
-  session: ProofOnly<Text>,
-  earlier: ProofOnly<List<Text>>,
-  everyone: ProofOnly<List<Text>>,
-) {
-  proved require @are_among(earlier) and everyone == with_session(earlier, session)
-  proved require 1 <= visitor <= everyone.size and everyone[visitor - 1] == session
+fn Combinations.add(edit self, session: Str, terms: [TermId]) {
+  proved require @are_numbered()
+  proved require every earlier in @sessions { earlier <= session }
   proved require terms.all_distinct(id => id)  // Repeats would take memory, and add no pair.
-  claim @are_among(everyone)
+  claim @are_numbered() and @sessions == with_session(old @sessions, session)
   claim every id: TermId {
     every other: TermId {
       before = kept_searchers((old self).of_term(id), other)
@@ -33,11 +26,12 @@ fn Combinations.add(
     }
   }
 
+  if not (@sessions.last() is some(latest) and latest == session) { @sessions.push(session) }
   start = u32(@pool.size)
   @pool.extend(terms)
   spec search = SplitSearch { session, terms, is_script: false }
   combination = Combination {
-    visitor: u32(visitor),
+    visitor: u32(@sessions.size),
     start,
     end: u32(@pool.size),
     search: proof_only(search),
@@ -56,38 +50,39 @@ fn Combinations.add(
 // Counts different visitors, by taking them in order.
 pub type PairCounter {
   pub readonly sessions: Size = 0,
+  pub readonly sample: List<Str> = [],  // the first few of them
   latest: u32 = 0,
   seen: ProofOnly<List<Text>> = proof_only([]),
 }
   claim @sessions == @seen.size
 
-fn PairCounter.add(edit self, visitor: u32, everyone: ProofOnly<List<Text>>) {
+fn PairCounter.add(edit self, visitor: u32, everyone: [Text], sample_size: Size) {
+  from everyone
+
   proved require @is_among(everyone) and everyone.all_distinct(session => session)
   proved require 1 <= visitor <= everyone.size
   claim @is_among(everyone) and @seen == with_session(old @seen, everyone[visitor - 1])
+  claim if (old self).has_sample(old @seen, sample_size) { @has_sample(@seen, sample_size) }
 
   if visitor < @latest { panic("visitors come in order") }
   if visitor == @latest { return }
   @sessions += 1
   @latest = visitor
   @seen = proof_only(@seen + [everyone[visitor - 1]])
+  if @sample.size < sample_size { @sample.push(everyone[visitor - 1]) }
 }
 
-fn Combinations.pairs_with(
-  self,
-  id: TermId,
-  everyone: ProofOnly<List<Text>>,
-) -> Map<TermId, PairCounter> {
-  proved require @are_among(everyone) and everyone.all_distinct(session => session)
+fn Combinations.pairs_with(self, id: TermId, sample_size: Size) -> Map<TermId, PairCounter> {
+  proved require @are_numbered()
   claim every other: TermId {
-    has_counted(result, id, other, kept_searchers(@of_term(id), other), everyone)
+    @has_counted(result, id, other, kept_searchers(@of_term(id), other), sample_size)
   }
 
   var counters = Map<TermId, PairCounter>()
   kept = @by_term.get(id) else return counters
   for done, combination in kept {
     invariant every known: TermId {
-      has_counted(counters, id, known, kept_searchers(kept[..done], known), everyone)
+      @has_counted(counters, id, known, kept_searchers(kept[..done], known), sample_size)
     }
 
     terms = @pool[combination.start..combination.end]
@@ -96,11 +91,12 @@ fn Combinations.pairs_with(
         before = kept_searchers(kept[..done], known)
         session = combination.search.session
         so_far = if terms[..at].has(known) { with_session(before, session) } else { before }
-        has_counted(counters, id, known, so_far, everyone)
+        @has_counted(counters, id, known, so_far, sample_size)
       }
 
       if other != id {
-        counters.get_or_insert(other, PairCounter {}).add(combination.visitor, everyone)
+        counters.get_or_insert(other, PairCounter {})
+          .add(combination.visitor, @sessions, sample_size)
       }
     }
   }
@@ -112,25 +108,30 @@ fn Combinations.pairs_with(
 
 spec fn Combinations.of_term(self, id: TermId) -> [Combination] { @by_term.get(id) else [] }
 
-// Each combination's numbers stand for its search.
-spec fn Combinations.are_among(self, everyone: [Text]) -> Bool {
-  every id: TermId {
-    every it in @of_term(id) {
-      it.start <= it.end <= @pool.size
-        and @pool[it.start..it.end] == it.search.terms
-        and 1 <= it.visitor <= everyone.size
-        and everyone[it.visitor - 1] == it.search.session
+// The sessions are in order, and each combination's numbers stand for its search.
+spec fn Combinations.are_numbered(self) -> Bool {
+  (every i in 0..@sessions.size {
+    every j in 0..i { @sessions[j] < @sessions[i] }
+  })
+    and every id: TermId {
+      every it in @of_term(id) {
+        it.start <= it.end <= @pool.size
+          and @pool[it.start..it.end] == it.search.terms
+          and 1 <= it.visitor <= @sessions.size
+          and @sessions[it.visitor - 1] == it.search.session
+      }
     }
-  }
 }
 
 // A term's combinations have just the sessions that searched for it with each other term.
 spec fn Combinations.are_of(self, searches: [SplitSearch]) -> Bool {
-  @are_among(visitors(searches)) and every id: TermId {
-    every other: TermId {
-      other == id or kept_searchers(@of_term(id), other) == pair_searchers(searches, id, other)
+  @are_numbered()
+    and (every session in @sessions { visitors(searches).has(session) })
+    and every id: TermId {
+      every other: TermId {
+        other == id or kept_searchers(@of_term(id), other) == pair_searchers(searches, id, other)
+      }
     }
-  }
 }
 
 spec fn kept_searchers(kept: [Combination], id: TermId) -> [Text] {
@@ -139,20 +140,28 @@ spec fn kept_searchers(kept: [Combination], id: TermId) -> [Text] {
   if last.search.terms.has(id) { with_session(earlier, last.search.session) } else { earlier }
 }
 
-spec fn has_counted(
+spec fn Combinations.has_counted(
+  self,
   counters: Map<TermId, PairCounter>,
   id: TermId,
   other: TermId,
   sessions: [Text],
-  everyone: [Text],
+  sample_size: Size,
 ) -> Bool {
   match counters.get(other) {
     some(counter) => other != id
       and counter.seen == sessions
       and not sessions.is_empty()
-      and counter.is_among(everyone)
+      and counter.is_among(@sessions)
+      and counter.has_sample(sessions, sample_size)
     none => other == id or sessions.is_empty()
   }
+}
+
+// The sample is as full as it can be, of the first of these sessions.
+pub spec fn PairCounter.has_sample(self, sessions: [Text], sample_size: Size) -> Bool {
+  @sample.size == min(sessions.size, sample_size)
+    and every i, session in @sample { session == sessions[i] }
 }
 
 // The counter has seen its latest visitor, and none that comes later.

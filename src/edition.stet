@@ -9,8 +9,7 @@ pub data Companion {
   term: Text,
   sessions: Int,  // that searched for both in the week, with each counted once a day
 
-  // At least this many different sessions searched for this term in the week, with or without the
-  // listed one.
+  // At least this many different sessions searched for both in the week.
   different_sessions: Int,
 }
 
@@ -24,6 +23,12 @@ pub data Listing {
   // At least this many different sessions searched for the term in the week.
   different_sessions: Int,
   companions: List<Companion> = [],  // with the most sessions first
+}
+
+// Earlier releases' pairs may be below the minimum, so their listings are read with none.
+pub Listing is store.Row {
+  companions as "common_companions"
+  removed = ["companions"]
 }
 
 // `listings` is private, so that no route can go around `public_list`.
@@ -46,7 +51,7 @@ pub fn Edition.new(last_day: Date, has_last_year: Bool, take listings: List<List
 // Claims may look at every listing.
 pub spec fn Edition.saved(self) -> [Listing] { @listings }
 
-// What's left once every term below the minimum is taken out, wherever it's named.
+// What's left once every term and pair below the minimum is taken out.
 pub spec fn Edition.reaching(self, min_sessions: Int) -> [Listing] {
   @listings
     .filter(listing => listing.different_sessions >= min_sessions)
@@ -77,10 +82,10 @@ pub fn Edition.public_list(self, trend: Trend, min_sessions: Int) -> List<Listin
   proof either_order(@listings, trend, min_sessions)
   @listings
     .filter(listing => listing.trend == trend and listing.different_sessions >= min_sessions)
-    .map(listing => listing.without_rare_terms(min_sessions))
+    .map(listing => listing.without_rare_pairs(min_sessions))
 }
 
-fn Listing.without_rare_terms(self, min_sessions: Int) -> Listing {
+fn Listing.without_rare_pairs(self, min_sessions: Int) -> Listing {
   claim result == @reaching(min_sessions)
 
   Listing { ..self, companions: @companions.filter(it => it.different_sessions >= min_sessions) }

@@ -7,7 +7,7 @@ import time { Date, epoch_day }
 import ./days
 import ./edition { Companion, Edition, Listing }
 import ./splitting { TermId }
-import ./tally { DayCounts, pair_searchers, searchers, visitors }
+import ./tally { DayCounts, PairCounter, pair_searchers, searchers, visitors }
 import ./trend { Comparison, Count, Share, Trend }
 import ./vocabulary { Entry }
 
@@ -179,15 +179,17 @@ fn History.listing(self, entry: Entry, id: TermId, today: ProofOnly<Date>) -> (i
   (recent.surprise(), listing)
 }
 
-// Returns the terms that were searched for most with this one in the week. One that's ignored or
-// below the minimum takes no place.
+// Returns the terms that were searched for most with this one in the week. One that's ignored,
+// or whose pair is below the minimum, takes no place.
 fn History.companions(self, entries: [Entry], id: TermId, min_sessions: Size) -> List<Companion> {
   claim are_companions(result, @recent.last_items(7), entries, id, min_sessions)
   claim every companion in result {
     companion.sessions <= term_sessions(@recent.last_items(7), id)
   }
 
-  var pairs = pairs_with(@recent.last_items(week_days), id).entry_list()
+  week = @recent.last_items(week_days)
+  daily = week.map(day => day.pairs_with(id))
+  var pairs = pair_totals(daily, proof_only(week), proof_only(id)).entry_list()
   pairs.sort_by(pair => (-pair.value, entries[pair.key].name[..]))
 
   prove every pair in pairs { pair.value <= term_sessions(@recent.last_items(7), id) } by {
@@ -201,7 +203,7 @@ fn History.companions(self, entries: [Entry], id: TermId, min_sessions: Size) ->
     }
 
     invariant every earlier in pairs[..done] {
-      if is_eligible(@recent.last_items(7), entries, earlier.key, min_sessions) {
+      if is_eligible(@recent.last_items(7), entries, id, earlier.key, min_sessions) {
         found.any(it => it.term == entries[earlier.key].name)
       }
     }
@@ -212,7 +214,7 @@ fn History.companions(self, entries: [Entry], id: TermId, min_sessions: Size) ->
 
     if found.size == max_companions { break }
     other = entries[pair.key]
-    different = @different_sessions(pair.key)
+    different = different_pair_sessions(daily, pair.key, proof_only(week), proof_only(id))
     if other.kind is :ignored or different < min_sessions { continue }
     found.push(Companion { term: other.name, sessions: pair.value, different_sessions: different })
   }
@@ -220,19 +222,31 @@ fn History.companions(self, entries: [Entry], id: TermId, min_sessions: Size) ->
   found
 }
 
-fn pairs_with(week: [Frozen<DayCounts>], id: TermId) -> Map<TermId, Int> {
+// One term's pairs on one day, by the other term.
+type DayPairs = Map<TermId, PairCounter>
+
+fn pair_totals(
+  daily: [DayPairs],
+  week: ProofOnly<List<Frozen<DayCounts>>>,
+  id: ProofOnly<TermId>,
+) -> Map<TermId, Int> {
+  proved require are_daily_pairs(daily, week, id)
   claim every other: TermId { has_total(result, id, other, pair_sessions(week, id, other)) }
 
   var totals = Map<TermId, Int>()
-  for done, day in week {
+  for done, counters in daily {
     invariant every known: TermId {
       has_total(totals, id, known, pair_sessions(week[..done], id, known))
     }
 
-    counters = day.pairs_with(id)
     for other, counter in counters {
       invariant every known: TermId {
-        added = if _rest.has(known) { 0 } else { pair_searchers(day.searches, id, known).size }
+        added = if _rest.has(known) {
+          0
+        } else {
+          pair_searchers(week[done].searches, id, known).size
+        }
+
         has_total(totals, id, known, pair_sessions(week[..done], id, known) + added)
       }
 
@@ -241,6 +255,21 @@ fn pairs_with(week: [Frozen<DayCounts>], id: TermId) -> Map<TermId, Int> {
   }
 
   totals
+}
+
+// As with a term, the days' samples are enough to tell whether the minimum is reached.
+fn different_pair_sessions(
+  daily: [DayPairs],
+  other: TermId,
+  week: ProofOnly<List<Frozen<DayCounts>>>,
+  id: ProofOnly<TermId>,
+) -> Size {
+  proved require are_daily_pairs(daily, week, id) and other != id
+  claim is_fair_pair_count(result, week, id, other)
+
+  var sessions = Set<Str>()
+  for counters in daily { sessions.extend((counters.get(other) else continue).sample) }
+  sessions.size
 }
 
 pub fn latest_week(recent: [Frozen<DayCounts>], id: TermId) -> Comparison {
@@ -384,7 +413,19 @@ spec fn all_pair_searchers(counted: [Frozen<DayCounts>], id: TermId, other: Term
 
 // `count` is no more than the true number. If it's less, it still reaches each day's sample size.
 pub spec fn is_fair_count(count: Int, week: [Frozen<DayCounts>], id: TermId) -> Bool {
-  all = all_searchers(week, id).size
+  is_fair(count, all_searchers(week, id).size, week)
+}
+
+spec fn is_fair_pair_count(
+  count: Int,
+  week: [Frozen<DayCounts>],
+  id: TermId,
+  other: TermId,
+) -> Bool {
+  is_fair(count, all_pair_searchers(week, id, other).size, week)
+}
+
+spec fn is_fair(count: Int, all: Int, week: [Frozen<DayCounts>]) -> Bool {
   count == all or (count < all and any day in week { count >= day.sample_size })
 }
 
@@ -482,8 +523,9 @@ spec fn is_companion(
       and entry.kind is not :ignored
       and companion.sessions == pair_sessions(week, id, other) > 0
       and all_pair_searchers(week, id, other).size >= min_sessions
+      and all_searchers(week, other).size >= min_sessions
       and companion.different_sessions >= min_sessions
-      and is_fair_count(companion.different_sessions, week, other)
+      and is_fair_pair_count(companion.different_sessions, week, id, other)
   }
 }
 
@@ -497,23 +539,25 @@ spec fn misses_none(
 ) -> Bool {
   every other, entry in entries {
     sessions = pair_sessions(week, id, other)
-    if other != id and sessions > 0 and is_eligible(week, entries, other, min_sessions) {
+    if other != id and sessions > 0 and is_eligible(week, entries, id, other, min_sessions) {
       found.any(it => it.term == entry.name)
         or (found.size == 3 and found.all(it => it.sessions >= sessions))
     }
   }
 }
 
-// The term isn't ignored, and reaches the minimum, with samples that are large enough to show it.
+// The other term isn't ignored, and the pair reaches the minimum, with samples that are large
+// enough to show it.
 spec fn is_eligible(
   week: [Frozen<DayCounts>],
   entries: [Entry],
   id: TermId,
+  other: TermId,
   min_sessions: Size,
 ) -> Bool {
-  entries.get(id) is some(entry)
+  entries.get(other) is some(entry)
     and entry.kind is not :ignored
-    and all_searchers(week, id).size >= min_sessions
+    and all_pair_searchers(week, id, other).size >= min_sessions
     and every day in week { day.sample_size >= min_sessions }
 }
 

@@ -158,16 +158,16 @@ test "a listing has the three terms that were with it most in the week, and ties
   expect found == ["daily 10", "tie a 8", "tie b 8"]
 }
 
-test "a term that's ignored or below the minimum takes none of the three places" {
+test "a term that's ignored, or whose pair is below the minimum, takes none of the three places" {
   entries =
     dishes(["listed", "four regulars", "a", "b", "c"]) + [Entry { name: "pan", kind: :ignored }]
   found = companions_of_first(entries, [
     (0, 20, [0, 5]),
     (0, 4, [0, 1]),
     (1, 4, [0, 1]),
-    (0, 1, [0, 2, 3, 4]),
-    (3, 5, [2, 3, 4]),
+    (2, 20, [1]),
+    (0, 5, [0, 2, 3, 4]),
   ])
 
-  expect found == ["a 1", "b 1", "c 1"]
+  expect found == ["a 5", "b 5", "c 5"]
 }

@@ -115,15 +115,18 @@ test "seasonal and fading items have `with` too, from the first reply after a re
   })
 }
 
-test "a term is in no `with` until five different sessions have searched for it, with anything" {
+test "a term is in no `with` until five different sessions have searched for the pair" {
   with_usual_start(() => {
     send(searches("鯖缶", "a", 30))
     for days_ago in [0, 1] { send(searches("鯖缶 卵", "a", 4, days_ago)) }
     send(searches("鯖缶 カレー", "a", 1))
-    expect shown(trends()) == ["rising 鯖缶 34 (カレー 1)"]
+    expect shown(trends()) == ["rising 鯖缶 34 ()"]
 
     send(searches("卵", "regular", 1))
-    expect shown(trends()) == ["rising 鯖缶 34 (卵 8, カレー 1)"]
+    expect shown(trends()) == ["rising 鯖缶 34 ()"]
+
+    send(searches("鯖缶 卵", "a", 5))
+    expect shown(trends()) == ["rising 鯖缶 34 (卵 9)"]
   })
 }
 

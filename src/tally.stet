@@ -54,14 +54,19 @@ pub spec fn searchers(searches: [SplitSearch], id: TermId) -> [Text] {
 pub spec fn pair_searchers(searches: [SplitSearch], id: TermId, other: TermId) -> [Text] {
   claim result.all_distinct(session => session)
   claim every session in result { searchers(searches, id).has(session) }
+  claim every session in result { searchers(searches, other).has(session) }
+  claim every search in searches { not search.has_pair(id, other) or result.has(search.session) }
+  claim every session in result {
+    any search in searches { search.session == session and search.has_pair(id, other) }
+  }
 
   last = searches.last() else return []
   earlier = pair_searchers(searches[..searches.size - 1], id, other)
-  if last.terms.has(id) and last.terms.has(other) and not last.is_script {
-    with_session(earlier, last.session)
-  } else {
-    earlier
-  }
+  if last.has_pair(id, other) { with_session(earlier, last.session) } else { earlier }
+}
+
+spec fn SplitSearch.has_pair(self, id: TermId, other: TermId) -> Bool {
+  @terms.has(id) and @terms.has(other) and not @is_script
 }
 
 // The different sessions that searched for anything.
@@ -138,16 +143,7 @@ pub fn Tally.add(edit self, session: Str, terms: [TermId], is_script: Bool = fal
     @terms[id].add(session, @sample_size)
   }
 
-  if @keeps_pairs and not is_script and different.size > 1 {
-    @combinations.add(
-      @everyone.sessions,
-      different,
-      proof_only(session),
-      proof_only(visitors(@searches)),
-      @everyone.seen,
-    )
-  }
-
+  if @keeps_pairs and not is_script and different.size > 1 { @combinations.add(session, different) }
   @searches = proof_only(@searches + [SplitSearch { session, terms, is_script }])
 }
 
@@ -189,15 +185,21 @@ pub spec fn DayCounts.sample_of(self, id: TermId) -> [Text] {
 // Returns the sessions that searched for each other term in one phrase with this one.
 pub fn DayCounts.pairs_with(self, id: TermId) -> Map<TermId, PairCounter> {
   require @keeps_pairs
-  claim every other: TermId {
-    match result.get(other) {
-      some(counter) =>
-        other != id and counter.sessions == pair_searchers(@searches, id, other).size > 0
-      none => other == id or pair_searchers(@searches, id, other).is_empty()
+  claim @are_pairs_with(result, id)
+
+  @combinations.pairs_with(id, @sample_size)
+}
+
+pub spec fn DayCounts.are_pairs_with(self, counters: Map<TermId, PairCounter>, id: TermId) -> Bool {
+  every other: TermId {
+    sessions = pair_searchers(@searches, id, other)
+    match counters.get(other) {
+      some(counter) => other != id
+        and counter.sessions == sessions.size > 0
+        and counter.has_sample(sessions, @sample_size)
+      none => other == id or sessions.is_empty()
     }
   }
-
-  @combinations.pairs_with(id, proof_only(visitors(@searches)))
 }
 
 pub fn Tally.finish(self) -> DayCounts {

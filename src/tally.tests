@@ -53,8 +53,8 @@ test "a script counts for its terms and for the day, but for no pair" {
   expect counts.all == 2 and counts.terms == [2, 2] and counts.pairs(0) == [(1, 1)]
 }
 
-test "pairs agree with sets of sessions" (searches: List<(Few, List<Few>)>) {
-  var tally = Tally(day, term_count: 5, sample_size: 0, keeps_pairs: true)
+test "pairs agree with sets of sessions" (searches: List<(Few, List<Few>)>, sample_size: Few) {
+  var tally = Tally(day, term_count: 5, sample_size, keeps_pairs: true)
   for (session, terms) in searches.sorted() { tally.add("s{session}", terms.map(id => Size(id))) }
   counts = tally.finish()
 
@@ -63,6 +63,10 @@ test "pairs agree with sets of sessions" (searches: List<(Few, List<Few>)>) {
     for other in 0..5 {
       both = Set.of(searches.filter(it => it.1.has(id) and it.1.has(other)).map(it => it.0))
       if other != id and both.size > 0 { wanted.push((other, both.size)) }
+      if counts.pairs_with(id).get(other) is some(counter) {
+        expect counter.sample.map(session => "{session}")
+          == both.keys().sorted().first_items(sample_size).map(session => "s{session}")
+      }
     }
 
     expect counts.pairs(id) == wanted

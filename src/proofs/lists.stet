@@ -49,6 +49,10 @@ proof fn is_that_week(
   claim it == week_ending(counted, id, epoch_day(counted[0].day) + first + 34)
 }
 
+spec fn are_daily_pairs(daily: [DayPairs], week: [Frozen<DayCounts>], id: TermId) -> Bool {
+  daily.size == week.size and every i, day in week { day.are_pairs_with(daily[i], id) }
+}
+
 spec fn has_total(totals: Map<TermId, Int>, id: TermId, other: TermId, sessions: Int) -> Bool {
   match totals.get(other) {
     some(total) => other != id and total == sessions > 0
