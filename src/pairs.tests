@@ -1,7 +1,10 @@
 // What each listed term is searched with.
 import json
 import server/scenarios { Reply, anonymous, kill, start }
-import ./scenes { editor, listed, put_dish, searches, send, term_path, trends, with_server }
+import ./scenes {
+  editor, listed, once_ready, put_dish, replies_after_restart, searches, send, term_path, trends,
+  with_server,
+}
 
 with scenarios
 
@@ -179,5 +182,14 @@ fn with_four_pairs(scene: fn()) {
 test "a pair below the minimum takes none of the three places" {
   with_four_pairs(() => {
     expect shown(trends()) == ["rising 鯖缶 26 (大根 7, トマト 6, キャベツ 5)"]
+  })
+}
+
+test "after the minimum is raised, a reply has the terms and pairs that reach it, or is a 503" {
+  with_four_pairs(() => {
+    expect trends().status() == 200
+    for reply in once_ready(replies_after_restart(6, "/trends")) {
+      expect shown(reply) == ["rising 鯖缶 26 (大根 7, トマト 6)"]
+    }
   })
 }

@@ -1,7 +1,7 @@
 // Steps for the tests that run the real server on a simulated network, disk and clock.
 import json { Json }
 import random { Rng }
-import server/scenarios { Checkpoint, Reply, TestClient, anonymous, as_user, move_clock, wait }
+import server/scenarios { Checkpoint, Reply, TestClient, anonymous, as_user, kill, move_clock, set_disk_fault, start, wait }
 import ./main
 import ./search { Search, SessionId }
 
@@ -79,6 +79,29 @@ pub fn with_rising_hot_pot(scene: fn()) {
 }
 
 pub fn rising() -> List<Text> { listed(trends(), "rising") }
+
+// Restarts with this minimum, and returns the replies to a GET from then until the recounts have
+// ended. A slow disk holds those back, as a long history would.
+pub fn replies_after_restart(min_sessions: Int, path: Str) -> List<Reply> {
+  kill()
+  set_disk_fault(:slow(300ms))
+  start(["MIN_SESSIONS={min_sessions}"])
+  var replies = List.filled_by(4, _ => {
+    reply = editor().get(path)
+    wait(300ms)
+    reply
+  })
+
+  set_disk_fault(:ok)
+  wait(15s)
+  replies + [editor().get(path)]
+}
+
+// Leaves out each 503 that says that the service isn't ready, unless it's the last reply.
+pub fn once_ready(replies: [Reply]) -> List<Reply> {
+  last = replies.last() else return []
+  replies.filter(it => it.status() != 503 or it.text_at("error") != "not_ready") + [last]
+}
 
 // Moves the clock, and gives the server time to erase.
 pub fn run_after(day_count: Int) {

@@ -2,8 +2,8 @@ import server/scenarios {
   Reply, anonymous, becomes_true, kill, move_clock, set_disk_fault, start, wait,
 }
 import ./scenes {
-  dismiss, editor, listed, put_dish, rising, searches, send, site, term_path, trends, undismiss,
-  with_server,
+  dismiss, editor, listed, once_ready, put_dish, replies_after_restart, rising, searches, send,
+  site, term_path, trends, undismiss, with_server,
 }
 
 with scenarios
@@ -107,6 +107,16 @@ test "a word needs the minimum of different sessions, from the first reply after
     for _ in 0..10 {
       expect shown(next_reply()).is_empty()
       wait(500ms)
+    }
+  })
+}
+
+test "after the minimum is raised, a reply has the words that reach it, or is a 503" {
+  with_usual_start(() => {
+    send(searches("クルンジ", "a", 301))
+    expect shown(after_recount()) == ["rising くるんじ 301"]
+    for reply in once_ready(replies_after_restart(6, "/suggestions")) {
+      expect shown(reply) == ["rising くるんじ 301"]
     }
   })
 }

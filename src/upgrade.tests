@@ -82,3 +82,14 @@ test "a pair that an earlier release saved isn't shown, since it may be below th
       == `[{"term":"鯖缶","kind":"dish","sessions":31,"expected":0,"with":[]}]`
   })
 }
+
+test "raising the minimum during an upgrade hides no term or word that reaches it" {
+  with_data(rare_pair, () => {
+    start_slowly(["MIN_SESSIONS=6"])
+    for path in ["/trends", "/suggestions"] { expect editor().get(path).status() == 503 }
+
+    set_disk_fault(:ok)
+    wait(30s)
+    expect rising() == ["鯖缶 31"] and editor().get("/suggestions").contains("水煮")
+  })
+}
