@@ -5,7 +5,10 @@ import sim
 import time { Date }
 import server/scenarios { anonymous, kill, move_clock, start, wait }
 import ./model { Model, Visit, Word }
-import ./scenes { dismiss, editor, pick, send, term_path, trends, undismiss, with_server }
+import ./scenes {
+  dismiss, editor, once_ready, pick, replies_after_restart, send, term_path, trends, undismiss,
+  with_server,
+}
 import ./search { Search, SessionId }
 
 with scenarios
@@ -322,6 +325,29 @@ test "the drawn histories fill every list of suggestions, and have words that th
 
   expect shown.count(it => it.rising.size > 1) >= 4 and shown.count(it => it.common.size > 1) >= 4
   expect shown.count(it => it.seasonal.size > 0) >= 4 and hidden >= 4
+}
+
+fn Model.reply_to(self, path: Str) -> Text {
+  if path == "/trends" { json.encode(@lists()) } else { json.encode(@suggestions()) }
+}
+
+test "every 200 is the model's after the minimum is raised, and otherwise none is held back" (
+  seed: sim.Seed,
+) {
+  set_time_limit(120s)
+  var rng = random.new(seed)
+  var site = draw_mixed_site(edit rng)
+  with_site(copy site, () => {
+    wait(2s)
+    for _ in 0..3 {
+      (path, before) = (pick(edit rng, ["/trends", "/suggestions"]), site.min_sessions)
+      site.min_sessions = max(1, before + pick(edit rng, [-4, -1, 0, 1, 2, 12]))
+      (replies, wanted) = (replies_after_restart(site.min_sessions, path), site.reply_to(path))
+      if site.min_sessions <= before { expect replies.all(it => it.status() == 200) }
+      if site.min_sessions >= before { expect once_ready(replies).all(it => it.body == wanted) }
+      expect editor().get(path).body == wanted
+    }
+  })
 }
 
 // Has the session of one of the visits search for more that day, until it has about 100 different
