@@ -1,7 +1,10 @@
 # Notes
 
 ## Open questions about the spec
-None.
+- What should the first start after this upgrade do if the minimum isn't 5? Earlier releases didn't save
+  theirs, so it's worked out from their lists, and taken to be at least 5 where they don't show it. If it
+  was higher, `GET /trends` may give 503 until the first recount though it hasn't changed. If it was
+  lower, and is raised in the same restart, a term of up to 28 sessions may be missing until then.
 
 ## Rules that must always hold
 1. A term that fewer than the minimum number of sessions searched for is never shown to the public,
@@ -32,6 +35,8 @@ None.
     within 512 MB.
 19. The public never sees a pair that fewer than the minimum number of different sessions searched for
     in the week.
+20. After the minimum is raised, a 200 has the terms, pairs and words that reach it. A restart with the
+    same or a lower one serves the previous replies at once.
 
 ## Other rules
 - Voicing marks, small kana and the long vowel mark aren't folded away: カキ isn't カギ. Kanji and
@@ -53,8 +58,8 @@ None.
 - After an upgrade from the first release, `has_last_year` is false until the first recount ends.
 - After an upgrade from a release in which pairs had no minimum, each `with` is empty until the first
   recount ends.
-- A raised minimum takes a term out of every `with` from the first reply. Its place stays empty until
-  the recount.
+- After the minimum is lowered, the terms that now reach it are listed at once, but such pairs and words
+  wait for the recount.
 - Terms that tie in a `with` go by the code points of their names, unfolded.
 - On February 29, the same date last year is February 28.
 - A new store's first date isn't a jump.

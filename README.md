@@ -17,6 +17,9 @@ the dictionary is missing.
 | `HOST`, `PORT`, `DATA` | Where it listens and keeps its data: 127.0.0.1, 8080 and data/ by default |
 | `HOSTS` | The host names that it answers to, once it's deployed |
 
+After you raise `MIN_SESSIONS`, `GET /trends` and `GET /suggestions` may each give a 503, `not_ready`,
+until their recount ends. With the same or a lower one, a restart serves the previous replies at once.
+
 It opens any earlier release's data, but that release can't open it afterward, so take a backup before
 you upgrade.
 

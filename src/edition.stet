@@ -35,17 +35,50 @@ pub Listing is store.Row {
 pub type Edition {
   pub readonly last_day: Date,
   pub readonly has_last_year: Bool = false,
+
+  // The highest minimum that these lists can be shown for. A recount only follows different
+  // sessions as far as its own minimum, so it can't tell what reaches a higher one.
+  pub readonly counted_to: Int,
   listings: List<Listing>,
 }
 
-// The first release's flag promised less, so its editions read as false until they're made again.
 pub Edition is store.Row {
+  version = 2
+
+  fn upgrade(take old: EditionV1) -> Edition {
+    cut_short = old.listings.filter(it => it.may_be_cut_short()).map(it => it.different_sessions)
+    Edition {
+      last_day: old.last_day,
+      has_last_year: old.has_last_year,
+      counted_to: cut_short.min() else Int.max_value(),
+      listings: old.listings,
+    }
+  }
+}
+
+// An edition from before `counted_to` was saved.
+data EditionV1 { last_day: Date, has_last_year: Bool = false, listings: List<Listing> }
+
+// The first release's flag promised less, so its editions read as false until they're made again.
+pub EditionV1 is store.Row {
   has_last_year as "has_whole_season"
   removed = ["has_last_year"]
 }
 
-pub fn Edition.new(last_day: Date, has_last_year: Bool, take listings: List<Listing>) -> Edition {
-  Edition { last_day, has_last_year, listings }
+// Whether an EditionV1's `different_sessions` may be too low. Its minimum is taken to have been at
+// least the usual 5, unless that few sessions couldn't have added up to the week's.
+fn Listing.may_be_cut_short(self) -> Bool {
+  @different_sessions < @sessions
+    and (@different_sessions >= 5 or i128(@different_sessions) * 7 < @sessions)
+}
+
+pub fn Edition.new(
+  last_day: Date,
+  has_last_year: Bool,
+  counted_to: Int,
+  take listings: List<Listing>,
+) -> Edition {
+  Edition { last_day, has_last_year, counted_to, listings }
 }
 
 // Claims may look at every listing.
@@ -62,8 +95,9 @@ pub spec fn Listing.reaching(self, min_sessions: Int) -> Listing {
   Listing { ..self, companions: @companions.filter(it => it.different_sessions >= min_sessions) }
 }
 
-// The minimum is applied as a list is read, since it may have been raised after this was saved.
+// The minimum is applied as a list is read, since it may have changed after this was saved.
 pub fn Edition.public_list(self, trend: Trend, min_sessions: Int) -> List<Listing> {
+  proved require min_sessions <= @counted_to
   claim every listing in result {
     listing.different_sessions >= min_sessions
       and listing.companions.all(it => it.different_sessions >= min_sessions)

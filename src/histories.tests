@@ -216,8 +216,11 @@ test "`with` is the model's after a recount, and harmless before it" (seed: sim.
     for _ in 0..4 {
       expect trends().body == json.encode(site.lists())
 
+      minimum = site.min_sessions
       change(edit rng, edit site)
-      for item in items_of(json.decode<model.Lists>(anonymous().get("/trends").body)) {
+      next = anonymous().get("/trends")
+      if site.min_sessions > minimum and next.status() == 503 { continue }
+      for item in items_of(json.decode<model.Lists>(next.body)) {
         for other in item.others {
           expect other.term != item.term and 1 <= other.sessions <= item.sessions
           expect site.dictionary.any(it => it.name == other.term and it.kind != "ignored")
@@ -306,9 +309,12 @@ test "the suggestions are the model's, and dismissing leaves the public lists al
       expect trends().body == json.encode(site.lists())
       expect editor().get("/suggestions").body == json.encode(site.suggestions())
 
+      minimum = site.min_sessions
       change(edit rng, edit site)
       if rng.chance(0.5) { toggle(pick(edit rng, typed_words), edit site) }
-      next = json.decode<model.Suggestions>(editor().get("/suggestions").body)
+      reply = editor().get("/suggestions")
+      if site.min_sessions > minimum and reply.status() == 503 { continue }
+      next = json.decode<model.Suggestions>(reply.body)
       for item in next.rising + next.seasonal + next.common { expect site.may_suggest(item.word) }
     }
   })

@@ -93,7 +93,10 @@ pub fn compile(today: Date, entries: [Entry], history: History, min_sessions: Si
     }
   }
 
-  claim if succeeds { result.last_day == today }
+  claim if succeeds {
+    result.last_day == today and result.counted_to == min_sessions
+  }
+
   claim if succeeds {
     result.has_last_year == not history.lacks_a_week_of_season(today)
   }
@@ -143,6 +146,7 @@ pub fn compile(today: Date, entries: [Entry], history: History, min_sessions: Si
   Edition(
     today,
     history.has_last_year(proof_only(today)),
+    min_sessions,
     ranked.map(((_, listing)) => copy listing),
   )
 }

@@ -139,9 +139,9 @@ test "a raised minimum applies to `with` from the first request after a restart"
     send(searches("鯖缶 卵", "a0", 5))
     expect shown(trends()) == ["rising 鯖缶 30 (卵 5)"]
 
-    kill()
-    start(["MIN_SESSIONS=6"])
-    expect shown(next_reply()) == ["rising 鯖缶 30 ()"] and shown(trends()) == ["rising 鯖缶 30 ()"]
+    for reply in once_ready(replies_after_restart(6, "/trends")) {
+      expect shown(reply) == ["rising 鯖缶 30 ()"]
+    }
 
     kill()
     start(["MIN_SESSIONS=5"])

@@ -53,11 +53,14 @@ pub fn rare_terms_change_no_reply(
 ) -> ProofOnly<Bool> fails nothing {
   claim result
 
-  if one.last_day != other.last_day or one.has_last_year != other.has_last_year {
+  if one.last_day != other.last_day
+      or one.has_last_year != other.has_last_year
+      or one.counted_to != other.counted_to {
     return proof_only(true)
   }
 
-  prove if one.reaching(min_sessions) == other.reaching(min_sessions) {
+  prove if min_sessions <= one.counted_to
+      and one.reaching(min_sessions) == other.reaching(min_sessions) {
     one.public_list(:rising, min_sessions) == other.public_list(:rising, min_sessions)
       and one.public_list(:seasonal, min_sessions) == other.public_list(:seasonal, min_sessions)
       and one.public_list(:fading, min_sessions) == other.public_list(:fading, min_sessions)

@@ -31,7 +31,8 @@ pub data Trends is Json {
 
 // privacy.stet proves what this doesn't depend on, so put any new logic here and not in the route.
 pub fn trends(state: State, min_sessions: Size) -> Trends {
-  claim fails == (state.editions.row(current) is none)
+  claim succeeds
+    == (state.editions.row(current) is some(saved) and min_sessions <= saved.counted_to)
   claim if succeeds and state.editions.row(current) is some(saved) {
     result.has_last_year == saved.has_last_year
       and shows(result.rising, :rising, saved, state, min_sessions)
@@ -39,7 +40,8 @@ pub fn trends(state: State, min_sessions: Size) -> Trends {
       and shows(result.fading, :fading, saved, state, min_sessions)
   }
 
-  latest = state.editions.get(current) else fail error.new(503, code: "not_ready")
+  latest = state.editions.get(current) else fail not_ready()
+  if min_sessions > latest.counted_to { fail not_ready() }
   Trends {
     from: lists.first_of_week(latest.last_day),
     through: latest.last_day,
@@ -50,8 +52,11 @@ pub fn trends(state: State, min_sessions: Size) -> Trends {
   }
 }
 
+pub fn not_ready() -> error.Error { error.new(503, code: "not_ready") }
+
 // A term that an editor has withdrawn goes at once, without waiting for the recount.
 fn items(state: State, latest: Edition, list: Trend, min_sessions: Size) -> List<Item> {
+  proved require min_sessions <= latest.counted_to
   claim shows(result, list, latest, state, min_sessions)
 
   latest.public_list(list, min_sessions)

@@ -1,7 +1,9 @@
 // Steps for the tests that run the real server on a simulated network, disk and clock.
 import json { Json }
 import random { Rng }
-import server/scenarios { Checkpoint, Reply, TestClient, anonymous, as_user, kill, move_clock, set_disk_fault, start, wait }
+import server/scenarios {
+  Checkpoint, Reply, TestClient, anonymous, as_user, kill, move_clock, set_disk_fault, start, wait,
+}
 import ./main
 import ./search { Search, SessionId }
 

@@ -35,8 +35,14 @@ pub fn Shortlist.new(
 // Claims may look at every suggestion.
 pub spec fn Shortlist.saved(self) -> [Suggestion] { @suggestions }
 
-// The minimum is applied again as a list is read, since it may have been raised after this was
-// saved.
-pub fn Shortlist.reaching(self, group: Group, min_sessions: Int) -> List<Suggestion> {
-  @suggestions.filter(it => it.group == group and it.different_sessions >= min_sessions)
+// A recount only follows different sessions as far as its own minimum. If that has been raised past
+// a saved word's, it can't tell whether the word reaches it, or which would take its place.
+pub fn Shortlist.is_known_for(self, min_sessions: Int) -> Bool {
+  @suggestions.all(it => it.different_sessions >= min_sessions)
+}
+
+pub fn Shortlist.reaching(self, group: Group, min_sessions: ProofOnly<Int>) -> List<Suggestion> {
+  proved require @is_known_for(min_sessions)
+
+  @suggestions.filter(it => it.group == group)
 }

@@ -1,10 +1,10 @@
 // The route that shows editors the words that the dictionary is missing.
-import error
 import json { Json }
 import time { Date }
 import server/http { Request, SignedIn }
 import server/verbs { Verbs }
 import ./lists
+import ./public { not_ready }
 import ./shortlist { Group, Shortlist, Suggestion }
 import ./state { State, current, database }
 
@@ -26,7 +26,9 @@ data Suggestions is Json {
 }
 
 fn suggestions(state: State, min_sessions: Size) -> Suggestions {
-  claim fails == (state.shortlists.row(current) is none)
+  claim succeeds
+    == (state.shortlists.row(current) is some(saved)
+      and saved.saved().all(it => it.different_sessions >= min_sessions))
   claim if succeeds and state.shortlists.row(current) is some(saved) {
     result.through == saved.last_day
       and result.has_last_year == saved.has_last_year
@@ -35,7 +37,8 @@ fn suggestions(state: State, min_sessions: Size) -> Suggestions {
       and shows(result.common, :common, saved, state, min_sessions)
   }
 
-  latest = state.shortlists.get(current) else fail error.new(503, code: "not_ready")
+  latest = state.shortlists.get(current) else fail not_ready()
+  if not latest.is_known_for(min_sessions) { fail not_ready() }
   Suggestions {
     from: lists.first_of_week(latest.last_day),
     through: latest.last_day,
@@ -48,14 +51,17 @@ fn suggestions(state: State, min_sessions: Size) -> Suggestions {
 
 // A word that an editor has dealt with goes at once, without waiting for the recount.
 fn items(state: State, latest: Shortlist, group: Group, min_sessions: Size) -> List<Item> {
+  proved require latest.is_known_for(min_sessions)
   claim shows(result, group, latest, state, min_sessions)
 
-  latest.reaching(group, min_sessions).filter(it => state.may_suggest(it.word)).map(it => Item {
-    word: it.word,
-    sessions: it.sessions,
-    expected: it.expected,
-    counts_for: it.counts_for,
-  })
+  latest.reaching(group, proof_only(min_sessions))
+    .filter(it => state.may_suggest(it.word))
+    .map(it => Item {
+      word: it.word,
+      sessions: it.sessions,
+      expected: it.expected,
+      counts_for: it.counts_for,
+    })
 }
 
 // The list has an item for each saved suggestion that belongs in it, and nothing else.

@@ -88,12 +88,6 @@ test "a dismissed word goes at once, and stays away until that's undone" {
   })
 }
 
-// The slow disk holds back the new suggestions, as a long recount would.
-fn start_slowly(settings: List<Text>) {
-  set_disk_fault(:slow(300ms))
-  start(settings)
-}
-
 test "a word needs the minimum of different sessions, from the first reply after it's raised" {
   with_usual_start(() => {
     for days_ago in 0..7 { send(searches("秘密", "a", 4, days_ago)) }
@@ -102,11 +96,8 @@ test "a word needs the minimum of different sessions, from the first reply after
     send(searches("秘密", "b", 1))
     expect shown(after_recount()) == ["rising 秘密 29"]
 
-    kill()
-    start_slowly(["MIN_SESSIONS=6"])
-    for _ in 0..10 {
-      expect shown(next_reply()).is_empty()
-      wait(500ms)
+    for reply in once_ready(replies_after_restart(6, "/suggestions")) {
+      expect shown(reply).is_empty()
     }
   })
 }
@@ -125,7 +116,8 @@ test "a restart serves the previous suggestions, with their own dates, until the
   with_three_words(() => {
     kill()
     move_clock(24h * 7)
-    start_slowly([])
+    set_disk_fault(:slow(300ms))  // This holds back the new suggestions, as a long recount would.
+    start([])
     expect next_reply().body == three_words
     expect becomes_true(1m, () => next_reply().text_at("through") == "2027-03-08")
     expect shown(next_reply()).is_empty()
