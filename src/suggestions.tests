@@ -186,3 +186,16 @@ test "the suggestions catch up after a disk fault" {
     expect becomes_true(2m, () => shown(next_reply()) == ["rising くるんじ 20"])
   })
 }
+
+test "half of an emoji and the dots of a path aren't suggested, and what is can be dismissed" {
+  with_usual_start(() => {
+    sent =
+      List.filled_by(20, i => `{"session":"a` + "{i}" + `","phrase":"ケーキ \ud83c . .. ． ..."}`)
+    expect site().post("/searches", `{"searches":[` + sent.join(",") + "]}").int_at("accepted")
+      == 20
+    expect shown(after_recount()) == ["rising ... 20", "rising けーき 20"]
+
+    expect dismiss("...").status() == 204 and shown(next_reply()) == ["rising けーき 20"]
+    expect dismiss("けーき").status() == 204 and shown(next_reply()).is_empty()
+  })
+}

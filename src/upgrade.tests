@@ -93,3 +93,11 @@ test "raising the minimum during an upgrade hides no term or word that reaches i
     expect rising() == ["鯖缶 31"] and editor().get("/suggestions").contains("水煮")
   })
 }
+
+test "an earlier release's suggestions are served at once, but for a word that can't be dismissed" {
+  with_data(rare_pair, () => {
+    start_slowly([])
+    expect editor().get("/suggestions").json_at("rising")
+      == `[{"word":"水煮","sessions":30,"expected":0,"counts_for":[]}]`
+  })
+}
