@@ -294,6 +294,7 @@ pub data Suggestions is Json {
 
 pub fn Model.may_suggest(self, word: Str) -> Bool {
   word.char_count() <= 64
+    and word is not "." | ".." | "\u{fffd}"
     and not @dismissed.has(word)
     and spellings_of(@dictionary).all(it => it.0 != word)
 }

@@ -1,9 +1,11 @@
+import random
+import sim
 import server/scenarios {
   Reply, anonymous, becomes_true, kill, move_clock, set_disk_fault, start, wait,
 }
 import ./scenes {
-  dismiss, editor, listed, once_ready, put_dish, replies_after_restart, rising, searches, send,
-  site, term_path, trends, undismiss, with_server,
+  dismiss, editor, listed, once_ready, pick, put_dish, replies_after_restart, rising, searches,
+  send, site, term_path, trends, undismiss, with_server,
 }
 
 with scenarios
@@ -197,5 +199,65 @@ test "half of an emoji and the dots of a path aren't suggested, and what is can 
 
     expect dismiss("...").status() == 204 and shown(next_reply()) == ["rising けーき 20"]
     expect dismiss("けーき").status() == 204 and shown(next_reply()).is_empty()
+  })
+}
+
+// These mean something in a path or a URL, or change as they're folded.
+const awkward_pieces: List<Text> = [
+  ".",
+  "..",
+  "．",
+  "…",
+  "/",
+  "\u{ff0f}",
+  "\\",
+  "%",
+  "%2e",
+  "%2F",
+  "%00",
+  "?",
+  "#",
+  ";",
+  "+",
+  "*",
+  ":",
+  "~",
+  "\"",
+  "\u{fffd}",
+  "\u{ffff}",
+  "\u{0}",
+  "\u{200b}",
+  "\u{202e}",
+  "\u{301}",
+  "\u{345}",
+  "゛",
+  "ﾞ",
+  "ヷ",
+  "İ",
+  "ẞ",
+  "´",
+  "ᄀ",
+  "ᅡ",
+  "か",
+  "a",
+  "🍰",
+]
+
+test "every suggested word can be dismissed as it's shown" (seed: sim.Seed) {
+  var rng = random.new(seed)
+  typed = List.filled_by(12, _ => {
+    List.filled_by(Size(rng.between(1, 4)), _ => pick(edit rng, awkward_pieces)).join("")
+  })
+
+  with_server(() => {
+    for word in typed { send(searches("簡単 {word}", "a", 5)) }
+    reply = after_recount()
+    expect reply.contains("簡単")
+    for i in 0..reply.int_at("common.size") {
+      word = reply.text_at("common.{i}.word")
+      expect dismiss(word).status() == 204 and not shown(next_reply()).has("common {word} 5")
+    }
+
+    expect shown(after_recount()).is_empty()
   })
 }
