@@ -5,6 +5,9 @@
   theirs, so it's worked out from their lists, and taken to be at least 5 where they don't show it. If it
   was higher, `GET /trends` may give 503 until the first recount though it hasn't changed. If it was
   lower, and is raised in the same restart, a term of up to 28 sessions may be missing until then.
+- May a word such as `a/..` go unsuggested? The ticket leaves words that contain `.` or `..` as they
+  were, but the server refuses a path in which those dots stand alone beside a `/`, `\` or `;`, even an
+  escaped one. Such a word couldn't be dismissed, so by rule 21 it isn't suggested.
 
 ## Rules that must always hold
 1. A term that fewer than the minimum number of sessions searched for is never shown to the public,
@@ -37,6 +40,7 @@
     in the week.
 20. After the minimum is raised, a 200 has the terms, pairs and words that reach it. A restart with the
     same or a lower one serves the previous replies at once.
+21. Every suggested word can be dismissed as it's shown.
 
 ## Other rules
 - Voicing marks, small kana and the long vowel mark aren't folded away: カキ isn't カギ. Kanji and
@@ -77,5 +81,4 @@
 - The suggestions have a recount of their own, so their dates can lag the public lists' until it
   ends. A restart serves the previous ones meanwhile. It may see part of a post that arrives while it
   runs, and the next one counts all of it.
-- `/dismissed/` with nothing after it gets 404, as `/terms/` does. The server refuses a path with a
-  segment that's `.` or `..`, so such a word is dismissed by typing it with wide dots, as `．．`.
+- `/dismissed/` with nothing after it gets 404, as `/terms/` does.

@@ -149,7 +149,9 @@ terms, so each 1,000 searches for 200 listed terms delay the lists by about half
 A word is a piece of a folded phrase between spaces, and a session counts once per word per day. A
 word is left out where it lies wholly inside one match, as "au" does in the dish "pot au feu". It's
 never suggested if it has over 64 characters, is dismissed, is a spelling of any term, or had fewer
-than the minimum of different sessions in the week.
+than the minimum of different sessions in the week. Nor is a word that can't be sent in a path, and so
+couldn't be dismissed: U+FFFD, `.`, `..`, or one such as `a/..`, where those dots are a whole piece
+between `/`, `\` or `;`.
 
 | List | Its first 100 words |
 |-|-|

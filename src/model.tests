@@ -293,8 +293,9 @@ pub data Suggestions is Json {
 }
 
 pub fn Model.may_suggest(self, word: Str) -> Bool {
+  path = "/{word}/".replace("\\", "/").replace(";", "/")
   word.char_count() <= 64
-    and word is not "." | ".." | "\u{fffd}"
+    and not (path.contains("/./") or path.contains("/../") or word == "\u{fffd}")
     and not @dismissed.has(word)
     and spellings_of(@dictionary).all(it => it.0 != word)
 }

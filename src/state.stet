@@ -8,6 +8,7 @@ import ./jumps { Watch }
 import ./search { SearchKey }
 import ./shortlist { Shortlist }
 import ./term { Term }
+import ./word { fits_in_path }
 
 pub data Searched {}
 pub data Dismissed {}
@@ -51,9 +52,9 @@ pub spec fn State.is_spelling(self, word: Text) -> Bool {
 }
 
 pub fn State.may_suggest(self, word: Text) -> Bool {
-  claim result == (@dismissed.row(word) is none and not @is_spelling(word))
+  claim result == (fits_in_path(word) and @dismissed.row(word) is none and not @is_spelling(word))
 
-  not @dismissed.has(word) and @terms.find(it => it.spelling, word) is none
+  fits_in_path(word) and not @dismissed.has(word) and @terms.find(it => it.spelling, word) is none
 }
 
 pub const current = "current"

@@ -7,6 +7,7 @@ import ./lists
 import ./public { not_ready }
 import ./shortlist { Group, Shortlist, Suggestion }
 import ./state { State, current, database }
+import ./word { fits_in_path }
 
 pub fn add_routes(edit router: http.Router<Text>, min_sessions: Size) {
   router.read("GET /suggestions", (_: SignedIn<Text>, request: Request) => {
@@ -75,6 +76,7 @@ spec fn shows(
   wanted = latest.saved().filter(it => {
     it.group == group
       and it.different_sessions >= min_sessions
+      and fits_in_path(it.word)
       and state.dismissed.row(it.word) is none
       and not state.is_spelling(it.word)
   })

@@ -202,6 +202,18 @@ test "half of an emoji and the dots of a path aren't suggested, and what is can 
   })
 }
 
+test "another word with those in it is suggested, just if it can be dismissed" {
+  with_server(() => {
+    kept: List<Text> = ["..a", "1.5", "a./b", "a/...", "\u{fffd}\u{fffd}", "\u{fffd}/a"]
+    refused: List<Text> = ["./a", "a/..", "..\\", "a;.;b"]
+    for word in kept + refused { send(searches(word, "a", 5)) }
+    expect shown(after_recount()) == kept.sorted().map(word => "common {word} 5")
+
+    for word in kept { expect dismiss(word).status() == 204 }
+    for word in refused { expect dismiss(word).status() == 400 }
+  })
+}
+
 // These mean something in a path or a URL, or change as they're folded.
 const awkward_pieces: List<Text> = [
   ".",
