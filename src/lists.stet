@@ -7,7 +7,7 @@ import time { Date, epoch_day }
 import ./days
 import ./edition { Companion, Edition, Listing }
 import ./splitting { TermId }
-import ./tally { DayCounts, PairCounter, pair_searchers, searchers, visitors }
+import ./tally { DayCounts, PairCounter, first_few, pair_searchers, searchers, visitors }
 import ./trend { Comparison, Count, Share, Trend }
 import ./vocabulary { Entry }
 
@@ -77,6 +77,17 @@ pub fn compile(today: Date, entries: [Entry], history: History, min_sessions: Si
             id,
             min_sessions,
           )
+      }
+    }
+  }
+
+  // No minimum that the lists can be shown for hides a term that reaches it.
+  claim if succeeds and history.recent.last_items(7).all(day => day.sample_size >= min_sessions) {
+    every listing in result.saved() {
+      any id, entry in entries {
+        listing.term == entry.name
+          and listing.different_sessions
+            >= min(all_searchers(history.recent.last_items(7), id).size, result.counted_to)
       }
     }
   }
@@ -220,6 +231,7 @@ fn History.companions(self, entries: [Entry], id: TermId, min_sessions: Size) ->
     other = entries[pair.key]
     different = different_pair_sessions(daily, pair.key, proof_only(week), proof_only(id))
     if other.kind is :ignored or different < min_sessions { continue }
+    proof pair_is_within_other(week, id, pair.key)
     found.push(Companion { term: other.name, sessions: pair.value, different_sessions: different })
   }
 
@@ -271,8 +283,24 @@ fn different_pair_sessions(
   proved require are_daily_pairs(daily, week, id) and other != id
   claim is_fair_pair_count(result, week, id, other)
 
+  spec each_day = week.map(day => pair_searchers(day.searches, id, other))
   var sessions = Set<Str>()
-  for counters in daily { sessions.extend((counters.get(other) else continue).sample) }
+  for done, counters in daily {
+    invariant every session in sessions { all_pair_searchers(week, id, other).has(session) }
+    invariant every i in 0..done {
+      every session in first_few(each_day[i], week[i].sample_size) { sessions.has(session) }
+    }
+
+    counter = counters.get(other) else continue
+    sessions.extend(counter.sample)
+  }
+
+  proof samples_give_a_fair_count(
+    week,
+    each_day,
+    all_pair_searchers(week, id, other),
+    sessions.keys(),
+  )
   sessions.size
 }
 
@@ -375,7 +403,12 @@ fn different_sessions(week: [Frozen<DayCounts>], id: TermId) -> Size {
     sessions.extend(day.samples.get(id) else continue)
   }
 
-  proof samples_give_a_fair_count(week, id, sessions.keys())
+  proof samples_give_a_fair_count(
+    week,
+    week.map(day => searchers(day.searches, id)),
+    all_searchers(week, id),
+    sessions.keys(),
+  )
   sessions.size
 }
 
@@ -412,6 +445,15 @@ spec fn all_searchers(counted: [Frozen<DayCounts>], id: TermId) -> [Text] {
 
 // The different sessions that searched for both terms in one phrase on any of these days.
 spec fn all_pair_searchers(counted: [Frozen<DayCounts>], id: TermId, other: TermId) -> [Text] {
+  claim result.all_distinct(session => session)
+  claim every counts in counted {
+    every session in pair_searchers(counts.searches, id, other) { result.has(session) }
+  }
+
+  claim every session in result {
+    any counts in counted { pair_searchers(counts.searches, id, other).has(session) }
+  }
+
   pair_searchers(counted.flat_map(counts => counts.searches), id, other)
 }
 

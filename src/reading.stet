@@ -43,6 +43,7 @@ fn page_after(
   claim if result is some(page) { not page.searches.is_empty() }
 
   var searches = stored.all().under(day).after(last).limit(page_size).keys()
+  prove every key in searches { key.0 == day and stored.row(key) is not none }
   runs = searches.chunks_by(key => key.1[..])
   final_size = (try runs.last()).size
 

@@ -85,7 +85,7 @@ spec fn with_session(sessions: [Text], session: Text) -> [Text] {
   if sessions.has(session) { sessions } else { sessions + [session] }
 }
 
-spec fn first_few(sessions: [Text], count: Size) -> [Text] {
+pub spec fn first_few(sessions: [Text], count: Size) -> [Text] {
   sessions[..min(sessions.size, max(count, 0))]
 }
 

@@ -1,22 +1,33 @@
 // Steps toward the claims in lists.stet.
 part of lists
 
-proof fn samples_give_a_fair_count(week: [Frozen<DayCounts>], id: TermId, sampled: [Text]) {
-  require sampled.all_distinct(session => session)
-  require every session in sampled { all_searchers(week, id).has(session) }
-  require every day in week {
-    every session in day.sample_of(id) { sampled.has(session) }
+// `daily` has each day's sessions for a term or a pair, and `all` has the week's.
+proof fn samples_give_a_fair_count(
+  week: [Frozen<DayCounts>],
+  daily: [[Text]],
+  all: [Text],
+  sampled: [Text],
+) {
+  require daily.size == week.size
+  require all.all_distinct(session => session), sampled.all_distinct(session => session)
+  require every sessions in daily { sessions.all_distinct(session => session) }
+  require every session in all {
+    any sessions in daily { sessions.has(session) }
   }
 
-  claim is_fair_count(sampled.size, week, id)
+  require every session in sampled { all.has(session) }
+  require every i, sessions in daily {
+    every session in first_few(sessions, week[i].sample_size) { sampled.has(session) }
+  }
 
-  all = all_searchers(week, id)
+  claim is_fair(sampled.size, all.size, week)
+
   pigeonhole(sampled, session => session, all)
-  if week.first_where(day => searchers(day.searches, id).size > day.sample_size) is some(busy) {
-    pigeonhole(busy.sample_of(id), session => session, sampled)
+  if range_list(0, week.size).first_where(i => daily[i].size > week[i].sample_size) is some(busy) {
+    pigeonhole(first_few(daily[busy], week[busy].sample_size), session => session, sampled)
   } else {
     // No sample was cut short, so between them they have every session.
-    prove every day in week { day.sample_of(id) == searchers(day.searches, id) }
+    prove every i, sessions in daily { first_few(sessions, week[i].sample_size) == sessions }
     pigeonhole(all, session => session, sampled)
   }
 }
@@ -72,4 +83,11 @@ proof fn pair_is_within_term(week: [Frozen<DayCounts>], id: TermId, other: TermI
       searchers(day.searches, id),
     )
   }
+}
+
+// Whoever searched for a pair searched for the other term.
+proof fn pair_is_within_other(week: [Frozen<DayCounts>], id: TermId, other: TermId) {
+  claim all_pair_searchers(week, id, other).size <= all_searchers(week, other).size
+
+  pigeonhole(all_pair_searchers(week, id, other), session => session, all_searchers(week, other))
 }
