@@ -48,6 +48,14 @@ def repeated_term(session_of):
     return [{"session": session_of(i), "phrase": f"{'卵' * 194}{i:06}"} for i in range(80_000)]
 
 
+def repeated_words(session_of, count=40_000):
+    return [{"session": session_of(i), "phrase": " ".join(new_words(i, 13) * 5)} for i in range(count)]
+
+
+def shared_words():
+    return [it for i in range(4000) for it in searches(" ".join(new_words(i, 67)), "script", 5)]
+
+
 def drawn_terms(different, session_of):
     """Long phrases on some days of the week, each of which has this many different terms in any order."""
     days = [moment(days_ago) for days_ago in rng.sample(range(7), rng.randint(1, 7))]
@@ -87,10 +95,8 @@ def follows_posts(sessions):
 def reported_floods():
     survives("one session repeats a term", repeated_term(lambda _: "script"))
     survives("many sessions repeat a term", repeated_term(lambda i: f"script{i}"))
-    survives("one session repeats new words",
-             [{"session": "script", "phrase": " ".join(new_words(i, 13) * 5)} for i in range(40_000)])
-    survives("five sessions share new words",
-             [it for i in range(4000) for it in searches(" ".join(new_words(i, 67)), "script", 5)])
+    survives("one session repeats new words", repeated_words(lambda _: "script"))
+    survives("five sessions share new words", shared_words())
 
 
 def floods_of_terms():
@@ -106,8 +112,7 @@ def floods_of_words():
     survives("one session types the most words that it may",
              [{"session": "script", "phrase": " ".join(new_words(i, 67)), "at": moment(days_ago)}
               for i in range(100) for days_ago in range(7)])
-    survives("many sessions repeat words of their own",
-             [{"session": f"script{i}", "phrase": " ".join(new_words(i, 13) * 5)} for i in range(20_000)])
+    survives("many sessions repeat words of their own", repeated_words(lambda i: f"script{i}", 20_000))
 
 
 def run_on(port, floods):

@@ -1,0 +1,90 @@
+#!/usr/bin/env python3
+"""Floods the server at the site's full load, and checks that it follows posts within 512 MB.
+
+It takes about twelve minutes and 2 GB of disk, so the gate doesn't run it. After `stet build`:
+
+    PROGRAM=tmp/main PORT=8099 slow/flooded_load.py
+"""
+import contextlib, itertools, pathlib, random, shutil, tempfile, time
+from concurrent.futures import ProcessPoolExecutor, ThreadPoolExecutor
+
+from full_load import TERMS, post_day  # This comes first, since it puts test/ on the path.
+from busy_site import post, put_term, server, step
+from floods import TERMS as SHORT_TERMS
+from floods import new_words, repeated_term, repeated_words, rising_terms, searches, shared_words
+from floods import suggested_words, wait_until
+
+fans = itertools.count(1500)
+rng = random.Random(1)
+
+
+def follows_posts(name, public_limit, limit=60):
+    sessions = next(fans)
+    post(searches("麻辣湯 冰粉", "fan", sessions))
+    started = time.monotonic()
+    wait_until(lambda: rising_terms().get("麻辣湯") == sessions, f"listing after {name}", public_limit)
+    public = time.monotonic() - started
+    wait_until(lambda: suggested_words().get("冰粉") == sessions, f"suggesting after {name}", limit - public)
+    print(f"{name}: lists in {public:.1f} s, suggestions in {time.monotonic() - started:.1f} s", flush=True)
+
+
+@contextlib.contextmanager
+def started(data):
+    with server(DATA=data, STET_MEMORY="512M") as process:
+        follows_posts("a restart", public_limit=90, limit=120)  # It waits for the first recounts.
+        yield
+        status = pathlib.Path(f"/proc/{process.pid}/status").read_text()
+        peak = int(status.split("VmHWM:")[1].split()[0]) // 1024
+        print(f"peak memory: {peak} MB")
+        assert peak <= 512
+
+
+@contextlib.contextmanager
+def copy_of(data):
+    with tempfile.TemporaryDirectory() as folder:
+        yield shutil.copytree(data, f"{folder}/data")
+
+
+def reported_floods(loaded):
+    with copy_of(loaded) as data:
+        with started(data):
+            for name, flood in [("one session repeats a term", repeated_term(lambda _: "script")),
+                                ("many sessions repeat a term", repeated_term(lambda i: f"visitor{i}")),
+                                ("one session repeats new words", repeated_words(lambda _: "script")),
+                                ("five sessions share new words", shared_words())]:
+                post(flood)
+                follows_posts(name, public_limit=20)
+                assert not set(new_words(0, 40_000 * 13)) & set(suggested_words())
+        with started(data):
+            pass
+
+
+def changing_sessions(loaded):
+    """The most of each kind that README.md says the server can take."""
+    for name, flood in [
+        ("10,000 searches of 200 terms",
+         [{"session": f"{i:0128}", "phrase": "".join(rng.sample(SHORT_TERMS, 200))} for i in range(10_000)]),
+        ("30,000 searches of 67 new words",
+         [{"session": f"{i:0128}", "phrase": " ".join(new_words(i, 67))} for i in range(30_000)]),
+        ("2,000 searches of 67 words that five share",
+         [it for i in range(400) for it in searches(" ".join(new_words(i, 67)), f"{i:0127}", 5)]),
+    ]:
+        with copy_of(loaded) as data, started(data):
+            post(flood)
+            follows_posts(name, public_limit=45, limit=90)
+
+
+def main():
+    with tempfile.TemporaryDirectory() as loaded:
+        with server(DATA=loaded), step("loading"):
+            with ThreadPoolExecutor(8) as pool:
+                list(pool.map(put_term, [*TERMS, *SHORT_TERMS, "卵", "麻辣湯"]))
+            with ProcessPoolExecutor(3) as pool:
+                list(pool.map(post_day, [*range(35), *range(351, 415)]))
+
+        reported_floods(loaded)
+        changing_sessions(loaded)
+
+
+if __name__ == "__main__":
+    main()
