@@ -53,9 +53,12 @@
 - One session that comes back every day doesn't reach the minimum.
 - A term that drops below the minimum isn't shown as fading, however popular it was.
 - A feast that moves by more than 14 days, as the harvest moon does in 2028, can be called a surprise.
+- `has_last_year` can be true though a short feast's own days are missing, and the feast is then `rising`.
+- A real surprise is seasonal if one of last year's weeks matches it by chance.
 - If recounts keep failing, the last lists are served with their own dates, and `/healthz` still says
   200. Only those dates and the log show that they're stale.
-- A search that matches no term still counts toward all sessions.
+- A search that matches no term still counts toward all sessions, even from a crawler whose every
+  search has a new one. No route takes searches back.
 - A list is ordered by the square of each term's standard deviations, rounded down to a whole number.
   Terms that tie go by name.
 - A fall is fading whether or not it also happened last year.

@@ -140,9 +140,10 @@ The other term needn't be in a list. But it's left out, and takes no place, if i
 fewer than the minimum of different sessions searched for the pair in the week. A term that's removed
 or ignored goes at once, and the recount fills its place.
 
-The week's searches that have several terms are kept in memory. That takes about 55 MB at the load
-above, with two or three terms in half of the phrases. A phrase's pairs grow with the square of its
-terms, so each 1,000 searches for 200 listed terms delay the lists by about half a second for a week.
+The week's searches that have several different terms are kept in memory, with their sessions' IDs.
+That takes about 70 MB at the load above, with two or three terms in half of the phrases. A phrase's
+pairs grow with the square of its terms, so each 1,000 searches for 200 listed terms add about 0.7
+seconds to each recount for a week.
 
 ## How words are suggested
 
@@ -165,8 +166,8 @@ Dismissing a word only hides it from editors, and changes no count.
 A word that's dismissed, or becomes a spelling, goes at once. Other changes wait for a recount, and
 the previous suggestions are served meanwhile, or a 503 before the first. That recount pauses while
 the public lists are made. At the load above, with a word that nobody else typed in half of the
-searches, the suggestions followed a post or an edit within about 30 seconds, and the server stayed
-under 350 MB. slow/full_load.py measures these.
+searches, the suggestions followed a post or an edit within about 30 seconds, and the server took
+about 350 MB on 99 days of searches. slow/full_load.py measures these.
 
 That has limits:
 - Words are shown folded, so ドバイチョコ appears as どばいちょこ.
@@ -180,6 +181,25 @@ That has limits:
 A session with over 100 different folded phrases on one day is taken for a script, and adds no pairs and
 no words on that day, not even from its first 100. It still counts for its terms and toward the site's
 traffic, and its searches are accepted and kept.
+
+So what one session types takes little memory. It does take time, since its searches are still read
+and split: at the load above, the lists followed a post within 10 seconds after 80,000 of the longest
+searches, and within about 30 after a million.
+
+A script that keeps changing its session gets past the rule. This is how much of that the server took
+within one week, at the load above, with `STET_MEMORY=512M` and one kind at a time:
+
+| Each search has its own session, and | It kept up with | What ran out of memory |
+|-|-|-|
+| One term, 194 times | 80,000 searches | Nothing |
+| 200 different terms | 10,000, with the lists up to 25 seconds late | The lists, at 20,000 |
+| 67 words that nobody else types | 30,000 | The suggestions, at 60,000 |
+| 67 new words that four other sessions type too | 2,000 | The suggestions, at 5,000 |
+
+Then the old lists or suggestions are served, and the log repeats `stopped by its memory limit`, until
+those searches leave the week or you restart with more memory. Sessions that share new words or a pair
+can also get them shown. So have the site limit how fast one address gets new sessions.
+slow/flooded_load.py checks the middle column.
 
 ## Erasing, and a wrong clock
 
@@ -208,22 +228,23 @@ a time. So for every rule below, these are only tested:
 - A recount follows each change, uses the latest dictionary and misses no search.
 - What it works out is what's saved, and the routes send the replies that the proofs are about.
 - The minimum that's used is `MIN_SESSIONS`.
+- The sessions that are taken for scripts are just those with over 100 phrases that day.
 
-Nothing proves that a recount finishes. One that runs out of memory leaves the old lists in place, as
-REVIEWS.md shows. The proofs also assume that Stet's store does what it says.
+Nothing proves that a recount finishes, or bounds its memory. One that runs out leaves the old lists in
+place, as "Scripts" says. The proofs also assume that Stet's store does what it says.
 
 | Rule | Proved | Only tested |
 |-|-|-|
-| The minimum | A term is only listed if at least the minimum of different sessions were counted for it in the week. A saved term that reaches it is shown, unless it has been removed or ignored. But if you raise the minimum, even a popular term may be hidden until the recount | Just the list above |
-| Privacy | `GET /trends` doesn't read the stored searches, which hold the session IDs and phrases. Its reply comes from the saved lists and the dictionary, and a saved term that's below the minimum makes no difference to it | That the saved lists don't depend on session IDs, the text around a phrase's terms or a term below the minimum. That neither IDs nor phrases reach the log |
+| The minimum | A term is only listed if at least the minimum of different sessions were counted for it in the week. A saved term that reaches it is shown, unless it has been removed or ignored. `GET /trends` gives 503 just when there are no lists yet, or the minimum is higher than they were counted for | How far an earlier release's lists were counted, which is an estimate (see NOTES.md) |
+| Privacy | `GET /trends` doesn't read the stored searches, which hold the session IDs and phrases. Its reply comes from the saved lists and the dictionary, and a saved term or pair that's below the minimum makes no difference to it | That the saved lists don't depend on session IDs or a term below the minimum, or on the text around a phrase's terms unless that makes its session a script. That neither IDs nor phrases reach the log |
 | Once a day | A session counts once in a day's total, and once for each of its terms. Each search that's counted was stored under that day, and all days are split by the same dictionary | Just the list above |
 | Spellings | Phrases are matched against every folded spelling in the dictionary and no others, each for a term that has it. The step that converts one letter gives the right hiragana for each katakana from ァ to ヶ | That whole phrases and spellings are folded correctly, in script, case, width and voicing marks. So it's only tested that トマト and とまと share a count |
 | Longest match | Splitting takes the longest spelling at each place, without overlaps, and misses none that begins outside another match | That every match is counted, and that `GET /split` shows the same ones |
 | The lists | Given the days' counts, a term that isn't ignored is rising, seasonal or fading exactly as "How the lists are made" says, with the right `sessions`, `expected` and `has_last_year`. The right weeks are compared on every date, including leap days. A term with the same counts as a week of last year's season is never `rising` | The order of the lists, that no term is listed twice, and the reply's `from` and `through` |
-| `with` | Given the days' counts, a `with` has up to three other terms that aren't ignored and reach the minimum. Each has its pair's true count, which is never more than the item's. A recount only leaves such a term out for three that have as many sessions or more. A term that's removed or ignored is gone from the next reply | The order, which of two terms that tie is left out, and that no term is there twice |
+| `with` | Given the days' counts, a `with` has up to three other terms that aren't ignored, and whose pairs at least the minimum of different sessions searched for. Each has its pair's true count without the scripts, which is never more than the item's. A recount only leaves such a term out for three that have as many sessions or more. A term that's removed or ignored is gone from the next reply | The order, which of two terms that tie is left out, that no term is there twice, and that an earlier release's pairs are dropped |
 | No search is lost | Once a batch has been read, each search in it is either rejected with a reason, or stored under its day in Japan, its session and its folded phrase. None is erased until it's over 420 days old by the machine's clock, and the lists need none that old | That a batch is read correctly whatever its sessions and phrases, which searches are rejected, that old ones are erased, and that accepted ones outlast crashes, disk faults and simultaneous requests |
 | A wrong clock | No search is erased at a jump, or before the seventh day after the last jump that was saved. So a clock that's off by a fixed number of days, for up to six days, erases nothing that the lists need | That each jump is saved and logged once, across restarts and on an earlier release's data, that erasing goes on afterward, and a clock that's set wrong several times |
-| Suggestions | A word is only suggested if at least the minimum of different sessions were counted for it in the week, each from a stored search that has the word. It's never shown while it's dismissed or is a term's spelling. Given the days' counts, it's in the right list, with the right `sessions` and `expected` | That no word is missed, which words lie inside a match, the order, the first 100, `counts_for` and the 64 characters |
+| Suggestions | A word is only suggested if at least the minimum of different sessions were counted for it in the week, each from a stored search that has the word. It's never shown while it's dismissed or is a term's spelling. Given the days' counts, it's in the right list, with the right `sessions` and `expected`. The route gives 503 just when nothing is saved yet, or a saved word isn't known to reach the minimum | That no word is missed, that a script adds none, that each can be dismissed as it's shown, which words lie inside a match, the order, the first 100, `counts_for` and the 64 characters |
 | Dismissing | `GET /trends` doesn't read the dismissed or suggested words | That dismissing doesn't change the saved lists or the dictionary, the three routes, and that a dismissal outlasts restarts and edits |
 | Who may call | Every route but `GET /trends` and `GET /healthz` needs a token | That it has to be an editor's or the site's, as "Routes" says. The test finds the routes by itself, so it covers new ones |
 
@@ -240,4 +261,5 @@ src/model.tests is a slow, plain version of the service that shares no code with
 src/histories.tests compares the lists and the suggestions with it on drawn histories.
 test/busy_site.py does the same for the built server, with a plain version of its own. It also sends
 the largest requests, and checks that both keep up with 200,000 spellings in 384 MB of memory, and that
-the lists do with a batch of 20 million pairs.
+the lists do with a batch of 20 million pairs. test/floods.py checks that both keep up with
+scripts' searches of many shapes in 192 MB.

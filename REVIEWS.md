@@ -84,3 +84,6 @@ each searched for at random at a steady rate in both years. Then 300 of the term
   to 412, though no term's count had changed. README.md says that every session counts toward the
   traffic. But no route takes searches back, so they'd skew the lists for five weeks, and be part of
   last year's season a year later.
+
+## Since those reviews
+Both bugs are fixed, and the owner has settled all six questions. README.md and NOTES.md have the rules.
