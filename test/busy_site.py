@@ -100,7 +100,8 @@ def terms_in(phrase, owners):
 def make_day(days_ago, staples):
     """Hot pot peaks in this week of both years, malatang is new, and chocolate has just ended.
 
-    Four staples rise too, by different amounts, so that a list has an order.
+    Four staples rise too, by different amounts, so that a list has an order. Four others are
+    searched for with malatang, since hardly any pair reaches the minimum by chance.
     """
     in_season = days_ago < 5 or 365 <= days_ago < 370
     planted = {
@@ -111,6 +112,7 @@ def make_day(days_ago, staples):
         "作り置き 鍋の素": 30,
         "チョコ": 5 if days_ago < 7 else 60,
         **{staple: 6 * rank if days_ago < 3 else 1 for rank, staple in enumerate(staples[:4], 1)},
+        **{f"麻辣湯と{staple}": rank if days_ago < 5 else 0 for rank, staple in enumerate(staples[4:8], 1)},
     }
     phrases = [p for p, per_thousand in planted.items() for _ in range(DAILY * per_thousand // 1000)]
     while len(phrases) < DAILY:
