@@ -191,7 +191,7 @@ within one week, at the load above, with `STET_MEMORY=512M` and one kind at a ti
 
 | Each search has its own session, and | It kept up with | What ran out of memory |
 |-|-|-|
-| One term, 194 times | 80,000 searches | Nothing |
+| One term, 194 times | 80,000 searches | No more were tried |
 | 200 different terms | 10,000, with the lists up to 25 seconds late | The lists, at 20,000 |
 | 67 words that nobody else types | 30,000 | The suggestions, at 60,000 |
 | 67 new words that four other sessions type too | 2,000 | The suggestions, at 5,000 |
