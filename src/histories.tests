@@ -4,7 +4,7 @@ import random { Rng }
 import sim
 import time { Date }
 import server/scenarios { anonymous, kill, move_clock, start, wait }
-import ./model { Model, Visit, Word }
+import ./model { Model, Term, Visit }
 import ./scenes {
   dismiss, editor, once_ready, pick, replies_after_restart, send, term_path, trends, undismiss,
   with_server,
@@ -14,15 +14,15 @@ import ./search { Search, SessionId }
 with scenarios
 
 // Some of these are inside others, and the last two clash with earlier ones.
-const words: List<Word> = [
-  Word { name: "トマト", kind: "ingredient" },
-  Word { name: "鍋", kind: "dish", spellings: ["なべ"] },
-  Word { name: "トマト鍋", kind: "dish", spellings: ["とまとなべ"] },
-  Word { name: "唐揚げ", kind: "dish", spellings: ["からあげ", "から揚げ"] },
-  Word { name: "パン", kind: "ingredient" },
-  Word { name: "フライパン", kind: "ignored" },
-  Word { name: "鍋", kind: "ingredient" },
-  Word { name: "ナベ", kind: "dish", spellings: ["土鍋"] },
+const terms: List<Term> = [
+  Term { name: "トマト", kind: "ingredient" },
+  Term { name: "鍋", kind: "dish", spellings: ["なべ"] },
+  Term { name: "トマト鍋", kind: "dish", spellings: ["とまとなべ"] },
+  Term { name: "唐揚げ", kind: "dish", spellings: ["からあげ", "から揚げ"] },
+  Term { name: "パン", kind: "ingredient" },
+  Term { name: "フライパン", kind: "ignored" },
+  Term { name: "鍋", kind: "ingredient" },
+  Term { name: "ナベ", kind: "dish", spellings: ["土鍋"] },
 ]
 
 const phrases: List<Text> = [
@@ -71,7 +71,7 @@ fn draw_day(edit rng: Rng) -> Int {
 
 fn draw_site(edit rng: Rng) -> Model {
   today = draw_day(edit rng)
-  var site = Model { today, dictionary: words[..6], visits: draw_visits(edit rng, today) }
+  var site = Model { today, dictionary: terms[..6], visits: draw_visits(edit rng, today) }
   if rng.chance(0.7) {
     site.visits += draw_trickle(edit rng, site.same_date_last_year())
   }
@@ -103,16 +103,16 @@ fn post_visits(visits: [Visit]) {
   }
 }
 
-fn put_word(word: Word) -> Bool {
-  body = json.object().put("kind", word.kind).put("spellings", word.spellings).finish()
-  editor().put(term_path(word.name), body).status() != 409
+fn put_word(term: Term) -> Bool {
+  body = json.object().put("kind", term.kind).put("spellings", term.spellings).finish()
+  editor().put(term_path(term.name), body).status() != 409
 }
 
 // Starts a server that has the site's date, dictionary and searches.
 fn with_site(site: Model, scene: fn()) {
   with_server(() => {
     move_clock(noon(site.today) - Clock.now())
-    for word in site.dictionary { expect put_word(word) }
+    for term in site.dictionary { expect put_word(term) }
     post_visits(site.visits)
     scene()
   })
@@ -128,13 +128,13 @@ fn change(edit rng: Rng, edit site: Model) {
       site.visits += visits
     }
     1 => {
-      word = pick(edit rng, words)
-      expect put_word(word) == site.define(word)
+      term = pick(edit rng, terms)
+      expect put_word(term) == site.define(term)
     }
     2 => {
-      name = pick(edit rng, words).name
+      name = pick(edit rng, terms).name
       _ = editor().delete(term_path(name))
-      site.dictionary.retain(word => word.name != name)
+      site.dictionary.retain(term => term.name != name)
     }
     3 => {
       site.today += pick(edit rng, [1, 1, 6, 7])
@@ -187,13 +187,13 @@ fn draw_mixed_site(edit rng: Rng) -> Model {
     visit.phrase = mixed[phrases.find(visit.phrase) else continue]
   }
 
-  site.dictionary.push(Word { name: "河豚", kind: "ingredient" })
+  site.dictionary.push(Term { name: "河豚", kind: "ingredient" })
   fans = burst(edit rng, site.today, "河豚 {pick(edit rng, mixed)}", 5)
   for ago in 0..7 {
     site.visits += fans.map(visit => Visit { ..visit, day: site.today - ago })
   }
 
-  site.dictionary.push(Word { name: "蟹", kind: "ingredient" })
+  site.dictionary.push(Term { name: "蟹", kind: "ingredient" })
   site.visits += List.filled_by(40, i => Visit { day: site.today, session: "s{i}", phrase: "蟹" })
   for _ in 0..14 {
     site.visits.push(Visit {
@@ -221,7 +221,7 @@ test "`with` is the model's after a recount, and harmless before it" (seed: sim.
       next = anonymous().get("/trends")
       if site.min_sessions > minimum and next.status() == 503 { continue }
       for item in items_of(json.decode<model.Lists>(next.body)) {
-        for other in item.others {
+        for other in item.companions {
           expect other.term != item.term and 1 <= other.sessions <= item.sessions
           expect site.dictionary.any(it => it.name == other.term and it.kind != "ignored")
         }
@@ -236,7 +236,7 @@ test "the drawn histories fill `with`, and have terms that the minimum keeps out
     var rng = random.new(u64(seed))
     site = draw_mixed_site(edit rng)
     shown = items_of(site.lists())
-    if shown.any(it => it.others.size == 3) { full += 1 }
+    if shown.any(it => it.companions.size == 3) { full += 1 }
 
     unhidden = items_of(Model { ..site, min_sessions: 1 }.lists())
     if shown.any(it => not unhidden.has(it)) { hidden += 1 }
@@ -251,19 +251,21 @@ test "the drawn histories have pairs of many sessions on each side of the minimu
     var rng = random.new(u64(seed))
     site = draw_mixed_site(edit rng)
     crab = items_of(site.lists()).first_where(it => it.term == "蟹") else continue
-    if not crab.others.is_empty() { shown += 1 }
+    if not crab.companions.is_empty() { shown += 1 }
 
     unhidden = items_of(Model { ..site, min_sessions: 1 }.lists()).filter(it => it.term == "蟹")
-    if unhidden[0].others.any(it => it.sessions >= 5 and not crab.others.has(it)) { hidden += 1 }
+    if unhidden[0].companions.any(it => it.sessions >= 5 and not crab.companions.has(it)) {
+      hidden += 1
+    }
   }
 
   expect shown >= 8 and hidden >= 8
 }
 
 // With these, a match can take in a whole word, a part of one, or several.
-const spaced_terms: List<Word> = [
-  Word { name: "トマト ナベ", kind: "dish", spellings: ["鍋 の パン"] },
-  Word { name: "の パ", kind: "ignored" },
+const spaced_terms: List<Term> = [
+  Term { name: "トマト ナベ", kind: "dish", spellings: ["鍋 の パン"] },
+  Term { name: "の パ", kind: "ignored" },
 ]
 
 const typed_words: List<Text> = [
@@ -406,12 +408,12 @@ test "an editor is shown the model's split, whatever the dictionary" (seed: sim.
   var rng = random.new(seed), site = Model { today: 0 }
   for _ in 0..12 {
     name = draw_text(edit rng, 3)
-    _ = site.define(Word { name, kind: "dish", spellings: [draw_text(edit rng, 4)] })
+    _ = site.define(Term { name, kind: "dish", spellings: [draw_text(edit rng, 4)] })
   }
 
   typed = List.filled_by(10, _ => draw_text(edit rng, 12))
   with_server(() => {
-    for word in site.dictionary { expect put_word(word) }
+    for term in site.dictionary { expect put_word(term) }
     for phrase in typed {
       reply = editor().get("/split?phrase={phrase.percent_encode()}")
       shown = List.filled_by(Size(reply.int_at("terms.size")), i => reply.text_at("terms.{i}.name"))
@@ -447,8 +449,8 @@ test "typing the searches and the dictionary in another script changes nothing" 
   site = draw_site(edit rng)
   var retyped = copy site
   for edit visit in retyped.visits { visit.phrase = in_any_script(edit rng, visit.phrase) }
-  for edit word in retyped.dictionary {
-    word.spellings = word.spellings.map(spelling => in_any_script(edit rng, spelling))
+  for edit term in retyped.dictionary {
+    term.spellings = term.spellings.map(spelling => in_any_script(edit rng, spelling))
   }
 
   expect reply_for(retyped) == reply_for(site)
@@ -463,8 +465,8 @@ test "searching by other spellings of the same terms changes nothing" (seed: sim
   meanings = phrases.map(_ => rng.sample(by_name.dictionary, Size(rng.between(1, 2))))
   for at in 0..by_name.visits.size {
     meaning = meanings[phrases.find(by_name.visits[at].phrase) else continue]
-    spellings = meaning.map(word => pick(edit rng, word.spellings + [word.name]))
-    by_name.visits[at].phrase = meaning.map(word => word.name).join("の")
+    spellings = meaning.map(term => pick(edit rng, term.spellings + [term.name]))
+    by_name.visits[at].phrase = meaning.map(term => term.name).join("の")
     respelled.visits[at].phrase = in_any_script(edit rng, spellings.join("の"))
   }
 
@@ -474,7 +476,7 @@ test "searching by other spellings of the same terms changes nothing" (seed: sim
 test "the reply gives away no session ID, phrase or term below the minimum" (seed: sim.Seed) {
   var rng = random.new(seed)
   var site = draw_site(edit rng)
-  site.dictionary.push(Word { name: "河豚", kind: "ingredient" })
+  site.dictionary.push(Term { name: "河豚", kind: "ingredient" })
 
   // Here the sessions have other IDs, in another order, and type more. Up to four of them search
   // for 河豚 this week, and before that either everyone does or nobody.

@@ -3,7 +3,7 @@
 import json { Json }
 import time { Date }
 
-pub data Word { name: Text, kind: Text, spellings: List<Text> = [] }
+pub data Term { name: Text, kind: Text, spellings: List<Text> = [] }
 
 // `day` is a date's number, so that the day before is one less.
 pub data Visit { day: Int, session: Text, phrase: Text }
@@ -11,7 +11,7 @@ pub data Visit { day: Int, session: Text, phrase: Text }
 pub data Model {
   today: Int,
   min_sessions: Int = 5,
-  dictionary: List<Word> = [],
+  dictionary: List<Term> = [],
   visits: List<Visit> = [],
   dismissed: Set<Text> = Set(),  // in hiragana
 }
@@ -45,16 +45,16 @@ pub fn in_hiragana(text: Str) -> Text {
 }
 
 // Each spelling in hiragana, with the name of its term.
-fn spellings_of(words: [Word]) -> List<(Text, Text)> {
-  words.flat_map(word => (word.spellings + [word.name]).map(it => (in_hiragana(it), word.name)))
+fn spellings_of(terms: [Term]) -> List<(Text, Text)> {
+  terms.flat_map(term => (term.spellings + [term.name]).map(it => (in_hiragana(it), term.name)))
 }
 
 // Returns false, and changes nothing, if another term has one of the spellings.
-pub fn Model.define(edit self, word: Word) -> Bool {
-  others = @dictionary.filter(it => it.name != word.name)
+pub fn Model.define(edit self, term: Term) -> Bool {
+  others = @dictionary.filter(it => it.name != term.name)
   taken = spellings_of(others).map(it => it.0)
-  if spellings_of([word]).any(it => taken.has(it.0)) { return false }
-  @dictionary = others + [word]
+  if spellings_of([term]).any(it => taken.has(it.0)) { return false }
+  @dictionary = others + [term]
   true
 }
 
@@ -144,9 +144,9 @@ fn Model.has_last_year(self) -> Bool {
   true
 }
 
-pub data Other { term: Text, sessions: Int }
-pub data Item { term: Text, kind: Text, sessions: Int, expected: Int, others: List<Other> }
-pub Item is Json { others as "with" }
+pub data Companion { term: Text, sessions: Int }
+pub data Item { term: Text, kind: Text, sessions: Int, expected: Int, companions: List<Companion> }
+pub Item is Json { companions as "with" }
 
 pub data Lists is Json {
   from: Date,
@@ -189,35 +189,35 @@ pub fn Model.scripts(self) -> Set<(Int, Text)> {
 }
 
 // The `with` of the term that has this name.
-fn Model.others(
+fn Model.companions(
   self,
   name: Text,
   splits: Map<Text, List<Text>>,
   sightings: Map<Text, Sightings>,
   scripts: Set<(Int, Text)>,
-) -> List<Other> {
-  var others = List<Other>()
-  for word in @dictionary {
-    seen = sightings.get(word.name) else continue
-    if word.name == name or word.kind == "ignored" or not @reaches_minimum(seen) { continue }
+) -> List<Companion> {
+  var companions = List<Companion>()
+  for other in @dictionary {
+    seen = sightings.get(other.name) else continue
+    if other.name == name or other.kind == "ignored" or not @reaches_minimum(seen) { continue }
 
     var together = Set<(Int, Text)>()
     for visit in @visits {
       names = splits.get(visit.phrase) else panic("every phrase has been split")
-      if @today - 7 < visit.day <= @today and names.has(name) and names.has(word.name) {
+      if @today - 7 < visit.day <= @today and names.has(name) and names.has(other.name) {
         together.add((visit.day, visit.session))
       }
     }
 
     together = together.difference(scripts)
     if @reaches_minimum(together) {
-      others.push(Other { term: word.name, sessions: together.size })
+      companions.push(Companion { term: other.name, sessions: together.size })
     }
   }
 
-  others.sort_by(it => (-it.sessions, it.term[..]))
-  others.truncate(3)
-  others
+  companions.sort_by(it => (-it.sessions, it.term[..]))
+  companions.truncate(3)
+  companions
 }
 
 // What GET /trends should reply.
@@ -235,18 +235,18 @@ pub fn Model.lists(self) -> Lists {
 
   scripts = @scripts()
   var found = List<(Text, Int, Item)>()  // each with its list and its surprise
-  for word in @dictionary {
-    seen = sightings.get(word.name) else continue
-    if word.kind == "ignored" or not @reaches_minimum(seen) { continue }
+  for term in @dictionary {
+    seen = sightings.get(term.name) else continue
+    if term.kind == "ignored" or not @reaches_minimum(seen) { continue }
 
     list = @list_for(seen, everyone) else continue
     week = week_ending(@today, seen, everyone)
     item = Item {
-      term: word.name,
-      kind: word.kind,
+      term: term.name,
+      kind: term.kind,
       sessions: week.now,
       expected: week.expected(),
-      others: @others(word.name, splits, sightings, scripts),
+      companions: @companions(term.name, splits, sightings, scripts),
     }
 
     found.push((list, week.surprise(), item))
