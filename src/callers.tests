@@ -1,13 +1,13 @@
 // Who may call what. This finds the routes by itself, so it covers any that are added later.
 import server/access_test { Customer }
 import server/request_search
-import server/scenarios { anonymous }
-import ./scenes { editor, put_dish, searches, send, site, trends, with_server }
+import server/scenarios
+import ./scenes { editor, put_term, searches, send, site, trends, with_server }
 
 with scenarios
 
 fn set_up(name: Str) -> Customer {
-  _ = put_dish(name)
+  _ = put_term(name)
   send(searches(name, name, 1))
   _ = trends()
   Customer {

@@ -1,6 +1,6 @@
 import tasks
 import server/scenarios { anonymous, power_loss, start }
-import ./scenes { dismiss, editor, put_dish, site, term_path, undismiss, with_server }
+import ./scenes { dismiss, editor, put_term, site, term_path, undismiss, with_server }
 
 with scenarios
 
@@ -21,7 +21,7 @@ test "a dismissal outlasts a power failure, and edits to the dictionary" {
     expect dismiss("簡単").status() == 204
     power_loss()
     start([])
-    expect put_dish("簡単").status() == 201
+    expect put_term("簡単").status() == 201
     expect editor().delete(term_path("簡単")).status() == 204
     expect dismissed() == `["簡単"]`
   })

@@ -3,11 +3,11 @@ import json
 import random { Rng }
 import sim
 import time { Date }
-import server/scenarios { anonymous, kill, move_clock, start, wait }
+import server/scenarios { kill, move_clock, start, wait }
 import ./model { Model, Term, Visit }
 import ./scenes {
-  dismiss, editor, once_ready, pick, replies_after_restart, send, term_path, trends, undismiss,
-  with_server,
+  add_terms, dismiss, editor, once_ready, pick, put_term, replies_after_restart, send, suggested,
+  suggested_now, term_path, trends, trends_now, undismiss, with_server,
 }
 import ./search { Search, SessionId }
 
@@ -103,16 +103,11 @@ fn post_visits(visits: [Visit]) {
   }
 }
 
-fn put_word(term: Term) -> Bool {
-  body = json.object().put("kind", term.kind).put("spellings", term.spellings).finish()
-  editor().put(term_path(term.name), body).status() != 409
-}
-
 // Starts a server that has the site's date, dictionary and searches.
 fn with_site(site: Model, scene: fn()) {
   with_server(() => {
     move_clock(noon(site.today) - Clock.now())
-    for term in site.dictionary { expect put_word(term) }
+    add_terms(site.dictionary)
     post_visits(site.visits)
     scene()
   })
@@ -129,7 +124,7 @@ fn change(edit rng: Rng, edit site: Model) {
     }
     1 => {
       term = pick(edit rng, terms)
-      expect put_word(term) == site.define(term)
+      expect (put_term(term.name, term.kind, term.spellings).status() != 409) == site.define(term)
     }
     2 => {
       name = pick(edit rng, terms).name
@@ -218,7 +213,7 @@ test "`with` is the model's after a recount, and harmless before it" (seed: sim.
 
       minimum = site.min_sessions
       change(edit rng, edit site)
-      next = anonymous().get("/trends")
+      next = trends_now()
       if site.min_sessions > minimum and next.status() == 503 { continue }
       for item in items_of(json.decode<model.Lists>(next.body)) {
         for other in item.companions {
@@ -309,12 +304,12 @@ test "the suggestions are the model's, and dismissing leaves the public lists al
   with_site(copy site, () => {
     for _ in 0..5 {
       expect trends().body == json.encode(site.lists())
-      expect editor().get("/suggestions").body == json.encode(site.suggestions())
+      expect suggested_now().body == json.encode(site.suggestions())
 
       minimum = site.min_sessions
       change(edit rng, edit site)
       if rng.chance(0.5) { toggle(pick(edit rng, typed_words), edit site) }
-      reply = editor().get("/suggestions")
+      reply = suggested_now()
       if site.min_sessions > minimum and reply.status() == 503 { continue }
       next = json.decode<model.Suggestions>(reply.body)
       for item in next.rising + next.seasonal + next.common { expect site.may_suggest(item.word) }
@@ -390,7 +385,7 @@ test "a session with over 100 phrases in a day counts as the model says" (seed: 
       }
 
       expect trends().body == json.encode(site.lists())
-      expect editor().get("/suggestions").body == json.encode(site.suggestions())
+      expect suggested_now().body == json.encode(site.suggestions())
     }
   })
 }
@@ -413,7 +408,7 @@ test "an editor is shown the model's split, whatever the dictionary" (seed: sim.
 
   typed = List.filled_by(10, _ => draw_text(edit rng, 12))
   with_server(() => {
-    for term in site.dictionary { expect put_word(term) }
+    add_terms(site.dictionary)
     for phrase in typed {
       reply = editor().get("/split?phrase={phrase.percent_encode()}")
       shown = List.filled_by(Size(reply.int_at("terms.size")), i => reply.text_at("terms.{i}.name"))

@@ -1,12 +1,11 @@
 // These tests run the real server on a simulated network, disk and clock.
 import tasks
 import server/scenarios {
-  Reply, TestClient, anonymous, as_user, becomes_true, kill, move_clock, power_loss, set_disk_fault,
-  start, wait,
+  anonymous, becomes_true, kill, move_clock, power_loss, set_disk_fault, start, wait,
 }
 import ./scenes {
-  bearer, editor, listed, post, put_dish, rising, run_after, searches, send, send_traffic, site,
-  term_path, trends, with_hot_pot, with_server,
+  bearer, editor, listed, post, put_term, rising, run_after, searches, send, send_traffic, site,
+  term_path, trends, trends_now, with_hot_pot, with_server,
 }
 import ./search { Search, SessionId }
 
@@ -14,10 +13,10 @@ with scenarios
 
 test "a term outlasts a power failure, and can be replaced" {
   with_server(() => {
-    expect put_dish("唐揚げ").status() == 201
+    expect put_term("唐揚げ").status() == 201
     power_loss()
     start([])
-    replaced = put_dish("唐揚げ", ["からあげ"])
+    replaced = put_term("唐揚げ", spellings: ["からあげ"])
     expect replaced.status() == 200
     expect replaced.body == `{"name":"唐揚げ","kind":"dish","spellings":["からあげ"]}`
   })
@@ -25,9 +24,9 @@ test "a term outlasts a power failure, and can be replaced" {
 
 test "a malformed term is refused" {
   with_server(() => {
-    expect put_dish("あ".repeat(65)).status() == 400
-    expect put_dish("鍋", [""]).status() == 400
-    expect put_dish("鍋", ["\u{3000}"]).status() == 400
+    expect put_term("あ".repeat(65)).status() == 400
+    expect put_term("鍋", spellings: [""]).status() == 400
+    expect put_term("鍋", spellings: ["\u{3000}"]).status() == 400
     expect editor().put(term_path("鍋"), `{"kind":"pot"}`).status() == 400
   })
 }
@@ -46,20 +45,22 @@ test "only editors use the dictionary" {
 
 test "a spelling belongs to one term, in either script, until that term lets it go" {
   with_server(() => {
-    expect put_dish("唐揚げ", ["からあげ", "カラアゲ"]).status() == 201
-    for refused in [put_dish("カラアゲ"), put_dish("竜田揚げ", ["ｶﾗｱｹﾞ"])] {
+    expect put_term("唐揚げ", spellings: ["からあげ", "カラアゲ"]).status() == 201
+    for refused in [put_term("カラアゲ"), put_term("竜田揚げ", spellings: ["ｶﾗｱｹﾞ"])] {
       expect refused.status() == 409 and refused.text_at("term") == "唐揚げ"
     }
 
-    expect put_dish("唐揚げ").status() == 200
-    expect put_dish("カラアゲ").status() == 201
+    expect put_term("唐揚げ").status() == 200
+    expect put_term("カラアゲ").status() == 201
   })
 }
 
 test "when two editors want a spelling at once, one gets it" {
   with_server(() => {
-    statuses =
-      simulate(only: [], () => tasks.map_index(2, i => put_dish("鍋{i}", ["なべ"]).status()))
+    statuses = simulate(
+      only: [],
+      () => tasks.map_index(2, i => put_term("鍋{i}", spellings: ["なべ"]).status()),
+    )
     expect statuses.has(201) and statuses.has(409)
   })
 }
@@ -67,14 +68,15 @@ test "when two editors want a spelling at once, one gets it" {
 test "the longest spellings fit in the index" {
   with_server(() => {
     // Folding makes this character 18 times as long.
-    expect put_dish("ﷺ".repeat(64), List.filled_by(100, i => "{i}" + "ﷺ".repeat(62))).status()
+    expect put_term("ﷺ".repeat(64), spellings: List.filled_by(100, i => "{i}" + "ﷺ".repeat(62)))
+        .status()
       == 201
   })
 }
 
 test "editors read, page through and remove terms" {
   with_server(() => {
-    for name in ["1/2カレー", "おでん", "鍋"] { expect put_dish(name).status() == 201 }
+    for name in ["1/2カレー", "おでん", "鍋"] { expect put_term(name).status() == 201 }
     expect editor().get(term_path("1/2カレー")).text_at("name") == "1/2カレー"
 
     first = editor().get("/terms?limit=2")
@@ -85,14 +87,14 @@ test "editors read, page through and remove terms" {
     expect editor().delete(term_path("おでん")).status() == 204
     expect editor().delete(term_path("おでん")).status() == 404
     expect editor().get(term_path("おでん")).status() == 404
-    expect put_dish("オデン").status() == 201
+    expect put_term("オデン").status() == 201
   })
 }
 
 test "an editor sees how a phrase is split" {
   with_server(() => {
-    _ = put_dish("パン")
-    _ = put_dish("唐揚げ", ["からあげ"])
+    _ = put_term("パン")
+    _ = put_term("唐揚げ", spellings: ["からあげ"])
     _ = editor().put(term_path("フライパン"), `{"kind":"ignored"}`)
     expect editor().get("/split?phrase={"ﾌﾗｲﾊﾟﾝでカラアゲ".percent_encode()}").body
       == `{"folded":"ふらいぱんでからあげ","terms":[{"name":"フライパン","kind":"ignored"},{"name":"唐揚げ","kind":"dish"}]}`
@@ -105,7 +107,9 @@ test "an editor sees how a phrase is split" {
 test "a large dictionary doesn't keep an editor from seeing how a phrase is split" {
   with_server(() => {
     for name in ["a", "b", "鍋"] {
-      expect put_dish(name, List.filled_by(100, i => "{name}{i}" + "ﷺ".repeat(61))).status() == 201
+      expect put_term(name, spellings: List.filled_by(100, i => "{name}{i}" + "ﷺ".repeat(61)))
+          .status()
+        == 201
     }
 
     expect editor().get("/split?phrase={"鍋".percent_encode()}").body
@@ -149,7 +153,7 @@ test "a new service has empty lists" {
 
 test "terms are listed as rising, seasonal or fading" {
   with_server(() => {
-    for name in ["麻辣湯", "ちらし寿司", "チョコ", "カレー"] { _ = put_dish(name) }
+    for name in ["麻辣湯", "ちらし寿司", "チョコ", "カレー"] { _ = put_term(name) }
     for days_ago in [0, 365] {
       send_traffic(days_ago)
       send(searches("ちらし寿司", "a", 30, days_ago) + searches("チョコ", "b", 6, days_ago))
@@ -181,7 +185,7 @@ test "has_last_year is false while a week of last year's season has no searches"
   )
 
   with_server(() => {
-    for name in ["カレー", "七草粥"] { _ = put_dish(name) }
+    for name in ["カレー", "七草粥"] { _ = put_term(name) }
     var logs = List<Search>()
     for days_ago in 0..=365 + lead {
       if 395 - gap < days_ago <= 395 { continue }
@@ -205,7 +209,7 @@ test "has_last_year is false while a week of last year's season has no searches"
 
 test "spellings share one count, in which a session counts once a day" {
   with_server(() => {
-    _ = put_dish("唐揚げ", ["からあげ"])
+    _ = put_term("唐揚げ", spellings: ["からあげ"])
     send_traffic()
     for phrase in ["唐揚げ", "カラアゲ", "鶏のからあげ ｶﾗｱｹﾞ", "唐揚げ"] {
       send(searches(phrase, "a", 20))
@@ -223,10 +227,10 @@ test "an edit to the dictionary reaches earlier searches" {
     send(searches("トマト鍋", "a", 30) + searches("とまとなべ", "a", 40))
     expect rising() == ["鍋 30"]
 
-    _ = put_dish("トマト鍋")
+    _ = put_term("トマト鍋")
     expect rising() == ["トマト鍋 30"]
 
-    _ = put_dish("トマト鍋", ["トマトなべ"])
+    _ = put_term("トマト鍋", spellings: ["トマトなべ"])
     expect rising() == ["トマト鍋 40"]
 
     _ = editor().delete(term_path("トマト鍋"))
@@ -241,7 +245,7 @@ test "a term that's new to the dictionary, but not to visitors, isn't a surprise
     send(searches("桜餅", "b", 30) + searches("桜餅", "b", 30, days_ago: 365))
     expect rising().is_empty()
 
-    for name in ["カレー", "桜餅"] { _ = put_dish(name) }
+    for name in ["カレー", "桜餅"] { _ = put_term(name) }
     expect rising().is_empty() and listed(trends(), "seasonal") == ["桜餅 30"]
   })
 }
@@ -256,7 +260,7 @@ test "a withdrawn term leaves the lists at once" {
       _ = editor().put(term_path("鍋"), `{"kind":"ignored"}`)
     }
 
-    expect not anonymous().get("/trends").contains("鍋")
+    expect not trends_now().contains("鍋")
   })
 }
 
@@ -277,7 +281,7 @@ test "a new minimum applies from the first request after a restart" {
 
     kill()
     start(["MIN_SESSIONS=31"])
-    expect not anonymous().get("/trends").contains("鍋") and rising().is_empty()
+    expect not trends_now().contains("鍋") and rising().is_empty()
 
     kill()
     start(["MIN_SESSIONS=30"])
@@ -356,7 +360,7 @@ test "the lists catch up after a disk fault" {
     send(searches("鍋", "a", 20))
     set_disk_fault(:full)
     wait(5s)
-    expect anonymous().get("/trends").status() == 200
+    expect trends_now().status() == 200
 
     set_disk_fault(:ok)
     expect becomes_true(2m, () => rising() == ["鍋 20"])
@@ -386,7 +390,7 @@ test "reusing a day's counts gives the same lists as counting afresh" (steps: [S
     for index, step in steps {
       match step {
         :search(phrase, day) => send(searches(phrases[phrase], "s{index}", 15, [0, 6, 7, 365][day]))
-        :define(phrase) => _ = put_dish(phrases[phrase])
+        :define(phrase) => _ = put_term(phrases[phrase])
         :undefine(phrase) => _ = editor().delete(term_path(phrases[phrase]))
         :pass_days(count) => move_clock(24h * count)
       }

@@ -1,7 +1,7 @@
 // Searches are private, and the log isn't a place for them. histories.tests checks the public
 // reply.
 import server/scenarios { checkpoint, wait }
-import ./scenes { dismiss, editor, post, searches, send, site, undismiss, with_hot_pot }
+import ./scenes { dismiss, post, searches, send, site, suggested, undismiss, with_hot_pot }
 
 with scenarios
 
@@ -24,8 +24,7 @@ test "a word stays out of the log as it's suggested and dismissed" {
   with_hot_pot(() => {
     since = checkpoint()
     send(searches("secret-word", "a", 20))
-    wait(2s)
-    expect editor().get("/suggestions").contains("secret-word")
+    expect suggested().contains("secret-word")
     expect dismiss("secret-word").status() == 204 and dismiss("secret-word x").status() == 400
     for status in [204, 404] { expect undismiss("secret-word").status() == status }
     wait(1m)

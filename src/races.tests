@@ -1,9 +1,9 @@
 // Requests at the same time. Each scene is as small as it can be, so that many orders are tried.
 import tasks
-import server/scenarios { anonymous, becomes_true, move_clock, set_disk_fault, wait }
+import server/scenarios { becomes_true, move_clock, set_disk_fault, wait }
 import ./scenes {
-  dismiss, editor, jumps_logged, listed, put_dish, rising, searches, send, term_path, trends,
-  with_server,
+  dismiss, editor, jumps_logged, listed, put_term, rising, searches, send, suggested, suggested_now,
+  term_path, trends, trends_now, with_server,
 }
 
 with scenarios
@@ -11,7 +11,7 @@ with scenarios
 // The earlier weeks have just enough sessions for five in this one to be a rise.
 fn with_quiet_site(scene: fn()) {
   with_server(() => {
-    _ = put_dish("鍋")
+    _ = put_term("鍋")
     send(searches("簡単", "other", 9, days_ago: 14))
     scene()
   })
@@ -30,7 +30,10 @@ test "two posts at once count a session that's in both just once" {
 test "a post is counted under a spelling that's added at the same time" {
   with_quiet_site(() => {
     simulate(only: [], () => {
-      _ = tasks.all(() => send(searches("ナベ", "a", 5)), () => put_dish("鍋", ["なべ"]).status())
+      _ = tasks.all(
+        () => send(searches("ナベ", "a", 5)),
+        () => put_term("鍋", spellings: ["なべ"]).status(),
+      )
     })
 
     expect rising() == ["鍋 5"]
@@ -56,7 +59,7 @@ test "posts and edits at the same time are all counted, once" {
       _ = tasks.map_index(3, i => match (first + i * step) % 3 {
         0 => send(searches("鍋", "a", 5))
         1 => send(searches("ナベ", "a", 7))
-        else => _ = put_dish("鍋", ["なべ"])
+        else => _ = put_term("鍋", spellings: ["なべ"])
       })
     })
 
@@ -81,11 +84,11 @@ test "a change during a recount isn't missed, and the public only sees whole lis
       },
       () => {
         if not edits_first { wait(delay) }
-        put_dish("鍋", ["なべ"])
+        put_term("鍋", spellings: ["なべ"])
       },
       () => List.filled_by(20, _ => {
         wait(200ms)
-        listed(anonymous().get("/trends"), "rising")
+        listed(trends_now(), "rising")
       }),
     )
 
@@ -107,16 +110,16 @@ test "a recount that's under way doesn't bring back a word that an editor has de
       () => send(searches("おでん 湯豆腐", "b", 1)),
       () => {
         wait(delay)
-        expect (if dismisses { dismiss("オデン") } else { put_dish("オデン") }).status() < 300
+        expect (if dismisses { dismiss("オデン") } else { put_term("オデン") }).status() < 300
         for _ in 0..20 {
-          expect not editor().get("/suggestions").contains("おでん")
+          expect not suggested_now().contains("おでん")
           wait(200ms)
         }
       },
     )
 
     expect becomes_true(30s, () => {
-      editor().get("/suggestions").json_at("rising")
+      suggested_now().json_at("rising")
         == `[{"word":"湯豆腐","sessions":6,"expected":0,"counts_for":[]}]`
     })
   })
@@ -127,13 +130,12 @@ test "a post, an edit and a dismissal at the same time all reach the suggestions
     simulate(only: [], () => {
       _ = tasks.all(
         () => send(searches("おでん 湯豆腐", "a", 5)),
-        () => put_dish("豆腐").status(),
+        () => put_term("豆腐").status(),
         () => dismiss("おでん").status(),
       )
     })
 
-    wait(2s)
-    expect editor().get("/suggestions").json_at("rising")
+    expect suggested().json_at("rising")
       == `[{"word":"湯豆腐","sessions":5,"expected":0,"counts_for":["豆腐"]}]`
   })
 }
@@ -142,7 +144,7 @@ test "a post, an edit and a dismissal at the same time all reach the suggestions
 test "a recount that's under way doesn't bring a withdrawn term back into `with`" {
   (removes, delay) = (each(true, false), 200ms * each(0..10))
   with_quiet_site(() => {
-    for name in ["豆腐", "白菜"] { _ = put_dish(name) }
+    for name in ["豆腐", "白菜"] { _ = put_term(name) }
     send(searches("鍋 豆腐 白菜", "a", 5))
     expect trends().contains("豆腐")
 
@@ -160,7 +162,7 @@ test "a recount that's under way doesn't bring a withdrawn term back into `with`
 
         expect reply.status() < 300
         for _ in 0..20 {
-          expect not anonymous().get("/trends").contains("豆腐")
+          expect not trends_now().contains("豆腐")
           wait(200ms)
         }
       },

@@ -4,8 +4,8 @@ import random { Rng }
 import sim
 import server/scenarios { kill, move_clock, start, wait }
 import ./scenes {
-  jumps_logged, listed, pick, rising, run_after, searches, send, send_traffic, trends, with_hot_pot,
-  with_rising_hot_pot,
+  jumps_logged, listed, pick, rising, run_after, searches, send, send_traffic, shown_terms, trends,
+  with_hot_pot, with_rising_hot_pot,
 }
 
 with scenarios
@@ -17,10 +17,7 @@ fn restart_after(day_count: Int) {
   wait(2m)
 }
 
-fn lists_are_empty() -> Bool {
-  lists = trends()
-  ["rising", "seasonal", "fading"].all(list => listed(lists, list).is_empty())
-}
+fn lists_are_empty() -> Bool { shown_terms(trends()).is_empty() }
 
 test "a clock that's far ahead for two minutes erases nothing, and each jump is logged" {
   with_rising_hot_pot(() => {

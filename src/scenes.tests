@@ -5,6 +5,7 @@ import server/scenarios {
   Checkpoint, Reply, TestClient, anonymous, as_user, kill, move_clock, set_disk_fault, start, wait,
 }
 import ./main
+import ./model { Term }
 import ./search { Search, SessionId }
 
 const editor_token = "editor-token-for-tests"
@@ -23,9 +24,15 @@ pub fn site() -> TestClient { bearer("web", site_token) }
 
 pub fn term_path(name: Str) -> Text { "/terms/{name.percent_encode()}" }
 
-pub fn put_dish(name: Str, spellings: List<Text> = []) -> Reply {
-  editor()
-    .put(term_path(name), json.object().put("kind", "dish").put("spellings", spellings).finish())
+pub fn put_term(name: Str, kind: Str = "dish", spellings: List<Text> = []) -> Reply {
+  body = json.object().put("kind", kind).put("spellings", spellings).finish()
+  editor().put(term_path(name), body)
+}
+
+pub fn add_terms(terms: [Term]) {
+  for term in terms {
+    expect put_term(term.name, term.kind, term.spellings).status() == 201
+  }
 }
 
 pub fn dismiss(word: Str) -> Reply { editor().put("/dismissed/{word.percent_encode()}", "") }
@@ -51,22 +58,62 @@ pub fn send_traffic(days_ago: Int = 0) {
   send(searches("簡単", "other", 200, days_ago) + searches("簡単", "other", 200, days_ago + 14))
 }
 
-// Gives the publisher time to catch up.
+pub fn trends_now() -> Reply { anonymous().get("/trends") }
+pub fn suggested_now() -> Reply { editor().get("/suggestions") }
+
+// These two give the recounts time to catch up.
 pub fn trends() -> Reply {
   wait(2s)
-  anonymous().get("/trends")
+  trends_now()
 }
 
-pub fn listed(reply: Reply, list: Str) -> List<Text> {
+pub fn suggested() -> Reply {
+  wait(2s)
+  suggested_now()
+}
+
+// Each item of one list, as its name and its sessions.
+pub fn listed(reply: Reply, list: Str, name_field: Str = "term") -> List<Text> {
   List.filled_by(Size(reply.int_at("{list}.size")), i => {
-    "{reply.text_at("{list}.{i}.term")} {reply.int_at("{list}.{i}.sessions")}"
+    "{reply.text_at("{list}.{i}.{name_field}")} {reply.int_at("{list}.{i}.sessions")}"
+  })
+}
+
+pub fn rising() -> List<Text> { listed(trends(), "rising") }
+
+// Each item of the three public lists, as its list, its term, its sessions and its `with`.
+pub fn shown_terms(reply: Reply) -> List<Text> {
+  ["rising", "seasonal", "fading"].flat_map(list => {
+    items = listed(reply, list)
+    List.filled_by(
+      items.size,
+      i => "{list} {items[i]} ({listed(reply, "{list}.{i}.with").join(", ")})",
+    )
+  })
+}
+
+// Each item of the three lists of suggestions, as its list, its word and its sessions.
+pub fn shown_words(reply: Reply) -> List<Text> {
+  ["rising", "seasonal", "common"].flat_map(list => {
+    listed(reply, list, "word").map(item => "{list} {item}")
+  })
+}
+
+// Starts a server that knows the dish カレー and these terms. 200 regular sessions search for
+// カレー today, and did 14 days ago.
+pub fn with_regulars(terms: [Term], scene: fn()) {
+  with_server(() => {
+    add_terms([Term { name: "カレー", kind: "dish" }])
+    add_terms(terms)
+    for days_ago in [0, 14] { send(searches("カレー", "regular", 200, days_ago)) }
+    scene()
   })
 }
 
 // Starts a server that knows the dish 鍋, and has had some traffic.
 pub fn with_hot_pot(scene: fn()) {
   with_server(() => {
-    _ = put_dish("鍋")
+    _ = put_term("鍋")
     send_traffic()
     scene()
   })
@@ -79,8 +126,6 @@ pub fn with_rising_hot_pot(scene: fn()) {
     scene()
   })
 }
-
-pub fn rising() -> List<Text> { listed(trends(), "rising") }
 
 // Restarts with this minimum, and returns the replies to a GET from then until the recounts have
 // ended. A slow disk holds those back, as a long history would.

@@ -1,43 +1,19 @@
 import random
 import sim
-import server/scenarios {
-  Reply, anonymous, becomes_true, kill, move_clock, set_disk_fault, start, wait,
-}
+import server/scenarios { anonymous, becomes_true, kill, move_clock, set_disk_fault, start }
+import ./model { Term }
 import ./scenes {
-  dismiss, editor, listed, once_ready, pick, put_dish, replies_after_restart, rising, searches,
-  send, site, term_path, trends, undismiss, with_server,
+  dismiss, editor, once_ready, pick, put_term, replies_after_restart, rising, searches, send,
+  shown_words, site, suggested, suggested_now, term_path, trends, undismiss, with_regulars,
+  with_server,
 }
 
 with scenarios
 
-fn put_term(name: Str, kind: Str) {
-  expect editor().put(term_path(name), json.object().put("kind", kind).finish()).status() == 201
-}
-
-fn with_usual_start(scene: fn()) {
-  with_server(() => {
-    put_term("カレー", "dish")
-    for name in ["チョコ", "ナシ"] { put_term(name, "ingredient") }
-    for days_ago in [0, 14] { send(searches("カレー", "regular", 200, days_ago)) }
-    scene()
-  })
-}
-
-fn next_reply() -> Reply { editor().get("/suggestions") }
-
-fn after_recount() -> Reply {
-  wait(2s)
-  next_reply()
-}
-
-// Each item of the three lists, as its list, its word and its sessions.
-fn shown(reply: Reply) -> List<Text> {
-  ["rising", "seasonal", "common"].flat_map(list => {
-    List.filled_by(Size(reply.int_at("{list}.size")), i => {
-      "{list} {reply.text_at("{list}.{i}.word")} {reply.int_at("{list}.{i}.sessions")}"
-    })
-  })
-}
+const dictionary: List<Term> = [
+  Term { name: "チョコ", kind: "ingredient" },
+  Term { name: "ナシ", kind: "ingredient" },
+]
 
 const three_words = `{"from":"2027-02-23","through":"2027-03-01","has_last_year":false,"rising":[`
   + `{"word":"くるんじ","sessions":30,"expected":0,"counts_for":[]},`
@@ -45,10 +21,10 @@ const three_words = `{"from":"2027-02-23","through":"2027-03-01","has_last_year"
   + `{"word":"卵なし","sessions":15,"expected":0,"counts_for":["ナシ"]}],"seasonal":[],"common":[]}`
 
 fn with_three_words(scene: fn()) {
-  with_usual_start(() => {
+  with_regulars(dictionary, () => {
     for phrase in ["クルンジ", "くるんじ", "ｸﾙﾝｼﾞ"] { send(searches(phrase, "a", 30)) }
     send(searches("ドバイチョコ", "b", 20) + searches("卵なし\u{3000}カレー", "c", 15))
-    expect after_recount().body == three_words
+    expect suggested().body == three_words
     scene()
   })
 }
@@ -62,14 +38,14 @@ test "editors, and nobody else, see the words that the dictionary is missing" {
 
 test "a word that becomes a spelling goes at once, and comes back when it's removed" {
   with_three_words(() => {
-    put_term("ドバイチョコ", "dish")
-    put_term("卵なし", "ignored")
-    expect shown(next_reply()) == ["rising くるんじ 30"]
+    expect put_term("ドバイチョコ").status() == 201
+    expect put_term("卵なし", "ignored").status() == 201
+    expect shown_words(suggested_now()) == ["rising くるんじ 30"]
     expect rising() == ["ドバイチョコ 20"]
 
     _ = editor().delete(term_path("ドバイチョコ"))
-    expect shown(after_recount()) == ["rising くるんじ 30", "rising どばいちょこ 20"]
-    expect next_reply().json_at("rising.1.counts_for") == `["チョコ"]`
+    expect shown_words(suggested()) == ["rising くるんじ 30", "rising どばいちょこ 20"]
+    expect suggested_now().json_at("rising.1.counts_for") == `["チョコ"]`
   })
 }
 
@@ -77,39 +53,39 @@ test "a dismissed word goes at once, and stays away until that's undone" {
   with_three_words(() => {
     public = trends().body
     for _ in 0..2 { expect dismiss("ドバイチョコ").status() == 204 }
-    expect shown(next_reply()) == ["rising くるんじ 30", "rising 卵なし 15"]
+    expect shown_words(suggested_now()) == ["rising くるんじ 30", "rising 卵なし 15"]
 
     kill()
     start([])
-    expect shown(after_recount()) == ["rising くるんじ 30", "rising 卵なし 15"]
+    expect shown_words(suggested()) == ["rising くるんじ 30", "rising 卵なし 15"]
     expect editor().get("/dismissed").body == `{"words":["どばいちょこ"],"next":null}`
     expect trends().body == public
 
     expect undismiss("ﾄﾞﾊﾞｲﾁｮｺ").status() == 204
-    expect after_recount().body == three_words and trends().body == public
+    expect suggested().body == three_words and trends().body == public
   })
 }
 
 test "a word needs the minimum of different sessions, from the first reply after it's raised" {
-  with_usual_start(() => {
+  with_regulars(dictionary, () => {
     for days_ago in 0..7 { send(searches("秘密", "a", 4, days_ago)) }
-    expect shown(after_recount()).is_empty()
+    expect shown_words(suggested()).is_empty()
 
     send(searches("秘密", "b", 1))
-    expect shown(after_recount()) == ["rising 秘密 29"]
+    expect shown_words(suggested()) == ["rising 秘密 29"]
 
     for reply in once_ready(replies_after_restart(6, "/suggestions")) {
-      expect shown(reply).is_empty()
+      expect shown_words(reply).is_empty()
     }
   })
 }
 
 test "after the minimum is raised, a reply has the words that reach it, or is a 503" {
-  with_usual_start(() => {
+  with_regulars(dictionary, () => {
     send(searches("クルンジ", "a", 301))
-    expect shown(after_recount()) == ["rising くるんじ 301"]
+    expect shown_words(suggested()) == ["rising くるんじ 301"]
     for reply in once_ready(replies_after_restart(6, "/suggestions")) {
-      expect shown(reply) == ["rising くるんじ 301"]
+      expect shown_words(reply) == ["rising くるんじ 301"]
     }
   })
 }
@@ -120,21 +96,21 @@ test "a restart serves the previous suggestions, with their own dates, until the
     move_clock(24h * 7)
     set_disk_fault(:slow(300ms))  // This holds back the new suggestions, as a long recount would.
     start([])
-    expect next_reply().body == three_words
-    expect becomes_true(1m, () => next_reply().text_at("through") == "2027-03-08")
-    expect shown(next_reply()).is_empty()
+    expect suggested_now().body == three_words
+    expect becomes_true(1m, () => suggested_now().text_at("through") == "2027-03-08")
+    expect shown_words(suggested_now()).is_empty()
   })
 }
 
 test "a word isn't suggested if it's inside a match, a spelling or too long" {
-  with_usual_start(() => {
-    put_term("pot au feu", "dish")
-    put_term("フライパン", "ignored")
+  with_regulars(dictionary, () => {
+    expect put_term("pot au feu").status() == 201
+    expect put_term("フライパン", "ignored").status() == 201
     send(searches("Pot au feu 簡単", "a", 30) + searches("フライパン", "b", 9))
     send(searches("チョコカレーフライパンチョコ", "c", 8) + searches("feu", "d", 6))
     send(searches("x".repeat(64), "e", 7) + searches("x".repeat(65), "f", 7))
-    reply = after_recount()
-    expect shown(reply) == [
+    reply = suggested()
+    expect shown_words(reply) == [
       "rising 簡単 30",
       "common ちょこかれーふらいぱんちょこ 8",
       "common {"x".repeat(64)} 7",
@@ -146,14 +122,14 @@ test "a word isn't suggested if it's inside a match, a spelling or too long" {
 }
 
 test "words are rising, seasonal or common" {
-  with_usual_start(() => {
+  with_regulars(dictionary, () => {
     for days_ago in [365, 379] { send(searches("カレー", "earlier", 200, days_ago)) }
     send(searches("七草がゆ", "a", 30) + searches("七草がゆ", "b", 30, days_ago: 365))
     send(searches("クルンジ", "c", 20))
     for days_ago in [0, 14] { send(searches("簡単", "regular", 100, days_ago)) }
     send(searches("おせち", "regular", 10) + searches("おせち", "regular", 100, days_ago: 14))
-    reply = after_recount()
-    expect shown(reply)
+    reply = suggested()
+    expect shown_words(reply)
       == ["rising くるんじ 20", "seasonal 七草がゆ 30", "common 簡単 100", "common おせち 10"]
     expect reply.int_at("seasonal.0.expected") == 0 and reply.json_at("has_last_year") == "false"
   })
@@ -162,43 +138,43 @@ test "words are rising, seasonal or common" {
 test "a dictionary can be started from the common words" {
   with_server(() => {
     send(searches("から揚げ 簡単", "a", 8) + searches("簡単", "b", 4) + searches("鍋", "c", 8))
-    expect shown(after_recount()) == ["common 簡単 12", "common から揚げ 8", "common 鍋 8"]
+    expect shown_words(suggested()) == ["common 簡単 12", "common から揚げ 8", "common 鍋 8"]
   })
 }
 
 test "a list shows its first 100 words, and the next moves up when one is dismissed" {
-  with_usual_start(() => {
+  with_regulars(dictionary, () => {
     words = List.filled_by(101, i => "w{i.zero_pad(3)}")
     for pair in words.chunks(2) { send(searches(pair.join(" "), "regular", 10)) }
-    expect shown(after_recount()) == words[..100].map(word => "rising {word} 10")
+    expect shown_words(suggested()) == words[..100].map(word => "rising {word} 10")
 
     _ = dismiss("w000")
-    expect shown(after_recount()) == words[1..].map(word => "rising {word} 10")
+    expect shown_words(suggested()) == words[1..].map(word => "rising {word} 10")
   })
 }
 
 test "the suggestions catch up after a disk fault" {
-  with_usual_start(() => {
-    expect shown(after_recount()).is_empty()
+  with_regulars(dictionary, () => {
+    expect shown_words(suggested()).is_empty()
     send(searches("クルンジ", "a", 20))
     set_disk_fault(:full)
-    expect after_recount().status() == 200
+    expect suggested().status() == 200
 
     set_disk_fault(:ok)
-    expect becomes_true(2m, () => shown(next_reply()) == ["rising くるんじ 20"])
+    expect becomes_true(2m, () => shown_words(suggested_now()) == ["rising くるんじ 20"])
   })
 }
 
 test "half of an emoji and the dots of a path aren't suggested, and what is can be dismissed" {
-  with_usual_start(() => {
+  with_regulars(dictionary, () => {
     sent =
       List.filled_by(20, i => `{"session":"a` + "{i}" + `","phrase":"ケーキ \ud83c . .. ． ..."}`)
     expect site().post("/searches", `{"searches":[` + sent.join(",") + "]}").int_at("accepted")
       == 20
-    expect shown(after_recount()) == ["rising ... 20", "rising けーき 20"]
+    expect shown_words(suggested()) == ["rising ... 20", "rising けーき 20"]
 
-    expect dismiss("...").status() == 204 and shown(next_reply()) == ["rising けーき 20"]
-    expect dismiss("けーき").status() == 204 and shown(next_reply()).is_empty()
+    expect dismiss("...").status() == 204 and shown_words(suggested_now()) == ["rising けーき 20"]
+    expect dismiss("けーき").status() == 204 and shown_words(suggested_now()).is_empty()
   })
 }
 
@@ -207,7 +183,7 @@ test "another word with those in it is suggested, just if it can be dismissed" {
     kept: List<Text> = ["..a", "1.5", "a./b", "a/...", "\u{fffd}\u{fffd}", "\u{fffd}/a"]
     refused: List<Text> = ["./a", "a/..", "..\\", "a;.;b"]
     for word in kept + refused { send(searches(word, "a", 5)) }
-    expect shown(after_recount()) == kept.sorted().map(word => "common {word} 5")
+    expect shown_words(suggested()) == kept.sorted().map(word => "common {word} 5")
 
     for word in kept { expect dismiss(word).status() == 204 }
     for word in refused { expect dismiss(word).status() == 400 }
@@ -263,13 +239,14 @@ test "every suggested word can be dismissed as it's shown" (seed: sim.Seed) {
 
   with_server(() => {
     for word in typed { send(searches("簡単 {word}", "a", 5)) }
-    reply = after_recount()
+    reply = suggested()
     expect reply.contains("簡単")
     for i in 0..reply.int_at("common.size") {
       word = reply.text_at("common.{i}.word")
-      expect dismiss(word).status() == 204 and not shown(next_reply()).has("common {word} 5")
+      expect dismiss(word).status() == 204
+        and not shown_words(suggested_now()).has("common {word} 5")
     }
 
-    expect shown(after_recount()).is_empty()
+    expect shown_words(suggested()).is_empty()
   })
 }

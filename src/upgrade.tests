@@ -2,7 +2,9 @@
 import time { Date }
 import server/scenarios { anonymous, becomes_true, kill, move_clock, set_disk_fault, start, wait }
 import ./main
-import ./scenes { editor, jumps_logged, listed, rising, run_after, tokens }
+import ./scenes {
+  editor, jumps_logged, listed, rising, run_after, suggested_now, tokens, trends_now,
+}
 
 with scenarios
 
@@ -44,7 +46,7 @@ test "opening the first release's data is a jump, the first time" {
 test "the first release's has_last_year isn't passed on, since it promised less" {
   with_data(first_release, () => {
     start_slowly([])
-    saved = anonymous().get("/trends")
+    saved = trends_now()
     expect saved.text_at("through") == "2027-01-07" and listed(saved, "rising") == ["鍋 5"]
     expect saved.json_at("has_last_year") == "false"
     expect saved.json_at("rising.0.with") == "[]"  // That release saved none.
@@ -54,13 +56,13 @@ test "the first release's has_last_year isn't passed on, since it promised less"
 test "searches from before an upgrade are suggested, after a 503 until they've been counted" {
   with_data(first_release, () => {
     start_slowly([])
-    early = editor().get("/suggestions")
+    early = suggested_now()
     expect early.status() == 503 and early.text_at("error") == "not_ready"
 
     set_disk_fault(:ok)
     _ = editor().delete("/terms/{"鍋".percent_encode()}")
     wait(30s)
-    expect editor().get("/suggestions").json_at("rising")
+    expect suggested_now().json_at("rising")
       == `[{"word":"鍋","sessions":5,"expected":0,"counts_for":[]}]`
   })
 }
@@ -78,7 +80,7 @@ test "opening the first release's data with a wrong clock erases nothing" {
 test "a pair that an earlier release saved isn't shown, since it may be below the minimum" {
   with_data(rare_pair, () => {
     start_slowly([])
-    expect anonymous().get("/trends").json_at("rising")
+    expect trends_now().json_at("rising")
       == `[{"term":"鯖缶","kind":"dish","sessions":31,"expected":0,"with":[]}]`
   })
 }
@@ -90,14 +92,14 @@ test "raising the minimum during an upgrade hides no term or word that reaches i
 
     set_disk_fault(:ok)
     wait(30s)
-    expect rising() == ["鯖缶 31"] and editor().get("/suggestions").contains("水煮")
+    expect rising() == ["鯖缶 31"] and suggested_now().contains("水煮")
   })
 }
 
 test "an earlier release's suggestions are served at once, but for a word that can't be dismissed" {
   with_data(rare_pair, () => {
     start_slowly([])
-    expect editor().get("/suggestions").json_at("rising")
+    expect suggested_now().json_at("rising")
       == `[{"word":"水煮","sessions":30,"expected":0,"counts_for":[]}]`
   })
 }
