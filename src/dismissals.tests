@@ -38,7 +38,7 @@ test "what isn't one word of 1 to 64 characters, once it's folded, gets 400" {
   })
 }
 
-test "any word that a visitor can type can be dismissed" {
+test "a word is dismissed in its folded form, even with characters that mean something in a path" {
   with_server(() => {
     for (typed, folded) in [
       ("ｶﾞ".repeat(64), "が".repeat(64)),

@@ -3,6 +3,7 @@ import tasks
 import server/scenarios {
   anonymous, becomes_true, kill, move_clock, power_loss, set_disk_fault, start, wait,
 }
+import ./reading { page_size }
 import ./scenes {
   bearer, editor, listed, post, put_term, rising, run_after, searches, send, send_traffic, site,
   term_path, trends, trends_now, with_hot_pot, with_server,
@@ -300,7 +301,7 @@ test "the lists move on at midnight in Japan, with no new searches" {
   })
 }
 
-test "a session whose searches span two pages counts once" {
+test "a session whose searches span several pages counts once" {
   with_hot_pot(() => {
     send(searches("鍋", "a", 900))
     send(List.filled_by(500, i => Search { session: "b", phrase: "鍋 {i}", at: none }))
@@ -308,8 +309,9 @@ test "a session whose searches span two pages counts once" {
   })
 }
 
+// A full page leaves its last session for the next, so the second is full at `2 * page_size - 1`.
 test "no search is missed at the end of a page" {
-  count = each(999, 1000, 1001, 2000)
+  count = Size(page_size * each(1, 2, 5, 10) + each(-2..=1))
   with_hot_pot(() => {
     for batch in searches("鍋", "a", count, days_ago: 1).chunks(1000) { send(batch) }
     expect rising() == ["鍋 {count}"]

@@ -13,7 +13,7 @@ const max_phrases = 100
 
 // A background task is stopped if it runs for 5 s without a pause. With the worst dictionary,
 // splitting one of the longest phrases takes several milliseconds.
-const page_size = 200
+pub const page_size = 200
 
 // `scripts` has those of the searches' sessions that are scripts on their day.
 pub data Page { searches: List<SearchKey>, scripts: List<Text> }
