@@ -5,38 +5,23 @@ It takes about twelve minutes and 2 GB of disk, so the gate doesn't run it. Afte
 
     PROGRAM=tmp/main PORT=8099 slow/flooded_load.py
 """
-import contextlib, itertools, pathlib, random, shutil, tempfile, time
-from concurrent.futures import ProcessPoolExecutor, ThreadPoolExecutor
+import contextlib, itertools, pathlib, random, shutil, sys, tempfile
 
-from full_load import TERMS, post_day  # This comes first, since it puts test/ on the path.
-from busy_site import post, put_term, server, step
-from floods import TERMS as SHORT_TERMS
-from floods import new_words, repeated_term, repeated_words, rising_terms, searches, shared_words
-from floods import suggested_words, wait_until
+sys.path.insert(0, str(pathlib.Path(__file__).parent.parent / "test"))  # for test/support
+from support.flooding import SHORT_TERMS, new_words, repeated_term, repeated_words, shared_words
+from support.full_site import load_site
+from support.service import check_peak_memory, follows_posts, post, searches, server, step, suggested_words, suggestions
 
 fans = itertools.count(1500)
 rng = random.Random(1)
 
 
-def follows_posts(name, public_limit, limit=60):
-    sessions = next(fans)
-    post(searches("麻辣湯 冰粉", "fan", sessions))
-    started = time.monotonic()
-    wait_until(lambda: rising_terms().get("麻辣湯") == sessions, f"listing after {name}", public_limit)
-    public = time.monotonic() - started
-    wait_until(lambda: suggested_words().get("冰粉") == sessions, f"suggesting after {name}", limit - public)
-    print(f"{name}: lists in {public:.1f} s, suggestions in {time.monotonic() - started:.1f} s", flush=True)
-
-
 @contextlib.contextmanager
 def started(data):
     with server(DATA=data, STET_MEMORY="512M") as process:
-        follows_posts("a restart", public_limit=90, limit=120)  # It waits for the first recounts.
+        follows_posts("a restart", next(fans), lists_limit=90, limit=120)  # It waits for the first recounts.
         yield
-        status = pathlib.Path(f"/proc/{process.pid}/status").read_text()
-        peak = int(status.split("VmHWM:")[1].split()[0]) // 1024
-        print(f"peak memory: {peak} MB")
-        assert peak <= 512
+        check_peak_memory(process, 512)
 
 
 @contextlib.contextmanager
@@ -53,8 +38,8 @@ def reported_floods(loaded):
                                 ("one session repeats new words", repeated_words(lambda _: "script")),
                                 ("five sessions share new words", shared_words())]:
                 post(flood)
-                follows_posts(name, public_limit=20)
-                assert not set(new_words(0, 40_000 * 13)) & set(suggested_words())
+                follows_posts(name, next(fans), lists_limit=20)
+                assert not set(new_words(0, 40_000 * 13)) & set(suggested_words(suggestions()))
         with started(data):
             pass
 
@@ -71,16 +56,13 @@ def changing_sessions(loaded):
     ]:
         with copy_of(loaded) as data, started(data):
             post(flood)
-            follows_posts(name, public_limit=45, limit=90)
+            follows_posts(name, next(fans), lists_limit=45, limit=90)
 
 
 def main():
     with tempfile.TemporaryDirectory() as loaded:
         with server(DATA=loaded), step("loading"):
-            with ThreadPoolExecutor(8) as pool:
-                list(pool.map(put_term, [*TERMS, *SHORT_TERMS, "卵", "麻辣湯"]))
-            with ProcessPoolExecutor(3) as pool:
-                list(pool.map(post_day, [*range(35), *range(351, 415)]))
+            load_site([*SHORT_TERMS, "卵", "麻辣湯"])
 
         reported_floods(loaded)
         changing_sessions(loaded)

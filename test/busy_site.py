@@ -3,80 +3,21 @@
 
 The whole reply is checked against a plain version here. Set TERMS and DAILY to try a larger site.
 """
-import contextlib, datetime, http.client, itertools, json, math, os, random, subprocess, time, unicodedata
-import urllib.parse
+import datetime, itertools, json, math, os, random, unicodedata, urllib.parse
 from collections import Counter, defaultdict
 from concurrent.futures import ThreadPoolExecutor
 from fractions import Fraction
 
+from support.service import (EDITOR, JAPAN, NOW, SITE, call, moment, post, put_term, rising_counts_for, rising_terms,
+                             server, step, suggestions, trends, wait_for)
+
 TERMS = int(os.environ.get("TERMS", 300))
 DAILY = int(os.environ.get("DAILY", 1000))  # searches a day
-EDITOR, SITE = "editor-token-for-tests", "site-token-for-tests"
-JAPAN = datetime.timezone(datetime.timedelta(hours=9))
-NOW = datetime.datetime.now(JAPAN)
 rng = random.Random(1)
 
 
-def call(method, path, token=None, body=None):
-    connection = http.client.HTTPConnection("127.0.0.1", int(os.environ["PORT"]), timeout=60)
-    with contextlib.closing(connection):
-        headers = {"content-type": "application/json"}
-        if token:
-            headers["authorization"] = f"Bearer {token}"
-        connection.request(method, path, None if body is None else json.dumps(body), headers)
-        response = connection.getresponse()
-        text = response.read()
-        assert response.status < 300, (method, response.status, text)
-        return json.loads(text) if text else None
-
-
-def put_term(name, spellings=()):
-    body = {"kind": "dish", "spellings": list(spellings)}
-    call("PUT", "/terms/" + urllib.parse.quote(name, safe=""), EDITOR, body)
-
-
-def post(searches):
-    for start in range(0, len(searches), 1000):
-        assert call("POST", "/searches", SITE, {"searches": searches[start:start + 1000]})["rejected"] == []
-
-
-@contextlib.contextmanager
-def step(name):
-    started = time.monotonic()
-    yield
-    print(f"{name}: {time.monotonic() - started:.1f} s", flush=True)
-
-
-@contextlib.contextmanager
-def server(**settings):
-    settings |= {"EDITOR_TOKENS": f"aiko:{EDITOR}", "SITE_TOKENS": f"web:{SITE}"}
-    process = subprocess.Popen([os.environ["PROGRAM"]], env=os.environ | settings, stdout=subprocess.PIPE)
-    try:
-        assert b"ready" in process.stdout.readline()
-        yield process
-    finally:
-        process.kill()
-        process.wait()
-
-
 def lists_with(term):
-    deadline = time.monotonic() + 300
-    while time.monotonic() < deadline:
-        lists = call("GET", "/trends")
-        if term in names(lists["rising"]):
-            return lists
-        time.sleep(0.1)
-    raise AssertionError(f"{term} wasn't listed")
-
-
-def suggestions_where(test):
-    deadline = time.monotonic() + 300
-    while time.monotonic() < deadline:
-        suggestions = call("GET", "/suggestions", EDITOR)
-        if test(suggestions):
-            return suggestions
-        time.sleep(0.1)
-    raise AssertionError(f"the suggestions didn't catch up: {str(suggestions)[:1000]}")
+    return wait_for(trends, lambda it: term in rising_terms(it))
 
 
 def names(items):
@@ -117,7 +58,7 @@ def make_day(days_ago, staples):
     phrases = [p for p, per_thousand in planted.items() for _ in range(DAILY * per_thousand // 1000)]
     while len(phrases) < DAILY:
         phrases.append(rng.choice(["の", "\u3000", ""]).join(rng.choices(staples, k=2)))
-    at = (NOW - datetime.timedelta(days=days_ago)).isoformat()
+    at = moment(days_ago)
     return [{"session": f"{rng.randrange(DAILY // 2):032x}", "phrase": p, "at": at} for p in phrases]
 
 
@@ -264,13 +205,13 @@ def largest_suggestions(pool):
     assert call("GET", "/dismissed?limit=1000", EDITOR)["words"] == dismissed[:1000]
     call("DELETE", "/dismissed/" + urllib.parse.quote(dismissed[0]), EDITOR)
 
-    def is_full(suggestions):
-        found = [item for item in suggestions["rising"] if item["word"] in words]
-        return len(suggestions["rising"]) == 100 and len(found) > 90 and found == [
+    def is_full(reply):
+        found = [item for item in reply["rising"] if item["word"] in words]
+        return len(reply["rising"]) == 100 and len(found) > 90 and found == [
             {"word": word, "sessions": 100, "expected": 0, "counts_for": [owners[letter] for letter in word]}
             for word in words[1:len(found) + 1]]
 
-    suggestions_where(is_full)
+    wait_for(suggestions, is_full)
 
 
 def large_dictionary(pool, letters):
@@ -282,7 +223,7 @@ def large_dictionary(pool, letters):
     put_term("火鍋")
     lists_with("火鍋")
     post([{"session": f"{i}", "phrase": "薬膳火鍋"} for i in range(DAILY)])
-    suggestions_where(lambda it: ("薬膳火鍋", ["火鍋"]) in [(item["word"], item["counts_for"]) for item in it["rising"]])
+    wait_for(suggestions, lambda it: rising_counts_for(it).get("薬膳火鍋") == ["火鍋"])
 
 
 def most_pairs(pool):
@@ -325,7 +266,7 @@ def main():
         check(lists, plain)
         print({name: len(lists[name]) for name in ["rising", "seasonal", "fading"]})
         with step("the suggestions"):
-            suggested = suggestions_where(lambda it: it == plain.suggestions(it["through"]))
+            suggested = wait_for(suggestions, lambda it: it == plain.suggestions(it["through"]))
         assert [suggested[name][0]["word"] for name in ["rising", "seasonal", "common"]] == [
             "くるんじ", "簡単とまと鍋", "作り置き"], suggested
         print({name: len(suggested[name]) for name in ["rising", "seasonal", "common"]})

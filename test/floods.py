@@ -4,62 +4,21 @@
 There's no other traffic to speak of, so the server only gets the memory that the site's full load leaves over.
 Set SEED to draw other floods.
 """
-import datetime, itertools, os, random, tempfile, time
+import itertools, os, random, tempfile
 from concurrent.futures import ProcessPoolExecutor, ThreadPoolExecutor
 
-from busy_site import EDITOR, NOW, call, post, put_term, server, step
+from support.flooding import SHORT_TERMS, new_words, repeated_term, repeated_words, shared_words
+from support.service import follows_posts, moment, post, put_term, searches, server, step, suggested_words, suggestions
 
 MEMORY = "192M"
-TERMS = [chr(0x3400 + i) for i in range(500)]  # One letter each, so that the most fit in a phrase.
 rng = random.Random(int(os.environ.get("SEED", 1)))
-
-
-def moment(days_ago):
-    return (NOW - datetime.timedelta(days=days_ago)).isoformat()
-
-
-def searches(phrase, group, count, days_ago=0):
-    return [{"session": f"{group}{i}", "phrase": phrase, "at": moment(days_ago)} for i in range(count)]
-
-
-def wait_until(test, what, limit=60):
-    deadline = time.monotonic() + limit
-    while not test():
-        assert time.monotonic() < deadline, f"{what} took over {limit} s"
-        time.sleep(0.1)
-
-
-def rising_terms():
-    return {item["term"]: item["sessions"] for item in call("GET", "/trends")["rising"]}
-
-
-def suggested_words():
-    reply = call("GET", "/suggestions", EDITOR)
-    return {item["word"]: item["sessions"] for name in ["rising", "seasonal", "common"] for item in reply[name]}
-
-
-def new_words(phrase_number, count):
-    """Returns words of two letters that no other phrase has."""
-    numbers = range(phrase_number * count, (phrase_number + 1) * count)
-    return [chr(0x7A00 + n % 4000) + chr(0x7A00 + n // 4000) for n in numbers]
-
-
-def repeated_term(session_of):
-    return [{"session": session_of(i), "phrase": f"{'卵' * 194}{i:06}"} for i in range(80_000)]
-
-
-def repeated_words(session_of, count=40_000):
-    return [{"session": session_of(i), "phrase": " ".join(new_words(i, 13) * 5)} for i in range(count)]
-
-
-def shared_words():
-    return [it for i in range(4000) for it in searches(" ".join(new_words(i, 67)), "script", 5)]
 
 
 def drawn_terms(different, session_of):
     """Long phrases on some days of the week, each of which has this many different terms in any order."""
     days = [moment(days_ago) for days_ago in rng.sample(range(7), rng.randint(1, 7))]
-    phrases = ["".join(rng.sample(rng.sample(TERMS, different) * (194 // different), 194 // different * different))
+    repeats = 194 // different
+    phrases = ["".join(rng.sample(rng.sample(SHORT_TERMS, different) * repeats, repeats * different))
                for _ in range(1000)]
     return [{"session": session_of(i), "phrase": f"{rng.choice(phrases)}{i:06}", "at": rng.choice(days)}
             for i in range(80_000)]
@@ -77,19 +36,18 @@ def survives(name, flood):
     """The lists and the suggestions follow a post that comes after the flood, and another after a restart."""
     with step(name), tempfile.TemporaryDirectory() as data:
         with server(DATA=data, STET_MEMORY=MEMORY), ThreadPoolExecutor(8) as pool:
-            list(pool.map(put_term, ["卵", "麻辣湯", *TERMS]))
+            list(pool.map(put_term, ["卵", "麻辣湯", *SHORT_TERMS]))
             post(searches("簡単", "regular", 20_000) + searches("簡単", "regular", 20_000, days_ago=14))
             post(flood)
-            follows_posts(1500)
+            follows_posts(name, 1500)
+            check_no_other_word()
         with server(DATA=data, STET_MEMORY=MEMORY):
-            follows_posts(1600)
+            follows_posts("a restart", 1600)
+            check_no_other_word()
 
 
-def follows_posts(sessions):
-    post(searches("麻辣湯 冰粉", "fan", sessions))
-    wait_until(lambda: rising_terms().get("麻辣湯") == sessions, "listing 麻辣湯")
-    wait_until(lambda: suggested_words().get("冰粉") == sessions, "suggesting 冰粉")
-    assert list(suggested_words()) == ["冰粉", "簡単"]
+def check_no_other_word():
+    assert list(suggested_words(suggestions())) == ["冰粉", "簡単"]
 
 
 def reported_floods():
