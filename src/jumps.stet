@@ -1,7 +1,6 @@
 // The service can't know the true date, so after its clock jumps it waits a week before it erases.
 import time { Date, epoch_day }
 import ./days
-import ./lists
 
 const largest_step_days = 2
 const wait_days = 7
@@ -44,7 +43,7 @@ pub proof fn a_wrong_clock_costs_no_needed_day(
   require 0 <= epoch_day(today) - epoch_day(start) <= 6
   require epoch_day(shown) == epoch_day(today) + error
   claim if watch.after_all(seen).allows_erasing(shown) {
-    if lists.season_days(today) returns needed and days.oldest_kept(shown) returns oldest {
+    if days.season_days(today) returns needed and days.oldest_kept(shown) returns oldest {
       every day in needed { day >= oldest }
     }
   }

@@ -11,38 +11,7 @@ import ./tally { DayCounts, PairCounter, first_few, pair_searchers, searchers, v
 import ./trend { Comparison, Count, Share, Trend }
 import ./vocabulary { Entry }
 
-// A week is compared with the four before it.
-const week_days = 7
-const compared_days = 5 * week_days
-
-// How far a season may move from year to year, with the weather or a feast such as the eel day.
-const season_slack_days = 14
-
 const max_companions = 3
-
-pub fn first_of_week(last_day: Date) -> Date {
-  claim epoch_day(result) == epoch_day(last_day) - 6
-
-  days.plus(last_day, 1 - week_days)
-}
-
-pub fn recent_days(today: Date) -> List<Date> {
-  claim days.run_from(result, epoch_day(today) - 34, epoch_day(today))
-
-  days.plus(today, 1 - compared_days).through(today)
-}
-
-pub fn season_days(today: Date) -> List<Date> {
-  spec same_date = epoch_day(days.year_before(today))
-  claim days.run_from(result, same_date - 14 - 34, same_date + 14)
-
-  // No day that the lists need is old enough to be forgotten.
-  claim every day in result { epoch_day(day) >= epoch_day(today) - 420 }
-
-  year_ago = days.year_before(today)
-  first = days.plus(year_ago, 1 - compared_days - season_slack_days)
-  first.through(days.plus(year_ago, season_slack_days))
-}
 
 // The counts for each of `recent_days` and `season_days`, oldest first. The latest week's need a
 // sample of as many sessions as the minimum, and a listed term needs their pairs.
@@ -202,7 +171,7 @@ fn History.companions(self, entries: [Entry], id: TermId, min_sessions: Size) ->
     companion.sessions <= term_sessions(@recent.last_items(7), id)
   }
 
-  week = @recent.last_items(week_days)
+  week = @recent.last_items(days.week_days)
   daily = week.map(day => day.pairs_with(id))
   var pairs = pair_totals(daily, proof_only(week), proof_only(id)).entry_list()
   pairs.sort_by(pair => (-pair.value, entries[pair.key].name[..]))
@@ -305,7 +274,7 @@ fn different_pair_sessions(
 }
 
 pub fn latest_week(recent: [Frozen<DayCounts>], id: TermId) -> Comparison {
-  require recent.size == compared_days
+  require recent.size == days.compared_days
   claim result == week_ending(recent, id, epoch_day(recent[0].day) + 34)
   claim result.week.term == term_sessions(recent.last_items(7), id)
 
@@ -316,7 +285,7 @@ pub fn latest_week(recent: [Frozen<DayCounts>], id: TermId) -> Comparison {
 }
 
 pub fn each_week(season: [Frozen<DayCounts>], id: TermId) -> List<Comparison> {
-  require season.size >= compared_days
+  require season.size >= days.compared_days
   claim result.size == season.size - 34
   claim every first, week in result {
     week == week_ending(season, id, epoch_day(season[0].day) + first + 34)
@@ -344,24 +313,24 @@ fn total(daily: [Share]) -> Share {
 }
 
 fn compare(daily: [Share]) -> Comparison {
-  require daily.size == compared_days
+  require daily.size == days.compared_days
   claim is_comparison_at(result, daily, 0)
 
   Comparison {
-    week: total(daily.last_items(week_days)),
-    before: total(daily[..compared_days - week_days]),
+    week: total(daily.last_items(days.week_days)),
+    before: total(daily[..days.compared_days - days.week_days]),
   }
 }
 
 // Every seven days in a row make a week, so that a short peak is whole in one of them.
 fn compare_each_week(daily: [Share]) -> List<Comparison> {
-  require daily.size >= compared_days
+  require daily.size >= days.compared_days
   claim result.size == daily.size - 34
   claim every first, week in result { is_comparison_at(week, daily, first) }
 
   List.filled_by(
-    daily.size - compared_days + 1,
-    first => compare(daily[first..first + compared_days]),
+    daily.size - days.compared_days + 1,
+    first => compare(daily[first..first + days.compared_days]),
   )
 }
 
@@ -370,10 +339,10 @@ pub fn History.has_last_year(self, today: ProofOnly<Date>) -> Bool {
   claim result == not @lacks_a_week_of_season(today)
 
   spec start = epoch_day(days.year_before(today)) - 48
-  for first in 0..@season.size - week_days + 1 {
+  for first in 0..@season.size - days.week_days + 1 {
     invariant every earlier in start..start + first { not is_empty_week(@season, earlier) }
 
-    week = @season[first..first + week_days]
+    week = @season[first..first + days.week_days]
     prove week.all(day => day.all == 0) == is_empty_week(@season, start + first)
     if week.all(day => day.all == 0) { return false }
   }
@@ -384,7 +353,7 @@ pub fn History.has_last_year(self, today: ProofOnly<Date>) -> Bool {
 pub fn History.different_sessions(self, id: TermId) -> Size {
   claim is_fair_count(result, @recent.last_items(7), id)
 
-  different_sessions(@recent.last_items(week_days), id)
+  different_sessions(@recent.last_items(days.week_days), id)
 }
 
 // Adding up the days would let one session pass for seven. The samples are enough to tell whether

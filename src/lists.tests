@@ -14,7 +14,7 @@ const others: List<Text> = List.filled_by(1000, i => "other/{i.zero_pad(4)}")
 // to 1,000.
 fn edition_of(entries: [Entry], searchers: fn(TermId, Date) -> List<Text>) -> Edition {
   var counted = List<Frozen<DayCounts>>()
-  for day in recent_days(today) + season_days(today) {
+  for day in days.recent_days(today) + days.season_days(today) {
     var searches = List<(Text, TermId)>(), tally = Tally(day, entries.size, min_sessions, true)
     for id in 0..entries.size {
       for session in searchers(id, day) { searches.push((session, id)) }
@@ -40,18 +40,6 @@ fn Edition.names(self, list: Trend) -> List<Text> {
 }
 
 fn ago(day: Date) -> Int { time.days_between(day, today) }
-
-test "the days that are compared" {
-  expect recent_days(today).size == 35 and "{recent_days(today)[0]}" == "2026-12-31"
-  season = season_days(Date { year: 2028, month: 2, day: 29 })
-  expect "{season[0]} {season[62]}" == "2027-01-11 2027-03-14" and season.size == 63
-}
-
-test "no day is thrown away while the lists need it" {
-  for day in today.through(days.plus(today, 1500)) {
-    expect season_days(day)[0] >= days.oldest_kept(day)
-  }
-}
 
 test "each list has the most surprising first, and ties by name" {
   lists = edition_of(dishes(["small", "tie b", "tie a", "large", "steady", "going"]), (id, day) => {
@@ -81,7 +69,7 @@ expect not is_seasonal_with_shift(each(-21, 15, 100))
 // The gap begins on each day of the season in turn, and on those just outside it.
 test "a week without searches anywhere in last year's season clears has_last_year" {
   (first, length) = (each(-7..64), each(6, 7))
-  counted = (recent_days(today) + season_days(today)).map(day => {
+  counted = (days.recent_days(today) + days.season_days(today)).map(day => {
     var tally = Tally(day, 0, min_sessions)
     if not (first <= 365 + 48 - ago(day) < first + length) { tally.add("s1", []) }
     Frozen.of(tally.finish())
@@ -129,7 +117,7 @@ test "an ignored term isn't listed" {
 // Each search is how many days ago it was made, by how many sessions, and for which terms. The
 // same sessions come back on every day. Returns the companions of the first term.
 fn companions_of_first(entries: [Entry], searches: [(Int, Size, List<TermId>)]) -> List<Text> {
-  counted = (recent_days(today) + season_days(today)).map(day => {
+  counted = (days.recent_days(today) + days.season_days(today)).map(day => {
     var tally = Tally(day, entries.size, min_sessions, keeps_pairs: true)
     for i, session in others[..100] {
       tally.add(session, [])

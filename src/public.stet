@@ -4,8 +4,8 @@ import json { Json }
 import time { Date }
 import server/http { Anyone, Request }
 import server/verbs { Verbs }
+import ./days
 import ./edition { Edition, Listing }
-import ./lists
 import ./state { State, Terms, current, database }
 import ./term { Kind }
 import ./trend { Trend }
@@ -43,7 +43,7 @@ pub fn trends(state: State, min_sessions: Size) -> Trends {
   latest = state.editions.get(current) else fail not_ready()
   if min_sessions > latest.counted_to { fail not_ready() }
   Trends {
-    from: lists.first_of_week(latest.last_day),
+    from: days.first_of_week(latest.last_day),
     through: latest.last_day,
     has_last_year: latest.has_last_year,
     rising: items(state, latest, :rising, min_sessions),

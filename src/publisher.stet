@@ -78,8 +78,8 @@ fn Publisher.refresh(edit self) {
   }
 
   today = days.day_of(Clock.now())
-  recent = sources(snapshot, lists.recent_days(today), today, @min_sessions)
-  season = sources(snapshot, lists.season_days(today), today, @min_sessions)
+  recent = sources(snapshot, days.recent_days(today), today, @min_sessions)
+  season = sources(snapshot, days.season_days(today), today, @min_sessions)
   needed = recent + season
   if needed.all(source => @counted.has(source)) { return }
 
@@ -108,8 +108,8 @@ fn sources(
   store.read_state(copy snapshot, state => dates.map(day => Source {
     day,
     searches: state.searches.count_under(day),
-    sample_size: if day >= lists.first_of_week(today) { min_sessions } else { 0 },
-    keeps_pairs: day >= lists.first_of_week(today),
+    sample_size: if day >= days.first_of_week(today) { min_sessions } else { 0 },
+    keeps_pairs: day >= days.first_of_week(today),
   }))
 }
 

@@ -1,3 +1,4 @@
+import ./days
 import ./tally { Tally }
 
 const today = Date { year: 2027, month: 2, day: 3 }
@@ -21,9 +22,9 @@ fn count(words: Set<Text>, dates: [Date], fans: fn(Str, Int) -> Size) -> List<Fr
 // `fans` is given a word and how many days ago it is.
 fn shortlist_of(listed: List<Text>, fans: fn(Str, Int) -> Size) -> Shortlist {
   words = Set.of(listed)
-  recent = count(words, lists.recent_days(today), fans)
+  recent = count(words, days.recent_days(today), fans)
   risen = risen_among(words, recent)
-  history = History { recent, season: count(risen, lists.season_days(today), fans) }
+  history = History { recent, season: count(risen, days.season_days(today), fans) }
   compile(today, WordCounts { words, risen, history }, Vocabulary(), min_sessions)
 }
 

@@ -49,10 +49,10 @@ fn next_turn() -> Frozen<State> {
 
 fn recount(today: Date, min_sessions: Size) -> Shortlist {
   dictionary = store.read_state(next_turn(), state => Vocabulary.of(state))
-  words = candidates(lists.first_of_week(today).through(today), min_sessions)
-  recent = count_days(lists.recent_days(today), today, dictionary, words, min_sessions)
+  words = candidates(days.first_of_week(today).through(today), min_sessions)
+  recent = count_days(days.recent_days(today), today, dictionary, words, min_sessions)
   risen = ranking.risen_among(words, recent)
-  season = count_days(lists.season_days(today), today, dictionary, risen, min_sessions)
+  season = count_days(days.season_days(today), today, dictionary, risen, min_sessions)
   counts = WordCounts { words, risen, history: History { recent, season } }
   ranking.compile(today, counts, dictionary, min_sessions)
 }
@@ -95,7 +95,7 @@ fn count_days(
 
   var counted = List<Frozen<DayCounts>>()
   for day in dates {
-    sample_size = if day >= lists.first_of_week(today) { min_sessions } else { 0 }
+    sample_size = if day >= days.first_of_week(today) { min_sessions } else { 0 }
     counted.push(count_day(next_turn(), dictionary, words, day, sample_size))
   }
 

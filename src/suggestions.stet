@@ -3,7 +3,7 @@ import json { Json }
 import time { Date }
 import server/http { Request, SignedIn }
 import server/verbs { Verbs }
-import ./lists
+import ./days
 import ./public { not_ready }
 import ./shortlist { Group, Shortlist, Suggestion }
 import ./state { State, current, database }
@@ -41,7 +41,7 @@ fn suggestions(state: State, min_sessions: Size) -> Suggestions {
   latest = state.shortlists.get(current) else fail not_ready()
   if not latest.is_known_for(min_sessions) { fail not_ready() }
   Suggestions {
-    from: lists.first_of_week(latest.last_day),
+    from: days.first_of_week(latest.last_day),
     through: latest.last_day,
     has_last_year: latest.has_last_year,
     rising: items(state, latest, :rising, min_sessions),
