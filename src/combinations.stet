@@ -3,14 +3,14 @@
 // 19,900 pairs.
 part of tally
 
-// `visitor` numbers the sessions from 1, which takes far less room than an ID for each search. The
-// terms are `start..end` of the pool.
-data Combination { visitor: u32, start: u32, end: u32, search: ProofOnly<SplitSearch> }
+// The sessions are numbered from 1, which takes far less room than an ID for each search. The terms
+// are `start..end` of the pool.
+data Combination { session_number: u32, start: u32, end: u32, search: ProofOnly<SplitSearch> }
 
 type Combinations {
-  sessions: List<Text> = [],  // each visitor's ID
+  sessions: List<Text> = [],  // the ID that each number stands for
   pool: List<TermId> = [],
-  by_term: Map<TermId, List<Combination>> = Map(),  // in the order of their visitors
+  by_term: Map<TermId, List<Combination>> = Map(),  // in the order of their sessions
 }
 
 fn Combinations.add(edit self, session: Str, terms: [TermId]) {
@@ -31,7 +31,7 @@ fn Combinations.add(edit self, session: Str, terms: [TermId]) {
   @pool.extend(terms)
   spec search = SplitSearch { session, terms, is_script: false }
   combination = Combination {
-    visitor: u32(@sessions.size),
+    session_number: u32(@sessions.size),
     start,
     end: u32(@pool.size),
     search: proof_only(search),
@@ -47,7 +47,7 @@ fn Combinations.add(edit self, session: Str, terms: [TermId]) {
   }
 }
 
-// Counts different visitors, by taking them in order.
+// Counts different sessions, by taking them in order.
 pub type PairCounter {
   pub readonly sessions: Size = 0,
   pub readonly sample: List<Str> = [],  // the first few of them
@@ -56,20 +56,20 @@ pub type PairCounter {
 }
   claim @sessions == @seen.size
 
-fn PairCounter.add(edit self, visitor: u32, everyone: [Text], sample_size: Size) {
+fn PairCounter.add(edit self, session_number: u32, everyone: [Text], sample_size: Size) {
   from everyone
 
   proved require @is_among(everyone) and everyone.all_distinct(session => session)
-  proved require 1 <= visitor <= everyone.size
-  claim @is_among(everyone) and @seen == with_session(old @seen, everyone[visitor - 1])
+  proved require 1 <= session_number <= everyone.size
+  claim @is_among(everyone) and @seen == with_session(old @seen, everyone[session_number - 1])
   claim if (old self).has_sample(old @seen, sample_size) { @has_sample(@seen, sample_size) }
 
-  if visitor < @latest { panic("visitors come in order") }
-  if visitor == @latest { return }
+  if session_number < @latest { panic("sessions come in order") }
+  if session_number == @latest { return }
   @sessions += 1
-  @latest = visitor
-  @seen = proof_only(@seen + [everyone[visitor - 1]])
-  if @sample.size < sample_size { @sample.push(everyone[visitor - 1]) }
+  @latest = session_number
+  @seen = proof_only(@seen + [everyone[session_number - 1]])
+  if @sample.size < sample_size { @sample.push(everyone[session_number - 1]) }
 }
 
 fn Combinations.pairs_with(self, id: TermId, sample_size: Size) -> Map<TermId, PairCounter> {
@@ -96,7 +96,7 @@ fn Combinations.pairs_with(self, id: TermId, sample_size: Size) -> Map<TermId, P
 
       if other != id {
         counters.get_or_insert(other, PairCounter {})
-          .add(combination.visitor, @sessions, sample_size)
+          .add(combination.session_number, @sessions, sample_size)
       }
     }
   }
@@ -117,8 +117,8 @@ spec fn Combinations.are_numbered(self) -> Bool {
       every it in @of_term(id) {
         it.start <= it.end <= @pool.size
           and @pool[it.start..it.end] == it.search.terms
-          and 1 <= it.visitor <= @sessions.size
-          and @sessions[it.visitor - 1] == it.search.session
+          and 1 <= it.session_number <= @sessions.size
+          and @sessions[it.session_number - 1] == it.search.session
       }
     }
 }
@@ -126,7 +126,7 @@ spec fn Combinations.are_numbered(self) -> Bool {
 // A term's combinations have just the sessions that searched for it with each other term.
 spec fn Combinations.are_of(self, searches: [SplitSearch]) -> Bool {
   @are_numbered()
-    and (every session in @sessions { visitors(searches).has(session) })
+    and (every session in @sessions { sessions_in(searches).has(session) })
     and every id: TermId {
       every other: TermId {
         other == id or kept_searchers(@of_term(id), other) == pair_searchers(searches, id, other)
@@ -164,7 +164,7 @@ pub spec fn PairCounter.has_sample(self, sessions: [Text], sample_size: Size) ->
     and every i, session in @sample { session == sessions[i] }
 }
 
-// The counter has seen its latest visitor, and none that comes later.
+// The counter has seen its latest session, and none that comes later.
 spec fn PairCounter.is_among(self, everyone: [Text]) -> Bool {
   @latest <= everyone.size
     and (@latest == 0 or @seen.has(everyone[@latest - 1]))

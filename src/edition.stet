@@ -116,10 +116,10 @@ pub fn Edition.public_list(self, trend: Trend, min_sessions: Int) -> List<Listin
   proof either_order(@listings, trend, min_sessions)
   @listings
     .filter(listing => listing.trend == trend and listing.different_sessions >= min_sessions)
-    .map(listing => listing.without_rare_pairs(min_sessions))
+    .map(listing => listing.without_rare_companions(min_sessions))
 }
 
-fn Listing.without_rare_pairs(self, min_sessions: Int) -> Listing {
+fn Listing.without_rare_companions(self, min_sessions: Int) -> Listing {
   claim result == @reaching(min_sessions)
 
   Listing { ..self, companions: @companions.filter(it => it.different_sessions >= min_sessions) }

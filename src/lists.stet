@@ -7,7 +7,7 @@ import time { Date, epoch_day }
 import ./days
 import ./edition { Companion, Edition, Listing }
 import ./splitting { TermId }
-import ./tally { DayCounts, PairCounter, first_few, pair_searchers, searchers, visitors }
+import ./tally { DayCounts, PairCounter, first_few, pair_searchers, searchers, sessions_in }
 import ./trend { Comparison, Count, Share, Trend }
 import ./vocabulary { Entry }
 
@@ -449,7 +449,7 @@ spec fn is_fair(count: Int, all: Int, week: [Frozen<DayCounts>]) -> Bool {
 spec fn share_of(counted: [Frozen<DayCounts>], id: TermId) -> Share {
   Share {
     term: counted.sum(counts => searchers(counts.searches, id).size).clamp(0, 1_000_000_000),
-    all: counted.sum(counts => visitors(counts.searches).size).clamp(0, 1_000_000_000),
+    all: counted.sum(counts => sessions_in(counts.searches).size).clamp(0, 1_000_000_000),
   }
 }
 

@@ -16,9 +16,18 @@ pub fn add_routes(edit router: http.Router<Text>, min_sessions: Size) {
   })
 }
 
-pub data Pair { term: Text, sessions: Int }
-pub data Item { term: Text, kind: Kind, sessions: Int, expected: Int, pairs: List<Pair> }
-pub Item is Json { pairs as "with" }
+// What the public sees of a Companion.
+pub data ShownCompanion { term: Text, sessions: Int }
+
+pub data Item {
+  term: Text,
+  kind: Kind,
+  sessions: Int,
+  expected: Int,
+  companions: List<ShownCompanion>,
+}
+
+pub Item is Json { companions as "with" }
 
 pub data Trends is Json {
   from: Date,
@@ -73,9 +82,9 @@ fn item_for(listing: Listing, terms: Terms) -> Item {
     kind: listing.kind,
     sessions: listing.sessions,
     expected: listing.expected,
-    pairs: listing.companions
+    companions: listing.companions
       .filter(it => not is_withdrawn(terms, it.term))
-      .map(it => Pair { term: it.term, sessions: it.sessions }),
+      .map(it => ShownCompanion { term: it.term, sessions: it.sessions }),
   }
 }
 
@@ -116,7 +125,8 @@ spec fn Item.repeats(self, listing: Listing, terms: Terms) -> Bool {
     and @kind == listing.kind
     and @sessions == listing.sessions
     and @expected == listing.expected
-    and @pairs == listing.companions
-      .filter(it => is_in_use(terms, it.term))
-      .map(it => Pair { term: it.term, sessions: it.sessions })
+    and @companions
+      == listing.companions
+        .filter(it => is_in_use(terms, it.term))
+        .map(it => ShownCompanion { term: it.term, sessions: it.sessions })
 }

@@ -53,13 +53,15 @@ data Source { day: Date, searches: Int, sample_size: Size, keeps_pairs: Bool }
 type Publisher {
   min_sessions: Size,
   dictionary_version: Int? = none,
-  words: Vocabulary = Vocabulary(),
+  vocabulary: Vocabulary = Vocabulary(),
 
   // The days that the saved lists were made from.
   counted: Map<Source, Frozen<DayCounts>> = Map(),
 }
   // Counts are only reused for their own day, and with the vocabulary that they were made by.
-  claim every source, counts in @counted { is_for(counts, source) and is_split_by(counts, @words) }
+  claim every source, counts in @counted {
+    is_for(counts, source) and is_split_by(counts, @vocabulary)
+  }
 
 // If this fails, the server starts `run` again, with a new Publisher.
 fn Publisher.refresh(edit self) {
@@ -72,7 +74,7 @@ fn Publisher.refresh(edit self) {
 
   snapshot = database.state()
   if @dictionary_version != snapshot.dictionary_version {
-    @words = store.read_state(copy snapshot, state => Vocabulary.of(state))
+    @vocabulary = store.read_state(copy snapshot, state => Vocabulary.of(state))
     @dictionary_version = snapshot.dictionary_version
     @counted.clear()
   }
@@ -85,7 +87,7 @@ fn Publisher.refresh(edit self) {
 
   @counted.retain((source, _) => needed.has(source))
   history = History { recent: @counts(snapshot, recent), season: @counts(snapshot, season) }
-  latest = lists.compile(today, @words.entries, history, @min_sessions)
+  latest = lists.compile(today, @vocabulary.entries, history, @min_sessions)
   database.change(rules.no_caller(), (state, tx) => {
     tx.allow_when_full()
     state.editions.put(current, latest)
@@ -119,8 +121,9 @@ fn Publisher.counts(
   needed: [Source],
 ) -> List<Frozen<DayCounts>> {
   claim if succeeds {
-    result.size == needed.size
-      and every i, counts in result { is_for(counts, needed[i]) and is_split_by(counts, @words) }
+    result.size == needed.size and every i, counts in result {
+      is_for(counts, needed[i]) and is_split_by(counts, @vocabulary)
+    }
   }
 
   // What's returned is kept, and what's kept was either kept before or counted from this snapshot.
@@ -130,7 +133,7 @@ fn Publisher.counts(
 
   claim every source, counts in @counted {
     identical((old @counted).get(source), some(counts))
-      or is_from(counts.searches, source.day, snapshot, @words)
+      or is_from(counts.searches, source.day, snapshot, @vocabulary)
   }
 
   var found = List<Frozen<DayCounts>>()
@@ -138,7 +141,7 @@ fn Publisher.counts(
     if @counted.get(source) is some(known) {
       found.push(known)
     } else {
-      fresh = Frozen.of(count_day(snapshot, @words, source))
+      fresh = Frozen.of(count_day(snapshot, @vocabulary, source))
       @counted[source] = fresh
       found.push(fresh)
     }
@@ -148,18 +151,18 @@ fn Publisher.counts(
 }
 
 // The table has a day's searches in the order of their sessions, as a Tally needs them.
-fn count_day(snapshot: Frozen<State>, words: Vocabulary, source: Source) -> DayCounts {
+fn count_day(snapshot: Frozen<State>, vocabulary: Vocabulary, source: Source) -> DayCounts {
   claim if succeeds {
-    is_for(result, source) and is_from(result.searches, source.day, snapshot, words)
+    is_for(result, source) and is_from(result.searches, source.day, snapshot, vocabulary)
   }
 
-  var counting = Tally(source.day, words.entries.size, source.sample_size, source.keeps_pairs)
+  var counting = Tally(source.day, vocabulary.entries.size, source.sample_size, source.keeps_pairs)
   var last: SearchKey? = none
   while reading.next_page(snapshot, source.day, edit last) is some(page) {
-    invariant is_from(counting.searches, source.day, snapshot, words)
+    invariant is_from(counting.searches, source.day, snapshot, vocabulary)
 
     for (_, session, phrase) in page.searches {
-      counting.add(session, words.terms_in(phrase), is_script: page.scripts.has(session))
+      counting.add(session, vocabulary.terms_in(phrase), is_script: page.scripts.has(session))
     }
   }
 
@@ -170,21 +173,21 @@ spec fn is_for(counts: DayCounts, source: Source) -> Bool {
   counts.day == source.day and counts.sample_size == source.sample_size
 }
 
-// Each search that was counted is one that's stored under that day, split by these words.
-spec fn is_from(searches: [SplitSearch], day: Date, state: State, words: Vocabulary) -> Bool {
+// Each search that was counted is one that's stored under that day, split by this vocabulary.
+spec fn is_from(searches: [SplitSearch], day: Date, state: State, vocabulary: Vocabulary) -> Bool {
   every counted in searches {
     any key: SearchKey {
       state.searches.row(key) is not none
         and key.0 == day
         and key.1 == counted.session
-        and words.terms_in(key.2) == counted.terms
+        and vocabulary.terms_in(key.2) == counted.terms
     }
   }
 }
 
-// Each search that was counted has the terms that these words find in some phrase.
-spec fn is_split_by(counts: DayCounts, words: Vocabulary) -> Bool {
+// Each search that was counted has the terms that this vocabulary finds in some phrase.
+spec fn is_split_by(counts: DayCounts, vocabulary: Vocabulary) -> Bool {
   every counted in counts.searches {
-    any phrase: Text { words.terms_in(phrase) == counted.terms }
+    any phrase: Text { vocabulary.terms_in(phrase) == counted.terms }
   }
 }

@@ -29,7 +29,7 @@ fn shortlist_of(listed: List<Text>, fans: fn(Str, Int) -> Size) -> Shortlist {
 }
 
 fn Shortlist.words(self, group: Group) -> List<Text> {
-  @reaching(group, proof_only(min_sessions)).map(it => copy it.word)
+  @in_group(group, proof_only(min_sessions)).map(it => copy it.word)
 }
 
 test "rising words go by surprise, common ones by sessions, and ties by word" {
@@ -50,7 +50,7 @@ test "rising words go by surprise, common ones by sessions, and ties by word" {
 
   expect shortlist.words(:rising) == ["new a", "new b", "busy"]
   expect shortlist.words(:common) == ["steady", "faded", "few a", "few b"]
-  expect shortlist.reaching(:rising, proof_only(min_sessions)).map(it => (it.sessions, it.expected))
+  expect shortlist.in_group(:rising, proof_only(min_sessions)).map(it => (it.sessions, it.expected))
     == [(140, some(0)), (140, some(0)), (630, some(420))]
 }
 

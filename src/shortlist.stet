@@ -15,7 +15,7 @@ pub data Suggestion {
   different_sessions: Int,
 }
 
-// `suggestions` is private, so that no route can go around `reaching`.
+// `suggestions` is private, so that no route can go around `in_group`.
 pub type Shortlist {
   pub readonly last_day: Date,
   pub readonly has_last_year: Bool,
@@ -41,7 +41,8 @@ pub fn Shortlist.is_known_for(self, min_sessions: Int) -> Bool {
   @suggestions.all(it => it.different_sessions >= min_sessions)
 }
 
-pub fn Shortlist.reaching(self, group: Group, min_sessions: ProofOnly<Int>) -> List<Suggestion> {
+// This leaves nothing out for the minimum, so the caller has to show that every word reaches it.
+pub fn Shortlist.in_group(self, group: Group, min_sessions: ProofOnly<Int>) -> List<Suggestion> {
   proved require @is_known_for(min_sessions)
 
   @suggestions.filter(it => it.group == group)

@@ -30,7 +30,7 @@ pub type State {
 
   // Goes up at each change to what the suggestions are made from: `terms`, `searches` or
   // `dismissed`.
-  pub readonly words_version: Int = 0,
+  pub readonly inputs_version: Int = 0,
 
   // Every change brings this up to date. The publisher makes one at each start and on each new
   // date.
@@ -59,7 +59,7 @@ pub fn State.may_suggest(self, word: Text) -> Bool {
 
 pub const current = "current"
 
-pub State is store.Tables
+pub State is store.Tables { inputs_version as "words_version" }
 
 pub const database = saved_state.Database<State>.new()
 
@@ -91,8 +91,8 @@ pub State is saved_state.Stored {
     if not same_terms { after.dictionary_version += 1 }
 
     same_searches = after.searches.all_changes(before.searches, (_, _, _) => false)
-    same_words = after.dismissed.all_changes(before.dismissed, (_, _, _) => false)
-    if not (same_terms and same_searches and same_words) { after.words_version += 1 }
+    same_dismissals = after.dismissed.all_changes(before.dismissed, (_, _, _) => false)
+    if not (same_terms and same_searches and same_dismissals) { after.inputs_version += 1 }
 
     today = days.day_of(tx.now)
     if before.is_new() {
@@ -111,8 +111,8 @@ pub State is saved_state.Stored {
     same_terms = after.terms.all_changes(before.terms, (_, _, _) => false)
     tx.guard_rule("only editors change the dictionary", same_terms or tx.role == access.editor_role)
 
-    same_words = after.dismissed.all_changes(before.dismissed, (_, _, _) => false)
-    tx.guard_rule("only editors dismiss words", same_words or tx.role == access.editor_role)
+    same_dismissals = after.dismissed.all_changes(before.dismissed, (_, _, _) => false)
+    tx.guard_rule("only editors dismiss words", same_dismissals or tx.role == access.editor_role)
 
     none_added = after.searches.all_changes(before.searches, (_, _, row) => row is none)
     tx.guard_rule("only the site adds searches", none_added or tx.role == access.site_role)

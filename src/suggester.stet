@@ -25,7 +25,7 @@ pub fn run(min_sessions: Size) {
     started = Clock.monotonic()
 
     // A recount may see later changes too, and then the next one counts them in full.
-    (today, version) = (days.day_of(Clock.now()), database.state().words_version)
+    (today, version) = (days.day_of(Clock.now()), database.state().inputs_version)
     if made_from != (today, version) {
       latest = recount(today, min_sessions)
       database.change(rules.no_caller(), (state, tx) => {
@@ -48,13 +48,13 @@ fn next_turn() -> Frozen<State> {
 }
 
 fn recount(today: Date, min_sessions: Size) -> Shortlist {
-  dictionary = store.read_state(next_turn(), state => Vocabulary.of(state))
+  vocabulary = store.read_state(next_turn(), state => Vocabulary.of(state))
   words = candidates(days.first_of_week(today).through(today), min_sessions)
-  recent = count_days(days.recent_days(today), today, dictionary, words, min_sessions)
+  recent = count_days(days.recent_days(today), today, vocabulary, words, min_sessions)
   risen = ranking.risen_among(words, recent)
-  season = count_days(days.season_days(today), today, dictionary, risen, min_sessions)
+  season = count_days(days.season_days(today), today, vocabulary, risen, min_sessions)
   counts = WordCounts { words, risen, history: History { recent, season } }
-  ranking.compile(today, counts, dictionary, min_sessions)
+  ranking.compile(today, counts, vocabulary, min_sessions)
 }
 
 // A word can't have more different sessions than the sum of its days', which is cheaper to count.
@@ -85,7 +85,7 @@ fn candidates(week: [Date], min_sessions: Size) -> Set<Text> {
 fn count_days(
   dates: [Date],
   today: Date,
-  dictionary: Vocabulary,
+  vocabulary: Vocabulary,
   words: Set<Text>,
   min_sessions: Size,
 ) -> List<Frozen<DayCounts>> {
@@ -96,7 +96,7 @@ fn count_days(
   var counted = List<Frozen<DayCounts>>()
   for day in dates {
     sample_size = if day >= days.first_of_week(today) { min_sessions } else { 0 }
-    counted.push(count_day(next_turn(), dictionary, words, day, sample_size))
+    counted.push(count_day(next_turn(), vocabulary, words, day, sample_size))
   }
 
   counted
@@ -104,7 +104,7 @@ fn count_days(
 
 fn count_day(
   snapshot: Frozen<State>,
-  dictionary: Vocabulary,
+  vocabulary: Vocabulary,
   words: Set<Text>,
   day: Date,
   sample_size: Size,
@@ -116,7 +116,7 @@ fn count_day(
   var counting = Tally(day, words.size, sample_size), last: SearchKey? = none
   while reading.next_page(snapshot, day, edit last) is some(page) {
     for (_, session, phrase) in page.searches {
-      ids = if page.scripts.has(session) { [] } else { ids_in(phrase, words, dictionary) }
+      ids = if page.scripts.has(session) { [] } else { ids_in(phrase, words, vocabulary) }
       counting.add(session, ids)
     }
   }
@@ -124,12 +124,12 @@ fn count_day(
   Frozen.of(counting.finish())
 }
 
-fn ids_in(phrase: Str, words: Set<Text>, dictionary: Vocabulary) -> List<TermId> {
+fn ids_in(phrase: Str, words: Set<Text>, vocabulary: Vocabulary) -> List<TermId> {
   claim every id in result { has_word(phrase, words, id) }
 
   // Finding the matches is the slow part, and most phrases don't need it.
   if not phrase.split(' ').any(piece => words.has(piece)) { return [] }
-  dictionary.words_in(phrase).filter_map(piece => words.position(piece).map(id => Size(id)))
+  vocabulary.words_in(phrase).filter_map(piece => words.position(piece).map(id => Size(id)))
 }
 
 // Each search that was counted is one that's stored under that day, and has the words that it was

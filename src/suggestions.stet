@@ -55,7 +55,7 @@ fn items(state: State, latest: Shortlist, group: Group, min_sessions: Size) -> L
   proved require latest.is_known_for(min_sessions)
   claim shows(result, group, latest, state, min_sessions)
 
-  latest.reaching(group, proof_only(min_sessions))
+  latest.in_group(group, proof_only(min_sessions))
     .filter(it => state.may_suggest(it.word))
     .map(it => Item {
       word: it.word,

@@ -70,7 +70,7 @@ spec fn SplitSearch.has_pair(self, id: TermId, other: TermId) -> Bool {
 }
 
 // The different sessions that searched for anything.
-pub spec fn visitors(searches: [SplitSearch]) -> [Text] {
+pub spec fn sessions_in(searches: [SplitSearch]) -> [Text] {
   claim result.all_distinct(session => session)
   claim every search in searches { result.has(search.session) }
   claim every session in result {
@@ -78,7 +78,7 @@ pub spec fn visitors(searches: [SplitSearch]) -> [Text] {
   }
 
   last = searches.last() else return []
-  with_session(visitors(searches[..searches.size - 1]), last.session)
+  with_session(sessions_in(searches[..searches.size - 1]), last.session)
 }
 
 spec fn with_session(sessions: [Text], session: Text) -> [Text] {
@@ -99,7 +99,7 @@ pub type Tally {
   terms: List<Counter>,
   combinations: Combinations = Combinations {},
 }
-  claim @everyone.seen == visitors(@searches)
+  claim @everyone.seen == sessions_in(@searches)
   claim if @keeps_pairs { @combinations.are_of(@searches) }
   claim every id, counter in @terms {
     counter.seen == searchers(@searches, id)
@@ -168,7 +168,7 @@ pub type DayCounts {
   combinations: Combinations,
 }
   // A session counts once for the day, and once for each term that it searched for.
-  claim @all == visitors(@searches).size
+  claim @all == sessions_in(@searches).size
   claim every id, count in @terms { count == searchers(@searches, id).size }
 
   claim if @keeps_pairs { @combinations.are_of(@searches) }

@@ -102,6 +102,6 @@ pub fn Vocabulary.counts_for(self, phrase: Str) -> List<Text> {
 
 // Splits one folded phrase as the whole dictionary would, without loading that.
 pub fn entries_in(state: State, phrase: Str) -> List<Entry> {
-  words = Vocabulary.for_phrase(state, phrase)
-  words.terms_in(phrase).map(id => copy words.entries[id])
+  vocabulary = Vocabulary.for_phrase(state, phrase)
+  vocabulary.terms_in(phrase).map(id => copy vocabulary.entries[id])
 }

@@ -35,7 +35,7 @@ proof fn samples_give_a_fair_count(
 spec fn are_shares_of(daily: [Share], counted: [Frozen<DayCounts>], id: TermId) -> Bool {
   daily.size == counted.size and every i, day in daily {
     day.term == searchers(counted[i].searches, id).size
-      and day.all == visitors(counted[i].searches).size
+      and day.all == sessions_in(counted[i].searches).size
   }
 }
 
