@@ -10,7 +10,8 @@ import time { Date, epoch_day }
 import server/rules
 import server/store
 import ./days
-import ./lists { History }
+import ./history { History }
+import ./lists
 import ./reading
 import ./search { SearchKey }
 import ./state { State, current, database }

@@ -1,6 +1,6 @@
 // Works out the suggestions from each day's counts of words.
 import time { Date, epoch_day }
-import ./lists { History }
+import ./history { History, each_week, is_fair_count, latest_week, week_ending }
 import ./shortlist { Group, Shortlist, Suggestion }
 import ./splitting { TermId }
 import ./tally { DayCounts }
@@ -21,12 +21,12 @@ pub fn risen_among(words: Set<Text>, recent: [Frozen<DayCounts>]) -> Set<Text> {
   var risen = Set<Text>()
   for id in 0..words.size {
     invariant every known in 0..id {
-      if trend.rose(lists.week_ending(recent, known, epoch_day(recent[34].day))) {
+      if trend.rose(week_ending(recent, known, epoch_day(recent[34].day))) {
         risen.has(words.key_at(known))
       }
     }
 
-    if lists.latest_week(recent, id).is_rise() { risen.add(words.key_at(id)) }
+    if latest_week(recent, id).is_rise() { risen.add(words.key_at(id)) }
   }
 
   risen
@@ -81,9 +81,9 @@ fn WordCounts.finding(self, id: TermId, today: ProofOnly<Date>) -> Finding {
   claim @is_finding_for(result, id, today)
 
   word = @words.key_at(id)
-  recent = lists.latest_week(@history.recent, id)
+  recent = latest_week(@history.recent, id)
   last_year = if @risen.position(word) is some(risen_id) {
-    lists.each_week(@history.season, risen_id)
+    each_week(@history.season, risen_id)
   } else {
     []
   }
@@ -125,14 +125,12 @@ fn Finding.suggestion(self, vocabulary: Vocabulary) -> Suggestion {
 pub spec fn has_each_rise(risen: Set<Text>, words: Set<Text>, recent: [Frozen<DayCounts>]) -> Bool {
   last = recent.last() else return false
   every id in 0..words.size {
-    if trend.rose(lists.week_ending(recent, id, epoch_day(last.day))) {
-      risen.has(words.key_at(id))
-    }
+    if trend.rose(week_ending(recent, id, epoch_day(last.day))) { risen.has(words.key_at(id)) }
   }
 }
 
 spec fn WordCounts.group_of(self, id: TermId, today: Date) -> Group {
-  now = lists.week_ending(@history.recent, id, epoch_day(today))
+  now = week_ending(@history.recent, id, epoch_day(today))
   if not trend.rose(now) { return :common }
   then_id = @risen.position(@words.key_at(id)) else return :rising
   if any then in @history.same_season(then_id, today) { trend.matches(then, now) } {
@@ -145,12 +143,12 @@ spec fn WordCounts.group_of(self, id: TermId, today: Date) -> Group {
 spec fn WordCounts.is_finding_for(self, it: Finding, id: TermId, today: Date) -> Bool {
   it.word == @words.key_at(id)
     and it.group == @group_of(id, today)
-    and it.recent == lists.week_ending(@history.recent, id, epoch_day(today))
-    and lists.is_fair_count(it.different_sessions, @history.recent.last_items(7), id)
+    and it.recent == week_ending(@history.recent, id, epoch_day(today))
+    and is_fair_count(it.different_sessions, @history.last_seven_days(), id)
 }
 
 spec fn WordCounts.bears_out(self, it: Suggestion, id: TermId, today: Date) -> Bool {
-  now = lists.week_ending(@history.recent, id, epoch_day(today))
+  now = week_ending(@history.recent, id, epoch_day(today))
   it.word == @words.key_at(id)
     and it.group == @group_of(id, today)
     and it.sessions == now.week.term
@@ -159,5 +157,5 @@ spec fn WordCounts.bears_out(self, it: Suggestion, id: TermId, today: Date) -> B
     } else {
       it.group is :common
     })
-    and lists.is_fair_count(it.different_sessions, @history.recent.last_items(7), id)
+    and is_fair_count(it.different_sessions, @history.last_seven_days(), id)
 }

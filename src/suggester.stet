@@ -7,7 +7,7 @@ import time { Date }
 import server/rules
 import server/store
 import ./days
-import ./lists { History }
+import ./history { History }
 import ./publisher
 import ./ranking { WordCounts }
 import ./reading
