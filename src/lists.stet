@@ -1,20 +1,16 @@
 // Works out the lists from each day's counts.
-part proofs/lists
-
 import error
 import tasks
 import time { Date, epoch_day }
-import ./edition { Companion, Edition, Listing }
+import ./companions { are_companions }
+import ./edition { Edition, Listing }
 import ./history {
-  History, all_pair_searchers, all_searchers, days_between, each_week, is_fair_count,
-  is_fair_pair_count, latest_week, samples_give_a_fair_count, share_of, term_sessions, week_ending,
+  History, all_searchers, days_between, each_week, is_fair_count, latest_week, share_of,
+  term_sessions, week_ending,
 }
 import ./splitting { TermId }
-import ./tally { DayCounts, PairCounter, first_few, pair_searchers, searchers }
 import ./trend { Trend }
 import ./vocabulary { Entry }
-
-const max_companions = 3
 
 // Lists the terms that have a trend, with the most surprising first.
 pub fn compile(today: Date, entries: [Entry], history: History, min_sessions: Size) -> Edition {
@@ -107,8 +103,8 @@ pub fn compile(today: Date, entries: [Entry], history: History, min_sessions: Si
     }
 
     (surprise, listing) = listing_of(history, entry, id, proof_only(today)) else continue
-    companions = companions_of(history, entries, id, min_sessions)
-    ranked.push((surprise, Listing { ..listing, companions }))
+    chosen = companions.choose(history.week(), entries, id, min_sessions)
+    ranked.push((surprise, Listing { ..listing, companions: chosen }))
 
     // If many long phrases have the listed terms, their pairs take too long to count without a
     // pause.
@@ -161,121 +157,6 @@ fn listing_of(
   (recent.surprise(), listing)
 }
 
-// Returns the terms that were searched for most with this one in the week. One that's ignored,
-// or whose pair is below the minimum, takes no place.
-fn companions_of(
-  history: History,
-  entries: [Entry],
-  id: TermId,
-  min_sessions: Size,
-) -> List<Companion> {
-  claim are_companions(result, history.last_seven_days(), entries, id, min_sessions)
-  claim every companion in result {
-    companion.sessions <= term_sessions(history.last_seven_days(), id)
-  }
-
-  week = history.week()
-  daily = week.map(day => day.pairs_with(id))
-  var pairs = pair_totals(daily, proof_only(week), proof_only(id)).entry_list()
-  pairs.sort_by(pair => (-pair.value, entries[pair.key].name[..]))
-
-  prove every pair in pairs { pair.value <= term_sessions(history.last_seven_days(), id) } by {
-    pair_is_within_term(history.last_seven_days(), id, pair.key)
-  }
-
-  var found = List<Companion>()
-  for done, pair in pairs {
-    invariant every companion in found {
-      is_companion(companion, history.last_seven_days(), entries, id, min_sessions)
-    }
-
-    invariant every earlier in pairs[..done] {
-      if is_eligible(history.last_seven_days(), entries, id, earlier.key, min_sessions) {
-        found.any(it => it.term == entries[earlier.key].name)
-      }
-    }
-
-    invariant every companion in found {
-      every later in pairs[done..] { companion.sessions >= later.value }
-    }
-
-    if found.size == max_companions { break }
-    other = entries[pair.key]
-    different = different_pair_sessions(daily, pair.key, proof_only(week), proof_only(id))
-    if other.kind is :ignored or different < min_sessions { continue }
-    proof pair_is_within_other(week, id, pair.key)
-    found.push(Companion { term: other.name, sessions: pair.value, different_sessions: different })
-  }
-
-  found
-}
-
-// One term's pairs on one day, by the other term.
-type DayPairs = Map<TermId, PairCounter>
-
-fn pair_totals(
-  daily: [DayPairs],
-  week: ProofOnly<List<Frozen<DayCounts>>>,
-  id: ProofOnly<TermId>,
-) -> Map<TermId, Int> {
-  proved require are_daily_pairs(daily, week, id)
-  claim every other: TermId { has_total(result, id, other, pair_sessions(week, id, other)) }
-
-  var totals = Map<TermId, Int>()
-  for done, counters in daily {
-    invariant every known: TermId {
-      has_total(totals, id, known, pair_sessions(week[..done], id, known))
-    }
-
-    for other, counter in counters {
-      invariant every known: TermId {
-        added = if _rest.has(known) {
-          0
-        } else {
-          pair_searchers(week[done].searches, id, known).size
-        }
-
-        has_total(totals, id, known, pair_sessions(week[..done], id, known) + added)
-      }
-
-      totals.get_or_insert(other, 0) += counter.sessions
-    }
-  }
-
-  totals
-}
-
-// As with a term, the days' samples are enough to tell whether the minimum is reached.
-fn different_pair_sessions(
-  daily: [DayPairs],
-  other: TermId,
-  week: ProofOnly<List<Frozen<DayCounts>>>,
-  id: ProofOnly<TermId>,
-) -> Size {
-  proved require are_daily_pairs(daily, week, id) and other != id
-  claim is_fair_pair_count(result, week, id, other)
-
-  spec each_day = week.map(day => pair_searchers(day.searches, id, other))
-  var sessions = Set<Str>()
-  for done, counters in daily {
-    invariant every session in sessions { all_pair_searchers(week, id, other).has(session) }
-    invariant every i in 0..done {
-      every session in first_few(each_day[i], week[i].sample_size) { sessions.has(session) }
-    }
-
-    counter = counters.get(other) else continue
-    sessions.extend(counter.sample)
-  }
-
-  proof samples_give_a_fair_count(
-    week,
-    each_day,
-    all_pair_searchers(week, id, other),
-    sessions.keys(),
-  )
-  sessions.size
-}
-
 // What the claims mean by their words.
 
 spec fn trend_of(history: History, id: TermId, today: Date) -> Trend? {
@@ -308,75 +189,6 @@ spec fn bears_out(
     and listing.sessions == share_of(week, id).term
     and trend.is_expected(listing.expected, week_ending(history.recent, id, epoch_day(today)))
     and is_fair_count(listing.different_sessions, week, id)
-}
-
-spec fn pair_sessions(week: [Frozen<DayCounts>], id: TermId, other: TermId) -> Int {
-  week.sum(counts => pair_searchers(counts.searches, id, other).size)
-}
-
-spec fn are_companions(
-  found: [Companion],
-  week: [Frozen<DayCounts>],
-  entries: [Entry],
-  id: TermId,
-  min_sessions: Size,
-) -> Bool {
-  found.size <= 3
-    and misses_none(found, week, entries, id, min_sessions)
-    and every companion in found { is_companion(companion, week, entries, id, min_sessions) }
-}
-
-// It's another term that isn't ignored, with the pair's true count. The pair reaches the minimum,
-// and so does the term.
-spec fn is_companion(
-  companion: Companion,
-  week: [Frozen<DayCounts>],
-  entries: [Entry],
-  id: TermId,
-  min_sessions: Size,
-) -> Bool {
-  any other, entry in entries {
-    other != id
-      and companion.term == entry.name
-      and entry.kind is not :ignored
-      and companion.sessions == pair_sessions(week, id, other) > 0
-      and all_pair_searchers(week, id, other).size >= min_sessions
-      and all_searchers(week, other).size >= min_sessions
-      and companion.different_sessions >= min_sessions
-      and is_fair_pair_count(companion.different_sessions, week, id, other)
-  }
-}
-
-// A term that could be among them is only left out for three that have as many sessions.
-spec fn misses_none(
-  found: [Companion],
-  week: [Frozen<DayCounts>],
-  entries: [Entry],
-  id: TermId,
-  min_sessions: Size,
-) -> Bool {
-  every other, entry in entries {
-    sessions = pair_sessions(week, id, other)
-    if other != id and sessions > 0 and is_eligible(week, entries, id, other, min_sessions) {
-      found.any(it => it.term == entry.name)
-        or (found.size == 3 and found.all(it => it.sessions >= sessions))
-    }
-  }
-}
-
-// The other term isn't ignored, and the pair reaches the minimum, with samples that are large
-// enough to show it.
-spec fn is_eligible(
-  week: [Frozen<DayCounts>],
-  entries: [Entry],
-  id: TermId,
-  other: TermId,
-  min_sessions: Size,
-) -> Bool {
-  entries.get(other) is some(entry)
-    and entry.kind is not :ignored
-    and all_pair_searchers(week, id, other).size >= min_sessions
-    and every day in week { day.sample_size >= min_sessions }
 }
 
 spec fn is_sensible(listing: Listing) -> Bool {

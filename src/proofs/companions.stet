@@ -1,5 +1,5 @@
-// Steps toward the claims in lists.stet.
-part of lists
+// Steps toward the claims in companions.stet.
+part of companions
 
 spec fn are_daily_pairs(daily: [DayPairs], week: [Frozen<DayCounts>], id: TermId) -> Bool {
   daily.size == week.size and every i, day in week { day.are_pairs_with(daily[i], id) }
