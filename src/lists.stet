@@ -1,6 +1,4 @@
 // Works out the lists from each day's counts.
-import error
-import tasks
 import time { Date, epoch_day }
 import ./companions { are_companions }
 import ./edition { Edition, Listing }
@@ -8,6 +6,7 @@ import ./history {
   History, all_searchers, days_between, each_week, is_fair_count, latest_week, share_of,
   term_sessions, week_ending,
 }
+import ./pacing
 import ./splitting { TermId }
 import ./trend { Trend }
 import ./vocabulary { Entry }
@@ -71,7 +70,7 @@ pub fn compile(today: Date, entries: [Entry], history: History, min_sessions: Si
   }
 
   // It only fails if the server is stopping.
-  claim if fails { pause failed _ }
+  claim if fails { pacing.pause failed _ }
 
   var ranked = List<(i128, Listing)>()
   for id, entry in entries {
@@ -108,7 +107,7 @@ pub fn compile(today: Date, entries: [Entry], history: History, min_sessions: Si
 
     // If many long phrases have the listed terms, their pairs take too long to count without a
     // pause.
-    pause()
+    pacing.pause()
   }
 
   ranked.sort_by(((surprise, listing)) => (-surprise, listing.term[..]))
@@ -118,10 +117,6 @@ pub fn compile(today: Date, entries: [Entry], history: History, min_sessions: Si
     min_sessions,
     ranked.map(((_, listing)) => copy listing),
   )
-}
-
-fn pause() {
-  if not tasks.yield_now() { fail error.other("stopped while counting") }
 }
 
 // Returns a term's listing and how surprising it is, or none if it isn't to be listed.

@@ -13,6 +13,7 @@ import ./access
 import ./dictionary
 import ./dismissals
 import ./intake
+import ./pacing
 import ./privacy
 import ./public
 import ./publisher
@@ -53,7 +54,7 @@ fn main() {
   // Check the settings first, since opening the data may upgrade it, and that can't be undone.
   http_config.validate(host)
   with saved_state.Store = saved_state_disk.open(database),
-      publisher.Priority = semaphore.Semaphore.new(1) {
+      pacing.Priority = semaphore.Semaphore.new(1) {
     cores.each(config.core_count(port), _ => {
       http.serve(
         host,

@@ -3,48 +3,26 @@
 // Counts are never stored or adjusted. They're worked out from the searches, all under one version
 // of the dictionary, so an edit to it reaches this week and last year at once. The public sees the
 // previous lists until the new ones are whole.
-import error
-import semaphore
-import tasks
 import time { Date, epoch_day }
 import server/rules
 import server/store
 import ./days
 import ./history { History }
 import ./lists
+import ./pacing
 import ./reading
 import ./search { SearchKey }
 import ./state { State, current, database }
 import ./tally { DayCounts, SplitSearch, Tally }
 import ./vocabulary { Vocabulary }
 
-// Background tasks share one core, so the public lists would take twice as long if the suggestions
-// were counted at the same time. The publisher holds this while it works.
-pub locked port Priority = semaphore.Semaphore
-
-fn with_priority(work: fn() fails error.Error) {
-  semaphore.with_permit(Priority, () => work()) catch tasks.CancelReason(_) {
-    fail error.other("stopped while waiting to count")
-  }
-}
-
-pub fn wait_until_resting() {
-  with_priority(() => {})
-}
-
 pub fn run(min_sessions: Size) {
   var publisher = Publisher { min_sessions }
   loop {
     started = Clock.monotonic()
-    with_priority(() => publisher.refresh())
-    if not rest_after(started) { return }
+    pacing.with_priority(() => publisher.refresh())
+    if not pacing.rest_after(started) { return }
   }
-}
-
-// On a busy site there's always more to count, so leave most of the core to requests. Returns false
-// if the server is stopping.
-pub fn rest_after(started: MonotonicTime) -> Bool {
-  tasks.sleep(min(max((Clock.monotonic() - started) * 4, 1s), 10s)) is :woke
 }
 
 // What a day's counts depend on, besides the dictionary. A day's searches are only ever added to,

@@ -1,9 +1,8 @@
 // Reads a day's stored searches a page at a time, and tells which sessions are scripts. Nothing
 // bounds what a script types, so a recount mustn't keep its pairs or its words.
-import error
-import tasks
 import time { Date }
 import server/store
+import ./pacing
 import ./search { SearchKey }
 import ./state { Searched, State }
 
@@ -11,8 +10,8 @@ import ./state { Searched, State }
 // them is one stored search.
 const max_phrases = 100
 
-// A background task is stopped if it runs for 5 s without a pause. With the worst dictionary,
-// splitting one of the longest phrases takes several milliseconds.
+// A recount pauses before each page. With the worst dictionary, splitting one of the longest
+// phrases takes several milliseconds, so a much larger page could keep it from pausing in time.
 pub const page_size = 200
 
 // `scripts` has those of the searches' sessions that are scripts on their day.
@@ -25,7 +24,7 @@ pub fn next_page(snapshot: Frozen<State>, day: Date, edit last: SearchKey?) -> P
     every key in page.searches { key.0 == day and snapshot.searches.row(key) is not none }
   }
 
-  if not tasks.yield_now() { fail error.other("stopped while counting") }
+  pacing.pause()
   page = try store.read_state(copy snapshot, state => page_after(state.searches, day, last))
   last = page.searches.last()
   page

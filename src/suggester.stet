@@ -8,7 +8,7 @@ import server/rules
 import server/store
 import ./days
 import ./history { History }
-import ./publisher
+import ./pacing
 import ./ranking { WordCounts }
 import ./reading
 import ./search { SearchKey }
@@ -36,14 +36,14 @@ pub fn run(min_sessions: Size) {
       made_from = (today, version)
     }
 
-    if not publisher.rest_after(started) { return }
+    if not pacing.rest_after(started) { return }
   }
 }
 
 // The public lists go first. A snapshot may expire if it goes unread for a second, so each day is
 // read from a new one, and none is held during this wait.
 fn next_turn() -> Frozen<State> {
-  publisher.wait_until_resting()
+  pacing.give_way()
   database.state()
 }
 
