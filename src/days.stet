@@ -44,6 +44,13 @@ pub fn first_of_week(last_day: Date) -> Date {
   plus(last_day, 1 - week_days)
 }
 
+// Whether a day that's no later than today is one of the seven that the lists are about.
+pub fn is_in_week(day: Date, today: Date) -> Bool {
+  claim result == (epoch_day(day) > epoch_day(today) - 7)
+
+  day >= first_of_week(today)
+}
+
 pub fn recent_days(today: Date) -> List<Date> {
   claim run_from(result, epoch_day(today) - 34, epoch_day(today))
 

@@ -7,9 +7,14 @@ import ./splitting { TermId }
 import ./tally { DayCounts, first_few, pair_searchers, searchers, sessions_in }
 import ./trend { Comparison, Count, Share }
 
-// The counts for each of `days.recent_days` and `days.season_days`, oldest first. The latest week's
-// need a sample of as many sessions as the minimum, and a listed term needs their pairs.
+// The counts for each of `days.recent_days` and `days.season_days`, oldest first.
 pub data History { recent: List<Frozen<DayCounts>>, season: List<Frozen<DayCounts>> }
+
+// How many of each term's sessions a day's counts have to keep. Only the week has to reach the
+// minimum, so the other days need none.
+pub fn sample_size_on(day: Date, today: Date, min_sessions: Size) -> Size {
+  if days.is_in_week(day, today) { min_sessions } else { 0 }
+}
 
 pub fn History.week(self) -> [Frozen<DayCounts>] {
   claim identical(result, @last_seven_days())

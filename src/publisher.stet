@@ -7,7 +7,7 @@ import time { Date, epoch_day }
 import server/rules
 import server/store
 import ./days
-import ./history { History }
+import ./history { History, sample_size_on }
 import ./lists
 import ./pacing
 import ./reading
@@ -89,8 +89,8 @@ fn sources(
   store.read_state(copy snapshot, state => dates.map(day => Source {
     day,
     searches: state.searches.count_under(day),
-    sample_size: if day >= days.first_of_week(today) { min_sessions } else { 0 },
-    keeps_pairs: day >= days.first_of_week(today),
+    sample_size: sample_size_on(day, today, min_sessions),
+    keeps_pairs: days.is_in_week(day, today),  // A `with` is only about the week.
   }))
 }
 

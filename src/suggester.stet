@@ -7,7 +7,7 @@ import time { Date }
 import server/rules
 import server/store
 import ./days
-import ./history { History }
+import ./history { History, sample_size_on }
 import ./pacing
 import ./ranking { WordCounts }
 import ./reading
@@ -95,7 +95,7 @@ fn count_days(
 
   var counted = List<Frozen<DayCounts>>()
   for day in dates {
-    sample_size = if day >= days.first_of_week(today) { min_sessions } else { 0 }
+    sample_size = sample_size_on(day, today, min_sessions)
     counted.push(count_day(next_turn(), vocabulary, words, day, sample_size))
   }
 
