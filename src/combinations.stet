@@ -29,7 +29,7 @@ fn Combinations.add(edit self, session: Str, terms: [TermId]) {
   if not (@sessions.last() is some(latest) and latest == session) { @sessions.push(session) }
   start = u32(@pool.size)
   @pool.extend(terms)
-  spec search = SplitSearch { session, terms, is_script: false }
+  spec search = SplitSearch { session, terms, makes_pairs: true }
   combination = Combination {
     session_number: u32(@sessions.size),
     start,

@@ -140,8 +140,8 @@ fn count_day(snapshot: Frozen<State>, vocabulary: Vocabulary, source: Source) ->
   while reading.next_page(snapshot, source.day, edit last) is some(page) {
     invariant is_from(counting.searches, source.day, snapshot, vocabulary)
 
-    for (_, session, phrase) in page.searches {
-      counting.add(session, vocabulary.terms_in(phrase), is_script: page.scripts.has(session))
+    for search in page.searches() {
+      counting.add(search.session, vocabulary.terms_in(search.phrase), search.makes_pairs)
     }
   }
 

@@ -21,7 +21,12 @@ test "each search is read once, and is a script's just if its session has over 1
 
   var found = List<(SearchKey, Bool)>()
   while page_after(stored, day, found.last().map(it => copy it.0)) is some(page) {
-    found += page.searches.map(key => (copy key, page.scripts.has(key.1)))
+    for i, search in page.searches() {
+      is_script = not search.makes_pairs
+      expect search.session == page.keys[i].1 and search.phrase == page.keys[i].2
+      expect search.word_text == if is_script { "" } else { search.phrase }
+      found.push((page.keys[i], is_script))
+    }
   }
 
   expect found == wanted

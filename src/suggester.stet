@@ -64,9 +64,8 @@ fn candidates(week: [Date], min_sessions: Size) -> Set<Text> {
     snapshot = next_turn()
     var last: SearchKey? = none
     while reading.next_page(snapshot, day, edit last) is some(page) {
-      for own in page.searches.chunks_by(key => key.1[..]) {
-        if page.scripts.has(own[0].1) { continue }
-        for piece in Set.of(own.flat_map(key => key.2.split(' ').list())) {
+      for own in page.searches().chunks_by(search => search.session) {
+        for piece in Set.of(own.flat_map(search => search.word_text.split(' ').list())) {
           if Word.of(piece) is some(word) { sessions.increment(word) }
         }
       }
@@ -115,9 +114,8 @@ fn count_day(
 
   var counting = Tally(day, words.size, sample_size), last: SearchKey? = none
   while reading.next_page(snapshot, day, edit last) is some(page) {
-    for (_, session, phrase) in page.searches {
-      ids = if page.scripts.has(session) { [] } else { ids_in(phrase, words, vocabulary) }
-      counting.add(session, ids)
+    for search in page.searches() {
+      counting.add(search.session, ids_in(search.word_text, words, vocabulary))
     }
   }
 
@@ -125,10 +123,10 @@ fn count_day(
 }
 
 fn ids_in(phrase: Str, words: Set<Text>, vocabulary: Vocabulary) -> List<TermId> {
-  claim every id in result { has_word(phrase, words, id) }
+  claim every id in result { not phrase.is_empty() and has_word(phrase, words, id) }
 
   // Finding the matches is the slow part, and most phrases don't need it.
-  if not phrase.split(' ').any(piece => words.has(piece)) { return [] }
+  if phrase.is_empty() or not phrase.split(' ').any(piece => words.has(piece)) { return [] }
   vocabulary.words_in(phrase).filter_map(piece => words.position(piece).map(id => Size(id)))
 }
 

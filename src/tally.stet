@@ -35,7 +35,7 @@ fn Counter.add(edit self, session: Str, sample_size: Size) {
 }
 
 // A search, and the terms that were found in it. Only proofs keep these.
-pub spec data SplitSearch { session: Text, terms: List<TermId>, is_script: Bool }
+pub spec data SplitSearch { session: Text, terms: List<TermId>, makes_pairs: Bool }
 
 // The different sessions that searched for a term.
 pub spec fn searchers(searches: [SplitSearch], id: TermId) -> [Text] {
@@ -50,7 +50,7 @@ pub spec fn searchers(searches: [SplitSearch], id: TermId) -> [Text] {
   if last.terms.has(id) { with_session(earlier, last.session) } else { earlier }
 }
 
-// The different sessions that searched for both terms in one phrase, but for scripts.
+// The different sessions that searched for both terms in one phrase that makes pairs.
 pub spec fn pair_searchers(searches: [SplitSearch], id: TermId, other: TermId) -> [Text] {
   claim result.all_distinct(session => session)
   claim every session in result { searchers(searches, id).has(session) }
@@ -66,7 +66,7 @@ pub spec fn pair_searchers(searches: [SplitSearch], id: TermId, other: TermId) -
 }
 
 spec fn SplitSearch.has_pair(self, id: TermId, other: TermId) -> Bool {
-  @terms.has(id) and @terms.has(other) and not @is_script
+  @terms.has(id) and @terms.has(other) and @makes_pairs
 }
 
 // The different sessions that searched for anything.
@@ -124,10 +124,9 @@ pub fn Tally.new(
   }
 }
 
-// Counts a search that had these terms. Searches have to come in the order of their sessions. A
-// script's search counts for its terms, but makes no pairs.
-pub fn Tally.add(edit self, session: Str, terms: [TermId], is_script: Bool = false) {
-  claim @searches == old @searches + [SplitSearch { session, terms, is_script }]
+// Counts a search that had these terms. Searches have to come in the order of their sessions.
+pub fn Tally.add(edit self, session: Str, terms: [TermId], makes_pairs: Bool = true) {
+  claim @searches == old @searches + [SplitSearch { session, terms, makes_pairs }]
   claim @day == old @day and @sample_size == old @sample_size and @keeps_pairs == old @keeps_pairs
 
   @everyone.add(session, 0)
@@ -143,8 +142,8 @@ pub fn Tally.add(edit self, session: Str, terms: [TermId], is_script: Bool = fal
     @terms[id].add(session, @sample_size)
   }
 
-  if @keeps_pairs and not is_script and different.size > 1 { @combinations.add(session, different) }
-  @searches = proof_only(@searches + [SplitSearch { session, terms, is_script }])
+  if @keeps_pairs and makes_pairs and different.size > 1 { @combinations.add(session, different) }
+  @searches = proof_only(@searches + [SplitSearch { session, terms, makes_pairs }])
 }
 
 fn without_repeats(terms: [TermId]) -> List<TermId> {

@@ -45,10 +45,10 @@ test "a session counts once for each pair of terms that it put in one phrase" {
   expect counts.pairs(3).is_empty()
 }
 
-test "a script counts for its terms and for the day, but for no pair" {
+test "a search that makes no pairs still counts for its terms and for the day" {
   var tally = Tally(day, term_count: 2, sample_size: 0, keeps_pairs: true)
   tally.add("ann", [0, 1])
-  tally.add("bot", [0, 1], is_script: true)
+  tally.add("bot", [0, 1], makes_pairs: false)
   counts = tally.finish()
   expect counts.all == 2 and counts.terms == [2, 2] and counts.pairs(0) == [(1, 1)]
 }
