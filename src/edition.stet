@@ -64,19 +64,6 @@ pub spec fn Listing.reaching(self, min_sessions: Int) -> Listing {
 // The minimum is applied as a list is read, since it may have changed after this was saved.
 pub fn Edition.public_list(self, trend: Trend, min_sessions: Int) -> List<Listing> {
   proved require min_sessions <= @counted_to
-  claim every listing in result {
-    listing.different_sessions >= min_sessions
-      and listing.companions.all(it => it.different_sessions >= min_sessions)
-      and listing.trend == trend
-      and any saved in @listings { listing == saved.reaching(min_sessions) }
-  }
-
-  claim every listing in @listings {
-    if listing.different_sessions >= min_sessions and listing.trend == trend {
-      result.has(listing.reaching(min_sessions))
-    }
-  }
-
   claim result == @reaching(min_sessions).filter(listing => listing.trend == trend)
 
   proof either_order(@listings, trend, min_sessions)

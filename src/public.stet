@@ -68,9 +68,14 @@ fn items(state: State, latest: Edition, list: Trend, min_sessions: Size) -> List
   proved require min_sessions <= latest.counted_to
   claim shows(result, list, latest, state, min_sessions)
 
-  latest.public_list(list, min_sessions)
-    .filter(it => not is_withdrawn(state.terms, it.term))
-    .map(it => item_for(it, state.terms))
+  listings = latest.public_list(list, min_sessions)
+  prove every it in latest.saved() {
+    if it.trend == list and it.different_sessions >= min_sessions {
+      listings.has(it.reaching(min_sessions))
+    }
+  }
+
+  listings.filter(it => not is_withdrawn(state.terms, it.term)).map(it => item_for(it, state.terms))
 }
 
 // This takes just the dictionary, so that privacy.stet can tell that it reads no other table.
