@@ -8,96 +8,29 @@ import ./history {
 }
 import ./pacing
 import ./splitting { TermId }
+import ./tally { DayCounts }
 import ./trend { Trend }
 import ./vocabulary { Entry }
 
 // Lists the terms that have a trend, with the most surprising first.
 pub fn compile(today: Date, entries: [Entry], history: History, min_sessions: Size) -> Edition {
   proved require history.is_for(today)
-
-  // Each listing is right about one of the dictionary's terms.
   claim if succeeds {
-    every listing in result.saved() {
-      any id, entry in entries { bears_out(history, listing, entry, id, today) }
-    }
+    result.saved().all(listing => is_right(history, listing, entries, today, min_sessions))
+      and has_every_trend(history, result.saved(), entries, today)
+      and result.last_day == today
+      and result.counted_to == min_sessions
+      and result.has_last_year == not history.lacks_a_week_of_season(today)
   }
 
-  // So are its companions.
-  claim if succeeds {
-    every listing in result.saved() {
-      any id, entry in entries {
-        listing.term == entry.name
-          and are_companions(
-            listing.companions,
-            history.last_seven_days(),
-            entries,
-            id,
-            min_sessions,
-          )
-      }
-    }
-  }
-
-  // No minimum that the lists can be shown for hides a term that reaches it.
-  claim if succeeds and history.last_seven_days().all(day => day.sample_size >= min_sessions) {
-    every listing in result.saved() {
-      any id, entry in entries {
-        listing.term == entry.name
-          and listing.different_sessions
-            >= min(all_searchers(history.last_seven_days(), id).size, result.counted_to)
-      }
-    }
-  }
-
-  // No term is its own companion, and no pair has more sessions than its listing.
-  claim if succeeds and entries.all_distinct(entry => entry.name) {
-    every listing in result.saved() { is_sensible(listing) }
-  }
-
-  // No term that has a trend is left out, unless it's ignored.
-  claim every id, entry in entries {
-    if succeeds and entry.kind is not :ignored and trend_of(history, id, today) is not none {
-      any listing in result.saved() { bears_out(history, listing, entry, id, today) }
-    }
-  }
-
-  claim if succeeds {
-    result.last_day == today and result.counted_to == min_sessions
-  }
-
-  claim if succeeds {
-    result.has_last_year == not history.lacks_a_week_of_season(today)
-  }
-
-  // It only fails if the server is stopping.
-  claim if fails { pacing.pause failed _ }
+  claim if fails { pacing.pause failed _ }  // It only fails if the server is stopping.
 
   var ranked = List<(i128, Listing)>()
   for id, entry in entries {
-    invariant every (_, listing) in ranked {
-      any known, other in entries { bears_out(history, listing, other, known, today) }
-    }
-
-    invariant every (_, listing) in ranked {
-      any known, other in entries {
-        listing.term == other.name
-          and are_companions(
-            listing.companions,
-            history.last_seven_days(),
-            entries,
-            known,
-            min_sessions,
-          )
-      }
-    }
-
-    invariant if entries.all_distinct(other => other.name) {
-      every (_, listing) in ranked { is_sensible(listing) }
-    }
-
+    invariant every (_, it) in ranked { is_right(history, it, entries, today, min_sessions) }
     invariant every known in 0..id {
-      if entries[known].kind is not :ignored and trend_of(history, known, today) is not none {
-        any (_, listing) in ranked { bears_out(history, listing, entries[known], known, today) }
+      if is_due(history, entries[known], known, today) {
+        any (_, it) in ranked { bears_out(history, it, entries[known], known, today) }
       }
     }
 
@@ -129,7 +62,7 @@ fn listing_of(
   proved require history.is_for(today)
   claim match result {
     some((_, listing)) => bears_out(history, listing, entry, id, today)
-    none => entry.kind is :ignored or trend_of(history, id, today) is none
+    none => not is_due(history, entry, id, today)
   }
 
   claim if result is some((_, listing)) {
@@ -153,6 +86,41 @@ fn listing_of(
 }
 
 // What the claims mean by their words.
+
+// The listing is right about one of the dictionary's terms, and so are its companions.
+spec fn is_right(
+  history: History,
+  listing: Listing,
+  entries: [Entry],
+  today: Date,
+  min_sessions: Size,
+) -> Bool {
+  week = history.last_seven_days()
+  (if entries.all_distinct(entry => entry.name) { is_sensible(listing) })
+    and any id, entry in entries {
+      bears_out(history, listing, entry, id, today)
+        and are_companions(listing.companions, week, entries, id, min_sessions)
+        and is_counted_to(min_sessions, listing, week, id)
+    }
+}
+
+// No term that has a trend is left out, unless it's ignored.
+spec fn has_every_trend(
+  history: History,
+  listings: [Listing],
+  entries: [Entry],
+  today: Date,
+) -> Bool {
+  every id, entry in entries {
+    if is_due(history, entry, id, today) {
+      any listing in listings { bears_out(history, listing, entry, id, today) }
+    }
+  }
+}
+
+spec fn is_due(history: History, entry: Entry, id: TermId, today: Date) -> Bool {
+  entry.kind is not :ignored and trend_of(history, id, today) is not none
+}
 
 spec fn trend_of(history: History, id: TermId, today: Date) -> Trend? {
   now = week_ending(history.recent, id, epoch_day(today))
@@ -186,6 +154,19 @@ spec fn bears_out(
     and is_fair_count(listing.different_sessions, week, id)
 }
 
+// If the samples are large enough, no minimum up to this one hides a term that reaches it.
+spec fn is_counted_to(
+  min_sessions: Size,
+  listing: Listing,
+  week: [Frozen<DayCounts>],
+  id: TermId,
+) -> Bool {
+  if week.all(day => day.sample_size >= min_sessions) {
+    listing.different_sessions >= min(all_searchers(week, id).size, min_sessions)
+  }
+}
+
+// No term is its own companion, and no pair has more sessions than its listing.
 spec fn is_sensible(listing: Listing) -> Bool {
   every companion in listing.companions {
     companion.term != listing.term and companion.sessions <= listing.sessions

@@ -1,5 +1,5 @@
 import ./days
-import ./tally { DayCounts, Tally }
+import ./tally { Tally }
 
 const today = Date { year: 2027, month: 2, day: 3 }
 const min_sessions = 5
