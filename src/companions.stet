@@ -2,11 +2,10 @@
 part proofs/companions
 
 import ./edition { Companion }
-import ./history {
-  all_pair_searchers, all_searchers, is_fair_pair_count, samples_give_a_fair_count, term_sessions,
-}
+import ./history { all_searchers, term_sessions }
+import ./samples { is_fair }
 import ./splitting { TermId }
-import ./tally { DayCounts, PairCounter, first_few, pair_searchers, searchers }
+import ./tally { DayCounts, PairCounter, pair_searchers, searchers }
 import ./vocabulary { Entry }
 
 const max_companions = 3
@@ -90,7 +89,6 @@ fn pair_totals(
   totals
 }
 
-// As with a term, the days' samples are enough to tell whether the minimum is reached.
 fn different_pair_sessions(
   daily: [DayPairs],
   other: TermId,
@@ -100,28 +98,42 @@ fn different_pair_sessions(
   proved require are_daily_pairs(daily, week, id) and other != id
   claim is_fair_pair_count(result, week, id, other)
 
-  spec each_day = week.map(day => pair_searchers(day.searches, id, other))
-  var sessions = Set<Str>()
-  for done, counters in daily {
-    invariant every session in sessions { all_pair_searchers(week, id, other).has(session) }
-    invariant every i in 0..done {
-      every session in first_few(each_day[i], week[i].sample_size) { sessions.has(session) }
-    }
-
-    counter = counters.get(other) else continue
-    sessions.extend(counter.sample)
-  }
-
-  proof samples_give_a_fair_count(
+  samples.different_sessions(
+    daily.map(counters => if counters.get(other) is some(counter) {
+      counter.sample[..]
+    } else {
+      []
+    }),
     week,
-    each_day,
-    all_pair_searchers(week, id, other),
-    sessions.keys(),
+    proof_only(week.map(day => pair_searchers(day.searches, id, other))),
+    proof_only(all_pair_searchers(week, id, other)),
   )
-  sessions.size
 }
 
 // What the claims mean by their words.
+
+// The different sessions that searched for both terms in one phrase on any of these days.
+spec fn all_pair_searchers(counted: [Frozen<DayCounts>], id: TermId, other: TermId) -> [Text] {
+  claim result.all_distinct(session => session)
+  claim every counts in counted {
+    every session in pair_searchers(counts.searches, id, other) { result.has(session) }
+  }
+
+  claim every session in result {
+    any counts in counted { pair_searchers(counts.searches, id, other).has(session) }
+  }
+
+  pair_searchers(counted.flat_map(counts => counts.searches), id, other)
+}
+
+spec fn is_fair_pair_count(
+  count: Int,
+  week: [Frozen<DayCounts>],
+  id: TermId,
+  other: TermId,
+) -> Bool {
+  is_fair(count, all_pair_searchers(week, id, other).size, week)
+}
 
 spec fn pair_sessions(week: [Frozen<DayCounts>], id: TermId, other: TermId) -> Int {
   week.sum(counts => pair_searchers(counts.searches, id, other).size)

@@ -3,18 +3,13 @@ part proofs/history
 
 import time { Date, epoch_day }
 import ./days { compared_days, week_days }
+import ./samples { is_fair }
 import ./splitting { TermId }
-import ./tally { DayCounts, first_few, pair_searchers, searchers, sessions_in }
+import ./tally { DayCounts, searchers, sessions_in }
 import ./trend { Comparison, Count, Share }
 
 // The counts for each of `days.recent_days` and `days.season_days`, oldest first.
 pub data History { recent: List<Frozen<DayCounts>>, season: List<Frozen<DayCounts>> }
-
-// How many of each term's sessions a day's counts have to keep. Only the week has to reach the
-// minimum, so the other days need none.
-pub fn sample_size_on(day: Date, today: Date, min_sessions: Size) -> Size {
-  if days.is_in_week(day, today) { min_sessions } else { 0 }
-}
 
 pub fn History.week(self) -> [Frozen<DayCounts>] {
   claim identical(result, @last_seven_days())
@@ -102,32 +97,14 @@ pub fn History.has_last_year(self, today: ProofOnly<Date>) -> Bool {
 pub fn History.different_sessions(self, id: TermId) -> Size {
   claim is_fair_count(result, @last_seven_days(), id)
 
-  different_sessions(@week(), id)
-}
-
-// Adding up the days would let one session pass for seven. The samples are enough to tell whether
-// the minimum is reached: either one of them is full, or together they hold every session.
-fn different_sessions(week: [Frozen<DayCounts>], id: TermId) -> Size {
-  require every day in week { id < day.terms.size }
-  claim is_fair_count(result, week, id)
-
-  var sessions = Set<Text>()
-  for done, day in week {
-    invariant every session in sessions { all_searchers(week, id).has(session) }
-    invariant every earlier in week[..done] {
-      every session in earlier.sample_of(id) { sessions.has(session) }
-    }
-
-    sessions.extend(day.samples.get(id) else continue)
-  }
-
-  proof samples_give_a_fair_count(
-    week,
-    week.map(day => searchers(day.searches, id)),
-    all_searchers(week, id),
-    sessions.keys(),
+  week = @week()
+  daily = week.map(day => day.sample(id))
+  samples.different_sessions(
+    daily.map(sample => sample[..]),
+    proof_only(week),
+    proof_only(week.map(day => searchers(day.searches, id))),
+    proof_only(all_searchers(week, id)),
   )
-  sessions.size
 }
 
 // What the claims mean by their words. A day is given by its number, from `epoch_day`.
@@ -173,36 +150,8 @@ pub spec fn all_searchers(counted: [Frozen<DayCounts>], id: TermId) -> [Text] {
   searchers(counted.flat_map(counts => counts.searches), id)
 }
 
-// The different sessions that searched for both terms in one phrase on any of these days.
-pub spec fn all_pair_searchers(counted: [Frozen<DayCounts>], id: TermId, other: TermId) -> [Text] {
-  claim result.all_distinct(session => session)
-  claim every counts in counted {
-    every session in pair_searchers(counts.searches, id, other) { result.has(session) }
-  }
-
-  claim every session in result {
-    any counts in counted { pair_searchers(counts.searches, id, other).has(session) }
-  }
-
-  pair_searchers(counted.flat_map(counts => counts.searches), id, other)
-}
-
-// `count` is no more than the true number. If it's less, it still reaches each day's sample size.
 pub spec fn is_fair_count(count: Int, week: [Frozen<DayCounts>], id: TermId) -> Bool {
   is_fair(count, all_searchers(week, id).size, week)
-}
-
-pub spec fn is_fair_pair_count(
-  count: Int,
-  week: [Frozen<DayCounts>],
-  id: TermId,
-  other: TermId,
-) -> Bool {
-  is_fair(count, all_pair_searchers(week, id, other).size, week)
-}
-
-pub spec fn is_fair(count: Int, all: Int, week: [Frozen<DayCounts>]) -> Bool {
-  count == all or (count < all and any day in week { count >= day.sample_size })
 }
 
 // A term's share of these days' sessions, with each counted once a day. Code that returns has no

@@ -7,10 +7,11 @@ import time { Date, epoch_day }
 import server/rules
 import server/store
 import ./days
-import ./history { History, sample_size_on }
+import ./history { History }
 import ./lists
 import ./pacing
 import ./reading
+import ./samples
 import ./search { SearchKey }
 import ./state { State, current, database }
 import ./tally { DayCounts, SplitSearch, Tally }
@@ -89,7 +90,7 @@ fn sources(
   store.read_state(copy snapshot, state => dates.map(day => Source {
     day,
     searches: state.searches.count_under(day),
-    sample_size: sample_size_on(day, today, min_sessions),
+    sample_size: samples.size_on(day, today, min_sessions),
     keeps_pairs: days.is_in_week(day, today),  // A `with` is only about the week.
   }))
 }

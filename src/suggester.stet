@@ -7,10 +7,11 @@ import time { Date }
 import server/rules
 import server/store
 import ./days
-import ./history { History, sample_size_on }
+import ./history { History }
 import ./pacing
 import ./ranking { WordCounts }
 import ./reading
+import ./samples
 import ./search { SearchKey }
 import ./shortlist { Shortlist }
 import ./splitting { TermId }
@@ -94,7 +95,7 @@ fn count_days(
 
   var counted = List<Frozen<DayCounts>>()
   for day in dates {
-    sample_size = sample_size_on(day, today, min_sessions)
+    sample_size = samples.size_on(day, today, min_sessions)
     counted.push(count_day(next_turn(), vocabulary, words, day, sample_size))
   }
 

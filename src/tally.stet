@@ -177,8 +177,11 @@ pub type DayCounts {
     (@samples.get(id) else []) == first_few(searchers(@searches, id), @sample_size)
   }
 
-pub spec fn DayCounts.sample_of(self, id: TermId) -> [Text] {
-  first_few(searchers(@searches, id), @sample_size)
+pub fn DayCounts.sample(self, id: TermId) -> List<Str> {
+  require id < @terms.size
+  claim result == first_few(searchers(@searches, id), @sample_size)
+
+  (@samples.get(id) else return []).map(session => session[..])
 }
 
 // Returns the sessions that searched for each other term in one phrase with this one.
