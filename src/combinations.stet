@@ -47,7 +47,9 @@ fn Combinations.add(edit self, session: Str, terms: [TermId]) {
   }
 }
 
-// Counts different sessions, by taking them in order.
+// Counts as a Counter does, but compares sessions by their numbers, and borrows its sample. It's
+// added to for each pair of each search, which can be 40 million times for one batch. Comparing and
+// copying IDs there, as a Counter has to, made that batch's recount take over twice as long.
 pub type PairCounter {
   pub readonly sessions: Size = 0,
   pub readonly sample: List<Str> = [],  // the first few of them

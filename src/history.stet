@@ -11,12 +11,14 @@ import ./trend { Comparison, Count, Share }
 // The counts for each of `days.recent_days` and `days.season_days`, oldest first.
 pub data History { recent: List<Frozen<DayCounts>>, season: List<Frozen<DayCounts>> }
 
+// The days whose sessions the lists show.
 pub fn History.week(self) -> [Frozen<DayCounts>] {
   claim identical(result, @last_seven_days())
 
   @recent.last_items(week_days)
 }
 
+// Compares the last seven days with those before them.
 pub fn latest_week(recent: [Frozen<DayCounts>], id: TermId) -> Comparison {
   require recent.size == compared_days
   claim result == week_ending(recent, id, epoch_day(recent[0].day) + 34)
@@ -28,6 +30,7 @@ pub fn latest_week(recent: [Frozen<DayCounts>], id: TermId) -> Comparison {
   week
 }
 
+// Makes the same comparison for each week of the season.
 pub fn each_week(season: [Frozen<DayCounts>], id: TermId) -> List<Comparison> {
   require season.size >= compared_days
   claim result.size == season.size - 34
@@ -98,9 +101,9 @@ pub fn History.different_sessions(self, id: TermId) -> Size {
   claim is_fair_count(result, @last_seven_days(), id)
 
   week = @week()
-  daily = week.map(day => day.sample(id))
+  kept = week.map(day => day.sample(id))
   samples.different_sessions(
-    daily.map(sample => sample[..]),
+    kept.map(sample => sample[..]),
     proof_only(week),
     proof_only(week.map(day => searchers(day.searches, id))),
     proof_only(all_searchers(week, id)),

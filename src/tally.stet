@@ -6,6 +6,9 @@ import ./splitting { TermId }
 
 // Counts different sessions without keeping them all, by taking them in order. Only proofs have
 // `seen`, which is every session that was added.
+//
+// It copies the IDs that it needs, since it outlives the page that they're on. A PairCounter can
+// borrow them, but only because the week's combinations keep theirs in memory.
 pub type Counter {
   pub readonly sessions: Size = 0,
   pub readonly sample: List<Text> = [],  // the first few of them
