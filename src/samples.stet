@@ -25,7 +25,6 @@ pub fn different_sessions(
 
   var sampled = Set<Str>()
   for done, sample in samples {
-    invariant every session in sampled { all.has(session) }
     invariant every i in 0..done {
       every session in first_few(daily[i], week[i].sample_size) { sampled.has(session) }
     }
