@@ -19,7 +19,7 @@ pub fn different_sessions(
   daily: ProofOnly<List<List<Text>>>,
   all: ProofOnly<List<Text>>,
 ) -> Size {
-  proved require are_the_weeks(daily, all, week) and samples.size == week.size
+  proved require are_sessions_of(daily, all, week) and samples.size == week.size
   proved require every i, sample in samples { sample == first_few(daily[i], week[i].sample_size) }
   claim is_fair(result, all.size, week)
 
@@ -42,7 +42,7 @@ pub spec fn is_fair(count: Int, all: Int, week: [Frozen<DayCounts>]) -> Bool {
 }
 
 // `all` has just the sessions that are in `daily`, and none of these lists has one twice.
-spec fn are_the_weeks(daily: [[Text]], all: [Text], week: [Frozen<DayCounts>]) -> Bool {
+spec fn are_sessions_of(daily: [[Text]], all: [Text], week: [Frozen<DayCounts>]) -> Bool {
   daily.size == week.size
     and all.all_distinct(session => session)
     and daily.all(sessions => sessions.all_distinct(session => session))
@@ -56,7 +56,7 @@ proof fn samples_give_a_fair_count(
   all: [Text],
   sampled: [Text],
 ) {
-  require are_the_weeks(daily, all, week), sampled.all_distinct(session => session)
+  require are_sessions_of(daily, all, week), sampled.all_distinct(session => session)
   require every session in sampled { all.has(session) }
   require every i, sessions in daily {
     every session in first_few(sessions, week[i].sample_size) { sampled.has(session) }
