@@ -53,13 +53,6 @@ No question about the spec is open.
 - On February 29, the same date last year is February 28.
 - After the minimum is lowered, the terms that now reach it are listed at once, but such pairs and words
   wait for the recount.
-- A feast that moves by more than 14 days, as the harvest moon does in 2028, can be called a surprise.
-- `has_last_year` can be true though a short feast's own days are missing, and the feast is then `rising`.
-- A real surprise is seasonal if one of last year's weeks matches it by chance.
-- If recounts keep failing, the last lists are served with their own dates, and `/healthz` still says
-  200. Only those dates and the log show that they're stale.
-- A search that matches no term still counts toward all sessions, even from a crawler whose every
-  search has a new one. No route takes searches back.
 
 ### Suggestions
 - A word that's inside a match in one place still counts where it stands outside one, even in the same
