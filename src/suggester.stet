@@ -123,6 +123,7 @@ fn count_day(
   Frozen.of(counting.finish())
 }
 
+// `phrase` is empty for a search that adds no words.
 fn ids_in(phrase: Str, words: Set<Text>, vocabulary: Vocabulary) -> List<TermId> {
   claim every id in result { not phrase.is_empty() and has_word(phrase, words, id) }
 
